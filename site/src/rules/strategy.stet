@@ -1,0 +1,98 @@
+// The best play for each side: the speaker's replies, and the ushers' moves for a hint.
+import ./exits { open_exits }
+import ./floor { Room }
+import ./position { Move, Position, can_catch, is_legal, is_reply, legal_moves }
+import ./solver { Delay, Solution, is_shorter, is_within }
+import ./word { Word }
+
+// No other reply would put off capture for longer. That is, if the ushers can catch him within
+// some number of turns after this one, they could have after any.
+pub spec fn is_best_reply(words: [Word], position: Position, reply: Room) -> Bool {
+  is_reply(words, position, reply) and every other: Room {
+    every turns: Int {
+      if is_reply(words, position, other)
+          and can_catch(words, position.with_speaker(reply), turns) {
+        can_catch(words, position.with_speaker(other), turns)
+      }
+    }
+  }
+}
+
+// Of the replies that are equally good, he takes the one with the most open exits. If that's a tie
+// too, he stays put, or else takes the first on the list.
+pub fn best_reply(solution: Solution, position: Position) -> Room {
+  require position.is_on(solution.floor.words) and not position.is_caught()
+  claim is_best_reply(solution.floor.words, position, result)
+
+  // He never gives himself up by walking into an usher.
+  claim not position.with_speaker(result).is_caught()
+
+  exits = solution.floor.neighbors(position.speaker)
+  var best = position.speaker
+  for at, room in exits {
+    invariant is_reply(solution.floor.words, position, best)
+    invariant every turns: Int {
+      if can_catch(solution.floor.words, position.with_speaker(best), turns) {
+        can_catch(solution.floor.words, position, turns) and every tried in exits[..at] {
+          can_catch(solution.floor.words, position.with_speaker(tried), turns)
+        }
+      }
+    }
+
+    if is_safer(solution, position.with_speaker(room), position.with_speaker(best)) { best = room }
+  }
+
+  prove if position.with_speaker(best).is_caught() {
+    can_catch(solution.floor.words, position.with_speaker(best), 0)
+  }
+
+  best
+}
+
+fn is_safer(solution: Solution, there: Position, here: Position) -> Bool {
+  require there.is_on(solution.floor.words) and here.is_on(solution.floor.words)
+
+  (delay_there, delay_here) = (solution.delay(there), solution.delay(here))
+  if delay_there != delay_here { return is_shorter(delay_here, delay_there) }
+  open_exits(solution.floor, there).size > open_exits(solution.floor, here).size
+}
+
+// Whether the ushers can have him within `turns` turns, if they start with this move.
+pub spec fn catches_by(words: [Word], position: Position, move: Move, turns: Int) -> Bool {
+  turns > 0
+    and (position.after(move).is_caught() or every to: Room {
+      if is_reply(words, position, to) {
+        can_catch(words, position.after(move).with_speaker(to), turns - 1)
+      }
+    })
+}
+
+// A move that leads to the quickest capture. It's none if no capture can be forced.
+pub fn best_move(solution: Solution, position: Position) -> Move? {
+  require position.is_on(solution.floor.words) and not position.is_caught()
+  claim if result is some(move) { is_legal(solution.floor.words, position, move) }
+  claim every turns: Int {
+    if can_catch(solution.floor.words, position, turns) {
+      result is some(move) and catches_by(solution.floor.words, position, move, turns)
+    }
+  }
+
+  needed = try solution.delay(position)
+  for move in legal_moves(solution.floor, position) {
+    if is_within(delay_after(solution, position, move), needed - 1) { return move }
+  }
+
+  none
+}
+
+// The turns that are still needed after a move and the speaker's best reply to it.
+fn delay_after(solution: Solution, position: Position, move: Move) -> Delay {
+  require position.is_on(solution.floor.words) and move.to < solution.floor.words.size
+  claim every turns: Size {
+    is_within(result, turns) == catches_by(solution.floor.words, position, move, turns + 1)
+  }
+
+  stepped = position.after(move)
+  if stepped.is_caught() { return 0 }
+  solution.delay(stepped.with_speaker(best_reply(solution, stepped)))
+}
