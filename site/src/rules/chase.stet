@@ -1,0 +1,161 @@
+// One chase, from its offer to its end. The brief's three rules are claims on this type, so no
+// handler can break them.
+import ./floor { Floor, Room }
+import ./position { Move, Position, can_catch, is_legal, legal_moves }
+import ./solver { Solution, is_within }
+import ./strategy { best_move, best_reply, catches_by, is_best_reply }
+import ./word { Word }
+
+// An usher's move and the speaker's reply. If the move caught him, the reply is where he stood.
+pub data Turn { before: Position, move: Move, reply: Room }
+
+pub fn Turn.halfway(self) -> Position { @before.after(@move) }
+
+pub fn Turn.end(self) -> Position { @halfway().with_speaker(@reply) }
+
+pub type Outcome = undecided | caught | escaped
+
+pub type Chase {
+  pub readonly solution: Frozen<Solution>,
+  pub readonly start: Position,
+  pub readonly limit: Size,
+  pub readonly turns: List<Turn>,
+}
+  // The ushers can force a capture within the stated number of turns.
+  claim is_apart(@solution.floor.words, @start) and can_catch(@solution.floor.words, @start, @limit)
+  claim @turns.size <= @limit
+  // Each turn starts where the last one ended, and keeps the rules.
+  claim every at, turn in @turns {
+    turn.before == if at == 0 { @start } else { @turns[at - 1].end() }
+  }
+  claim every turn in @turns { is_fair(@solution.floor.words, turn) }
+
+// Whether the three of them are on three different words of the list.
+pub fn is_apart(words: [Word], position: Position) -> Bool {
+  position.is_on(words) and position.pike != position.mace and not position.is_caught()
+}
+
+// The usher changes one letter to a listed word. Then the speaker, unless he's been caught, makes
+// the reply that delays capture longest.
+pub spec fn is_fair(words: [Word], turn: Turn) -> Bool {
+  is_apart(words, turn.before)
+    and is_legal(words, turn.before, turn.move)
+    and if turn.halfway().is_caught() {
+      turn.reply == turn.before.speaker
+    } else {
+      is_best_reply(words, turn.halfway(), turn.reply) and not turn.end().is_caught()
+    }
+}
+
+// This is the only way to get a chase.
+pub fn offer(solution: Frozen<Solution>, start: Position, limit: Size) -> Chase? {
+  spec words = solution.floor.words
+  claim (result is not none) == (is_apart(words, start) and can_catch(words, start, limit))
+  claim if result is some(chase) {
+    chase.solution.floor.words == words
+      and chase.start == start
+      and chase.limit == limit
+      and chase.turns.is_empty()
+  }
+
+  if not is_apart(solution.floor.words, start) { return none }
+  if not is_within(solution.delay(start), limit) { return none }
+  Chase { solution, start, limit, turns: [] }
+}
+
+pub fn Chase.floor(self) -> read Floor { @solution.floor }
+
+pub fn Chase.position(self) -> Position {
+  claim result.is_on(@solution.floor.words) and result.pike != result.mace
+
+  if @turns.last() is some(turn) { turn.end() } else { @start }
+}
+
+pub fn Chase.turns_left(self) -> Size { @limit - @turns.size }
+
+pub fn Chase.outcome(self) -> Outcome {
+  // He only gets away when every turn has been used, and a capture on the last turn counts.
+  claim (result == :caught) == @position().is_caught()
+  claim (result == :escaped) == (@turns.size == @limit and not @position().is_caught())
+
+  if @position().is_caught() { return :caught }
+  if @turns_left() == 0 { :escaped } else { :undecided }
+}
+
+// Plays a whole turn. It returns false, and changes nothing, if the move isn't allowed.
+pub fn Chase.play(edit self, move: Move) -> Bool {
+  claim result
+    == ((old self).outcome() == :undecided
+      and is_legal(@solution.floor.words, (old self).position(), move))
+  claim identical(self, Chase { ..old self, turns: @turns })
+  claim if result {
+    any reply: Room {
+      @turns == old @turns + [Turn { before: (old self).position(), move, reply }]
+    }
+  } else {
+    @turns == old @turns
+  }
+
+  before = @position()
+  if @outcome() != :undecided or not legal_moves(@solution.floor, before).has(move) { return false }
+  halfway = before.after(move)
+  reply = if halfway.is_caught() { before.speaker } else { best_reply(@solution, halfway) }
+  @turns.push(Turn { before, move, reply })
+  true
+}
+
+// Takes back every turn but the first `kept`.
+pub fn Chase.rewind(edit self, kept: Size) {
+  claim identical(self, Chase { ..old self, turns: @turns })
+  claim @turns == (old @turns)[..min(kept, old @turns.size)]
+
+  @turns.truncate(kept)
+}
+
+// The fewest turns that this chase can take.
+pub fn Chase.par(self) -> Size {
+  claim can_catch(@solution.floor.words, @start, result)
+  claim not can_catch(@solution.floor.words, @start, result - 1)
+  claim result <= @limit
+  claim never panics
+
+  @solution.delay(@start) else panic("a chase is only offered if it can be won")
+}
+
+// Whether the ushers can still be sure of him in the turns that are left.
+pub fn Chase.is_winnable(self) -> Bool {
+  claim result == can_catch(@solution.floor.words, @position(), @turns_left())
+
+  is_within(@solution.delay(@position()), @turns_left())
+}
+
+// The move to make next. It's none if the chase is over, or can no longer be won in time.
+pub fn Chase.hint(self) -> Move? {
+  claim (result is not none) == (@outcome() == :undecided and @is_winnable())
+  claim if result is some(move) {
+    is_legal(@solution.floor.words, @position(), move)
+      and catches_by(@solution.floor.words, @position(), move, @turns_left())
+  }
+
+  if @outcome() != :undecided or not @is_winnable() { return none }
+  best_move(@solution, @position())
+}
+
+// Whether a turn brought the capture no nearer, as the best move would have.
+pub fn Chase.is_slip(self, at: Size) -> Bool {
+  require at < @turns.size
+
+  turn = @turns[at]
+  needed = @solution.delay(turn.before) else return false
+  not is_within(@solution.delay(turn.end()), needed - 1)
+}
+
+// How many turns to keep, to go back to the last moment when the chase could still be won.
+pub fn Chase.last_chance(self) -> Size {
+  var kept = @turns.size
+  while kept > 0 and not is_within(@solution.delay(@turns[kept - 1].end()), @limit - kept) {
+    kept -= 1
+  }
+
+  kept
+}
