@@ -1,0 +1,52 @@
+// The start of a chase in words, as it's written in a link or a saved game.
+import ./palace { Place }
+import ./rules/chase { Chase, offer }
+import ./rules/floor { Floor }
+import ./rules/position { Position }
+import ./rules/solver { Solution, solve }
+
+// A chase allows this many turns more than a perfect one takes.
+pub const spare_turns = 2
+
+pub data Setup { place: Place, pike: Text, mace: Text, speaker: Text }
+
+pub fn solve_place(place: Place) -> Frozen<Solution> { Frozen.of(solve(Floor(place.plan().words))) }
+
+pub fn Setup.code(self) -> Text { "{@place.name}-{@pike}-{@mace}-{@speaker}".lower_ascii() }
+
+pub fn Setup.from_code(code: Str) -> Setup? {
+  capitals = code.upper_ascii()
+  [place, pike, mace, speaker] = capitals.split('-').list() else return none
+  Setup { place: try Place.from_name(place.lower_ascii()), pike, mace, speaker }
+}
+
+// It's none unless the words are on the place's list, and a capture can be forced from them.
+pub fn Setup.chase(self, solution: Frozen<Solution>) -> Chase? {
+  start = Position {
+    pike: try solution.floor.room_of(@pike),
+    mace: try solution.floor.room_of(@mace),
+    speaker: try solution.floor.room_of(@speaker),
+  }
+
+  offer(solution, start, (try solution.delay(start)) + spare_turns)
+}
+
+test "a setup reads back from its code, in either case" {
+  setup = Setup { place: :tearoom, pike: "SAP", mace: "POT", speaker: "HIT" }
+  expect setup.code() == "tearoom-sap-pot-hit"
+  expect Setup.from_code("tearoom-sap-pot-hit") == setup
+  expect Setup.from_code("TeaRoom-SAP-pot-hit") == setup
+}
+
+test "a code that isn't a fair start gives no chase" {
+  solution = solve_place(:cloakroom)
+  for code in ["", "cloakroom", "attic-pin-big-ban", "cloakroom-pin-big-ban-tan"] {
+    expect Setup.from_code(code) is none
+  }
+
+  for code in [
+    "cloakroom-pin-pin-ban", "cloakroom-pin-big-big", "cloakroom-pin-big-cat", "cloakroom---",
+  ] {
+    expect Setup.from_code(code) is some(setup) and setup.chase(solution) is none
+  }
+}
