@@ -1,0 +1,28 @@
+svg { display: block; width: 100%; height: 100%; overflow: visible; user-select: none; }
+
+.corridor line { transition: stroke 0.35s; }
+.corridor .border { stroke: var(--floor-shade); stroke-width: 15; }
+.corridor .pile { stroke: var(--floor-carpet); stroke-width: 10; }
+.corridor.near .border { stroke: #d8a93c; }
+.corridor.near .pile { stroke: var(--carpet); }
+
+.plaque {
+  fill: var(--paper);
+  stroke: var(--floor-shade);
+  stroke-width: 2;
+  filter: drop-shadow(0 2px 0 rgb(60 40 20 / 0.25));
+  transition: fill 0.25s, stroke 0.25s;
+}
+
+.room text {
+  font: 700 23px var(--font-word);
+  letter-spacing: 1.5px;
+  text-anchor: middle;
+  fill: #5c5360;
+  transition: fill 0.25s;
+}
+
+.room.speaker .plaque { fill: var(--ink); stroke: #d8a93c; }
+.room.speaker text { fill: var(--brass); }
+.room.manned .plaque { fill: var(--usher); stroke: var(--usher); }
+.room.manned text { fill: #fff; }
