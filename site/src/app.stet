@@ -1,4 +1,5 @@
 // The page's frame. The rules are in rules/, the state is in game.stet and the parts are in views/.
+import ./views/panel { Panel }
 import ./views/stage { Stage }
 
 view Page() {
@@ -8,6 +9,7 @@ view Page() {
     </header>
     <main>
       <Stage/>
+      <Panel/>
     </main>
   </div>
 }

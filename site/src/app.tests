@@ -1,11 +1,63 @@
-import test_tabs { css, open_tab }
+import test_tabs { css, open_tab, wait }
+import ./steps { click_word, play, standing, text_of, words_of }
 
 with test_tabs
 
-test "the map shows the whole list, and who is on which word" {
+test "the first screen shows the whole list, who is on which word, and the terms" {
   tab = open_tab("/")
-  expect tab.texts(css(".room text")).join(" ") == "BEG PEG BIG PIG PEN TAG BAG BIN PIN TAN BAN PAN"
-  expect tab.texts(css(".room.speaker text")) == ["BAN"]
-  expect tab.texts(css(".room.manned.pike text")) == ["PIN"]
-  expect tab.texts(css(".room.manned.mace text")) == ["BIG"]
+  expect words_of(tab, ".room") == "BEG PEG BIG PIG PEN TAG BAG BIN PIN TAN BAN PAN"
+  expect standing(tab) == "PIN BIG BAN"
+  expect text_of(tab, ".promise") == "Catch him within 4 turns. It can be done in 2."
+  expect text_of(tab, ".turns-left") == "4 turns left"
+}
+
+test "an usher moves first, and the speaker replies a moment later" {
+  tab = open_tab("/")
+  click_word(tab, "PEN")
+  expect standing(tab) == "PEN BIG BAN"
+  wait(600ms)
+  expect standing(tab) == "PEN BIG TAN"
+  expect text_of(tab, ".turns-left") == "3 turns left"
+  expect tab.count(css(".pips .pike")) == 1 and tab.count(css(".pips span")) == 4
+}
+
+test "a word that both can reach goes to the selected usher, and has his color" {
+  tab = open_tab("/")
+  expect words_of(tab, ".reachable.pike") == "PIG PEN BIN PAN"
+  expect words_of(tab, ".reachable.mace") == "BEG BAG"
+  click_word(tab, "BIG")
+  expect words_of(tab, ".reachable.mace") == "BEG PIG BAG BIN"
+  play(tab, "BIN")
+  expect standing(tab).starts_with("PIN BIN")
+}
+
+test "a word that nobody can reach costs no turn, and the page says why" {
+  tab = open_tab("/")
+  play(tab, "TAG")
+  expect tab.is_visible("TAG is more than one letter from PIN and from BIG.")
+  expect standing(tab) == "PIN BIG BAN" and text_of(tab, ".turns-left") == "4 turns left"
+  play(tab, "BEG")
+  expect not tab.is_visible("TAG is more than one letter from PIN and from BIG.")
+}
+
+test "a second click before he has replied is ignored" {
+  tab = open_tab("/")
+  click_word(tab, "PEN")
+  click_word(tab, "BEG")
+  wait(1s)
+  expect text_of(tab, ".turns-left") == "3 turns left"
+}
+
+test "Undo takes back one turn, even halfway through it, and Start over takes back all" {
+  tab = open_tab("/")
+  expect tab.is_disabled("Undo") and tab.is_disabled("Start over")
+  play(tab, "PEN")
+  after_one = standing(tab)
+  click_word(tab, "BEG")
+  tab.click("Undo")
+  wait(1s)
+  expect standing(tab) == after_one and text_of(tab, ".turns-left") == "3 turns left"
+  play(tab, "BEG")
+  tab.click("Start over")
+  expect standing(tab) == "PIN BIG BAN" and text_of(tab, ".turns-left") == "4 turns left"
 }

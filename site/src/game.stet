@@ -1,19 +1,92 @@
 // The chase that's being played. The views read these vars, and change them by the functions here.
 import ./order_paper { listings }
+import ./orders { move_to, read_order }
 import ./plan { Plan }
 import ./rules/chase { Chase }
+import ./rules/floor { Room }
+import ./rules/position { Move, Usher }
 import ./setup { Setup, solve_place }
+
+// How long the speaker waits to reply, so that the two halves of a turn can be told apart.
+const reply_time = 550ms
 
 pub data Sitting { title: Text, setup: Setup, plan: Plan, chase: Chase }
 
+// A turn is decided all at once, and then acted out. This is how far the acting has got.
+pub type Scene = still | replying
+
 pub var sitting = first_sitting()
+pub var scene = Scene.still
+
+// The usher who goes, if both can reach the word that's chosen.
+pub var selected = Usher.pike
+
+// Why the last order was refused.
+pub var objection: Text? = none
 
 pub live plan = @sitting.plan
 pub live chase = @sitting.chase
-pub live shown = @chase.position()
+pub live can_move = @scene == :still and @chase.outcome() == :undecided
+
+// Where everyone is drawn. The speaker's reply is held back until its moment.
+pub live shown = match @chase.turns.last() {
+  some(turn) if @scene == :replying => turn.halfway()
+  else => @chase.position()
+}
 
 fn first_sitting() -> Sitting {
   setup = listings[0].setup
   offered = setup.chase(solve_place(setup.place)) else panic("every listed chase can be won")
   Sitting { title: listings[0].title, setup, plan: setup.place.plan(), chase: offered }
 }
+
+// The move that a click on a room would make now.
+pub fn move_for(room: Room) -> Move? {
+  if not @can_move { return none }
+  move_to(@chase.floor(), @chase.position(), @selected, room)
+}
+
+pub fn select(usher: Usher) {
+  @selected = usher
+  @objection = none
+}
+
+// Sends an usher to a word, and returns whether one went.
+pub fn send_to(word: Str) -> Bool {
+  if not @can_move { return false }
+  move = read_order(@chase.floor(), @chase.position(), @selected, word) catch refusal {
+    @objection = refusal.explain(@chase.floor(), @chase.position(), word)
+    return false
+  }
+
+  play(move)
+  true
+}
+
+pub fn play(move: Move) {
+  if not @can_move or not @sitting.chase.play(move) { return }
+  select(move.usher)
+  act_out_turn()
+}
+
+action act_out_turn() {
+  restart if running
+
+  @scene = :replying
+  await sleep(reply_time)
+  @scene = :still
+}
+
+// Takes back every turn but the first `kept`.
+pub fn rewind(kept: Size) {
+  act_out_turn.stop()
+  @scene = :still
+  @objection = none
+  @sitting.chase.rewind(kept)
+}
+
+pub fn undo() {
+  if not @chase.turns.is_empty() { rewind(@chase.turns.size - 1) }
+}
+
+pub fn start_over() { rewind(0) }

@@ -22,7 +22,17 @@ svg { display: block; width: 100%; height: 100%; overflow: visible; user-select:
   transition: fill 0.25s;
 }
 
+.target { fill: transparent; }
+.room.reachable, .room.manned, .standing[id] { cursor: pointer; }
+.room.reachable .plaque { fill: var(--usher-pale); stroke: var(--usher); stroke-width: 2.5; }
+.room.reachable text { fill: var(--ink); }
 .room.speaker .plaque { fill: var(--ink); stroke: #d8a93c; }
 .room.speaker text { fill: var(--brass); }
 .room.manned .plaque { fill: var(--usher); stroke: var(--usher); }
 .room.manned text { fill: #fff; }
+
+.standing { transition: transform 0.45s ease-in-out; }
+.hop { animation: hop 0.45s ease-in-out; }
+.spotlight { fill: var(--usher-bright); opacity: 0.5; filter: blur(3px); pointer-events: none; }
+
+@keyframes hop { 25%, 75% { translate: 0 -7px; } 50% { translate: 0 0; } }

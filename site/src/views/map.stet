@@ -20,13 +20,14 @@ pub view PalaceMap() {
     }
     for room in 0..game.plan.words.size { <Plaque room={room}/> }
     <Standing at={chair_footing}><Chair/></Standing>
-    <Standing at={footing_of(game.plan, game.shown.speaker)} id="speaker">
-      <SpeakerFigure mood={:smug}/>
-    </Standing>
+    <Person room={game.shown.speaker} id="speaker"><SpeakerFigure mood={:smug}/></Person>
     for usher in Usher.all {
-      <Standing at={footing_of(game.plan, game.shown.room_of(usher))} id="usher-{usher.name}">
+      <Person room={game.shown.room_of(usher)} id="usher-{usher.name}">
+        if game.selected == usher and game.chase.outcome() == :undecided {
+          <ellipse class="spotlight {usher.name}" cy="-32" rx="30" ry="36"/>
+        }
         <UsherFigure usher={usher}/>
-      </Standing>
+      </Person>
     }
   </svg>
 }
@@ -40,19 +41,40 @@ view Standing(at: Point, children: view(), ...g) {
   <g class="standing" style.transform="translate({at.x}px, {at.y}px)" ...>children()</g>
 }
 
+// A new key starts the hop again each time that he changes rooms.
+view Person(room: Room, id: HtmlName, children: view()) {
+  <Standing at={footing_of(game.plan, room)} id={id} on.click={choose(room)}>
+    <g class="hop" key={room}>children()</g>
+  </Standing>
+}
+
+// A click on an usher selects him, and one on any other word sends somebody there.
+fn choose(room: Room) {
+  match Usher.all.first_where(usher => game.shown.room_of(usher) == room) {
+    some(usher) => game.select(usher)
+    none => _ = game.send_to(game.plan.words[room])
+  }
+}
+
 view Plaque(room: Room) {
   word = game.plan.words.get(room) else return
   center = center_of(game.plan, room)
+  occupant = Usher.all.first_where(usher => game.shown.room_of(usher) == room)
+  arrival = game.move_for(room)?.usher
 
   <g
     class="room"
     class.speaker={room == game.shown.speaker}
-    class.pike={room == game.shown.pike}
-    class.mace={room == game.shown.mace}
-    class.manned={room == game.shown.pike or room == game.shown.mace}
+    class.manned={occupant is not none}
+    class.reachable={arrival is not none}
+    class.pike={occupant == :pike or arrival == :pike}
+    class.mace={occupant == :mace or arrival == :mace}
     data-word={word}
     transform="translate({center.x} {center.y})"
+    on.click={choose(room)}
   >
+    // This is larger than the plaque, to suit a finger.
+    <rect class="target" x="-50" y="-36" width="100" height="72"/>
     <rect class="plaque" x="-35" y="-17" width="70" height="34" rx="9"/>
     <text y="8">{word}</text>
   </g>

@@ -20,3 +20,6 @@
 }
 
 .floor { flex: 1; min-height: 0; padding: 0.5rem 1rem; }
+
+.caption { min-height: 2.25rem; margin: 0; padding: 0 1rem 0.5rem; text-align: center; }
+.caption strong { color: var(--carpet); }

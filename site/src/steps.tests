@@ -1,0 +1,21 @@
+// Steps and readings that the page tests share.
+import test_tabs { BrowserTab, css, wait }
+
+pub fn click_word(tab: BrowserTab, word: Str) { tab.click(css(".room[data-word={word}]")) }
+
+// Clicks each word on the map, and waits for the speaker's reply.
+pub fn play(tab: BrowserTab, words: Str) {
+  for word in words.words() {
+    click_word(tab, word)
+    wait(600ms)
+  }
+}
+
+pub fn words_of(tab: BrowserTab, rooms: Str) -> Text { tab.texts(css("{rooms} text")).join(" ") }
+
+// Pike's word, Mace's and the speaker's, as the map shows them.
+pub fn standing(tab: BrowserTab) -> Text {
+  "{words_of(tab, ".manned.pike")} {words_of(tab, ".manned.mace")} {words_of(tab, ".room.speaker")}"
+}
+
+pub fn text_of(tab: BrowserTab, selector: Str) -> Text { tab.texts(css(selector)).join(" | ") }

@@ -1,0 +1,41 @@
+// The panel beside the map: the terms of the chase, and the controls.
+import icons { Icon }
+import /site/src/game
+
+pub view Panel() {
+  <aside>
+    <Terms/>
+    <div class="tools">
+      <button disabled={game.chase.turns.is_empty()} on.click={game.undo()}>
+        <Icon name={icons.undo_2}/>"Undo"
+      </button>
+      <button disabled={game.chase.turns.is_empty()} on.click={game.start_over()}>
+        <Icon name={icons.rotate_ccw}/>"Start over"
+      </button>
+    </div>
+  </aside>
+}
+
+view Terms() {
+  <section class="terms">
+    <p class="place">"The {game.sitting.setup.place.title}"</p>
+    <h2>{game.sitting.title}</h2>
+    <p class="promise">
+      "Catch him within " <strong>{game.chase.limit.with_noun("turn", "turns")}</strong>
+      ". It can be done in {game.chase.par()}."
+    </p>
+    <div class="clock">
+      <div class="pips" aria-hidden="true">
+        for at in 0..game.chase.limit {
+          mover = game.chase.turns.get(at)?.move.usher
+          <span
+            class.pike={mover == :pike}
+            class.mace={mover == :mace}
+            class.spare={at >= game.chase.par()}
+          ></span>
+        }
+      </div>
+      <span class="turns-left">"{game.chase.turns_left().with_noun("turn", "turns")} left"</span>
+    </div>
+  </section>
+}
