@@ -61,3 +61,29 @@ test "Undo takes back one turn, even halfway through it, and Start over takes ba
   tab.click("Start over")
   expect standing(tab) == "PIN BIG BAN" and text_of(tab, ".turns-left") == "4 turns left"
 }
+
+test "the map marks his exits, and they shrink as the ushers close in" {
+  tab = open_tab("/")
+  expect words_of(tab, ".open") == "TAN" and words_of(tab, ".shut") == "BAG BIN PAN"
+  expect text_of(tab, ".exit-count") == "1 of 4 exits open"
+  expect tab.count(css(".signs .is-open")) == 1 and tab.count(css(".signs .exit-sign")) == 4
+  expect tab.count(css("#speaker .wary")) == 1
+  click_word(tab, "PAN")
+  expect words_of(tab, ".open") == "" and words_of(tab, ".shut") == "BAG BIN TAN PAN"
+  expect text_of(tab, ".exit-count") == "0 of 4 exits open"
+  expect tab.count(css("#speaker .frantic")) == 1
+
+  // He's cornered, so he stays where he is, and Pike can land on him.
+  wait(600ms)
+  expect standing(tab) == "PAN BIG BAN" and words_of(tab, ".speaker.reachable.pike") == "BAN"
+}
+
+test "pointing at a move shows the exits that it would leave, and makes no move" {
+  tab = open_tab("/")
+  tab.hover(css("[data-word=PIG]"))
+  expect words_of(tab, ".open") == "TAN PAN"
+  expect text_of(tab, ".exit-count") == "2 of 4 exits left"
+  expect tab.count(css(".ghost-usher .pike")) == 1 and standing(tab) == "PIN BIG BAN"
+  tab.hover(css("h1"))
+  expect words_of(tab, ".open") == "TAN" and tab.count(css(".ghost-usher")) == 0
+}

@@ -1,8 +1,10 @@
 // The chase that's being played. The views read these vars, and change them by the functions here.
 import ./order_paper { listings }
 import ./orders { move_to, read_order }
+import ./patter { mood_with }
 import ./plan { Plan }
 import ./rules/chase { Chase }
+import ./rules/exits { open_exits }
 import ./rules/floor { Room }
 import ./rules/position { Move, Usher }
 import ./setup { Setup, solve_place }
@@ -21,6 +23,9 @@ pub var scene = Scene.still
 // The usher who goes, if both can reach the word that's chosen.
 pub var selected = Usher.pike
 
+// The move that the pointer or the focus is resting on.
+pub var pointed: Move? = none
+
 // Why the last order was refused.
 pub var objection: Text? = none
 
@@ -34,6 +39,22 @@ pub live shown = match @chase.turns.last() {
   else => @chase.position()
 }
 
+// While a move is pointed at, the map shows the exits that it would leave him.
+pub live previewed = if @can_move { @pointed } else { none }
+live supposed = if @previewed is some(move) { @shown.after(move) } else { @shown }
+
+// The words next to the speaker's, and those of them that are safe for him.
+pub live exits: List<Room> = @chase.floor().neighbors(@shown.speaker)
+
+pub live safe_exits = if @supposed.is_caught() {
+  List<Room>()
+} else {
+  open_exits(@chase.floor(), @supposed)
+}
+
+pub live mood =
+  mood_with(if @shown.is_caught() { 0 } else { open_exits(@chase.floor(), @shown).size })
+
 fn first_sitting() -> Sitting {
   setup = listings[0].setup
   offered = setup.chase(solve_place(setup.place)) else panic("every listed chase can be won")
@@ -46,8 +67,11 @@ pub fn move_for(room: Room) -> Move? {
   move_to(@chase.floor(), @chase.position(), @selected, room)
 }
 
+pub fn point_at(move: Move?) { @pointed = move }
+
 pub fn select(usher: Usher) {
   @selected = usher
+  @pointed = none
   @objection = none
 }
 
@@ -81,6 +105,7 @@ action act_out_turn() {
 pub fn rewind(kept: Size) {
   act_out_turn.stop()
   @scene = :still
+  @pointed = none
   @objection = none
   @sitting.chase.rewind(kept)
 }

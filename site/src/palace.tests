@@ -19,7 +19,8 @@ fn spots_along(plan: Plan, corridor: Corridor) -> List<Spot> {
     :last => (1, 1)
   }
 
-  var spot = plan.spots[corridor.rooms[0]], spots = [spot].map(it => it)
+  var spot = plan.spots[corridor.rooms[0]]
+  var spots: List<Spot> = [spot]
   while spot != plan.spots[corridor.rooms[corridor.rooms.size - 1]] {
     expect spots.size < 10
     spot = Spot { column: spot.column + across, row: spot.row + down }

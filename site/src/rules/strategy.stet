@@ -27,10 +27,16 @@ pub fn best_reply(solution: Solution, position: Position) -> Room {
   // He never gives himself up by walking into an usher.
   claim not position.with_speaker(result).is_caught()
 
+  // He only ever leaves by an open exit.
+  claim result == position.speaker
+    or not can_catch(solution.floor.words, position.with_speaker(result), 1)
+
   exits = solution.floor.neighbors(position.speaker)
   var best = position.speaker
   for at, room in exits {
     invariant is_reply(solution.floor.words, position, best)
+    invariant best == position.speaker
+      or not can_catch(solution.floor.words, position.with_speaker(best), 1)
     invariant every turns: Int {
       if can_catch(solution.floor.words, position.with_speaker(best), turns) {
         can_catch(solution.floor.words, position, turns) and every tried in exits[..at] {
@@ -54,6 +60,9 @@ fn is_safer(solution: Solution, there: Position, here: Position) -> Bool {
 
   (delay_there, delay_here) = (solution.delay(there), solution.delay(here))
   if delay_there != delay_here { return is_shorter(delay_here, delay_there) }
+
+  // When he's cornered, he stands his ground.
+  if is_within(delay_here, 1) { return false }
   open_exits(solution.floor, there).size > open_exits(solution.floor, here).size
 }
 

@@ -28,3 +28,10 @@ g { stroke-linecap: round; stroke-linejoin: round; }
 .frantic { animation: tremble 0.16s linear 12 alternate; }
 
 @keyframes tremble { from { translate: -0.7px 0; } to { translate: 0.7px 0; } }
+
+.exit-sign { animation: stamp 0.25s ease-out; }
+.disc { fill: var(--carpet); stroke: #fff; stroke-width: 1.5; }
+.is-open .disc { fill: #11a05c; }
+.arrow { fill: none; stroke: #fff; stroke-width: 2.2; }
+
+@keyframes stamp { from { scale: 1.7; opacity: 0; } }

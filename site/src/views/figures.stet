@@ -1,7 +1,6 @@
 // The people and the Chair. Each is drawn standing on the origin, and is about 60 units tall.
+import /site/src/patter { Mood }
 import /site/src/rules/position { Usher }
-
-pub type Mood = smug | wary | frantic | resigned
 
 pub view SpeakerFigure(mood: Mood) {
   <g class="speaker-figure {mood.name}">
@@ -111,5 +110,19 @@ pub view Chair() {
     <rect class="leather" x="-21" y="-25" width="42" height="10" rx="4"/>
     for x in [-22, 22] { <circle class="gold" cx={x} cy="-75" r="3.5"/> }
     <circle class="gold" cx="0" cy="-90" r="4"/>
+  </g>
+}
+
+// An arrow for an exit that's open, and an eye for one that's watched. This one is centered on
+// the origin.
+pub view ExitSign(is_open: Bool) {
+  <g class="exit-sign" class.is-open={is_open}>
+    <circle class="disc" r="10"/>
+    if is_open {
+      <path class="arrow" d="M-5 0 H5 M1 -4 L5 0 L1 4"/>
+    } else {
+      <path fill="white" d="M-7.5 0 Q0 -9 7.5 0 Q0 9 -7.5 0Z"/>
+      <circle class="pupil" r="2.7"/>
+    }
   </g>
 }

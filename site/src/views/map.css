@@ -26,13 +26,18 @@ svg { display: block; width: 100%; height: 100%; overflow: visible; user-select:
 .room.reachable, .room.manned, .standing[id] { cursor: pointer; }
 .room.reachable .plaque { fill: var(--usher-pale); stroke: var(--usher); stroke-width: 2.5; }
 .room.reachable text { fill: var(--ink); }
+.room.open .plaque { fill: var(--exit); stroke: #075530; filter: drop-shadow(0 0 7px #22d07c); }
+.room.open text { fill: #fff; }
 .room.speaker .plaque { fill: var(--ink); stroke: #d8a93c; }
 .room.speaker text { fill: var(--brass); }
+.room.speaker.reachable .plaque { stroke: var(--usher-bright); animation: beckon 0.7s infinite alternate; }
 .room.manned .plaque { fill: var(--usher); stroke: var(--usher); }
 .room.manned text { fill: #fff; }
 
 .standing { transition: transform 0.45s ease-in-out; }
 .hop { animation: hop 0.45s ease-in-out; }
+.ghost-usher { opacity: 0.5; pointer-events: none; }
 .spotlight { fill: var(--usher-bright); opacity: 0.5; filter: blur(3px); pointer-events: none; }
 
+@keyframes beckon { to { stroke-width: 9; } }
 @keyframes hop { 25%, 75% { translate: 0 -7px; } 50% { translate: 0 0; } }

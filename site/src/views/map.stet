@@ -2,7 +2,7 @@
 import /site/src/game
 import /site/src/rules/floor { Room }
 import /site/src/rules/position { Usher }
-import ./figures { Chair, SpeakerFigure, UsherFigure }
+import ./figures { Chair, ExitSign, SpeakerFigure, UsherFigure }
 import ./geometry { Point, center_of, chair_footing, footing_of, map_height, map_width }
 
 pub view PalaceMap() {
@@ -20,7 +20,7 @@ pub view PalaceMap() {
     }
     for room in 0..game.plan.words.size { <Plaque room={room}/> }
     <Standing at={chair_footing}><Chair/></Standing>
-    <Person room={game.shown.speaker} id="speaker"><SpeakerFigure mood={:smug}/></Person>
+    <Person room={game.shown.speaker} id="speaker"><SpeakerFigure mood={game.mood}/></Person>
     for usher in Usher.all {
       <Person room={game.shown.room_of(usher)} id="usher-{usher.name}">
         if game.selected == usher and game.chase.outcome() == :undecided {
@@ -28,6 +28,11 @@ pub view PalaceMap() {
         }
         <UsherFigure usher={usher}/>
       </Person>
+    }
+    if game.previewed is some(move) {
+      <Standing at={footing_of(game.plan, move.to)} class="ghost-usher" key={move}>
+        <UsherFigure usher={move.usher}/>
+      </Standing>
     }
   </svg>
 }
@@ -61,6 +66,8 @@ view Plaque(room: Room) {
   center = center_of(game.plan, room)
   occupant = Usher.all.first_where(usher => game.shown.room_of(usher) == room)
   arrival = game.move_for(room)?.usher
+  is_open = game.safe_exits.has(room)
+  is_shut = game.exits.has(room) and not is_open
 
   <g
     class="room"
@@ -69,13 +76,20 @@ view Plaque(room: Room) {
     class.reachable={arrival is not none}
     class.pike={occupant == :pike or arrival == :pike}
     class.mace={occupant == :mace or arrival == :mace}
+    class.open={is_open}
+    class.shut={is_shut}
     data-word={word}
     transform="translate({center.x} {center.y})"
     on.click={choose(room)}
+    on.pointermove={game.point_at(game.move_for(room))}
+    on.pointerleave={game.point_at(none)}
   >
     // This is larger than the plaque, to suit a finger.
     <rect class="target" x="-50" y="-36" width="100" height="72"/>
     <rect class="plaque" x="-35" y="-17" width="70" height="34" rx="9"/>
     <text y="8">{word}</text>
+    if is_open or is_shut {
+      <g transform="translate(-34 15)"><ExitSign is_open={is_open} key={is_open}/></g>
+    }
   </g>
 }

@@ -21,5 +21,17 @@
 
 .floor { flex: 1; min-height: 0; padding: 0.5rem 1rem; }
 
-.caption { min-height: 2.25rem; margin: 0; padding: 0 1rem 0.5rem; text-align: center; }
-.caption strong { color: var(--carpet); }
+.top { display: flex; align-items: center; justify-content: space-between; gap: 1rem; padding: 0.7rem 1.1rem 0; }
+q { font: italic 1.2rem/1.25 var(--font-heading); }
+
+.exits { display: flex; flex: none; align-items: center; gap: 0.5rem; margin: 0; font-weight: 700; }
+.exit-count { min-width: 8.2em; text-align: right; font-variant-numeric: tabular-nums; }
+.signs { display: flex; gap: 2px; }
+.sign { width: 1.3rem; height: 1.3rem; }
+
+.caption { display: grid; place-content: center; min-height: 2.4rem; padding: 0 0.75rem 0.4rem; text-align: center; }
+.caption p { margin: 0; font-weight: 600; color: #8f1c2d; }
+
+.legend { display: flex; flex-wrap: wrap; justify-content: center; gap: 0.1rem 1.5rem; margin: 0; padding: 0; font-size: 0.9rem; }
+.legend li { display: flex; align-items: center; gap: 0.35rem; margin: 0; }
+.swatch { width: 1.2rem; height: 0.95rem; border: 2px solid var(--usher); border-radius: 4px; background: var(--usher-pale); }

@@ -1,12 +1,49 @@
 // The lit part of the page, which holds the map.
 import /site/src/game
+import /site/src/patter { remark }
+import ./figures { ExitSign }
 import ./map { PalaceMap }
 
 pub view Stage() {
   <section class="stage in-{game.sitting.setup.place.name}" aria-label="The map">
+    <div class="top">
+      <q>{remark(game.mood, game.chase.start.speaker + game.chase.turns.size)}</q>
+      <ExitCount/>
+    </div>
     <div class="floor"><PalaceMap key={game.sitting.setup.code()}/></div>
-    <p class="caption" role="alert">
-      if game.objection is some(reason) { <strong>{reason}</strong> }
-    </p>
+    <div class="caption">
+      <p role="alert">
+        if game.objection is some(reason) { {reason} }
+      </p>
+      if game.objection is none { <Legend/> }
+    </div>
   </section>
+}
+
+view ExitCount() {
+  (open, all) = (game.safe_exits.size, game.exits.size)
+
+  <p class="exits">
+    <span class="signs">
+      for at in 0..all { <Sign is_open={at < open}/> }
+    </span>
+    <span class="exit-count">
+      "{open} of {all.with_noun("exit", "exits")} "
+      if game.previewed is none { "open" } else { "left" }
+    </span>
+  </p>
+}
+
+view Legend() {
+  <ul class="legend">
+    <li><span class="swatch pike"></span><span class="swatch mace"></span>"Send an usher here"</li>
+    <li><Sign is_open={true}/>"Open exit"</li>
+    <li><Sign is_open={false}/>"Watched exit"</li>
+  </ul>
+}
+
+view Sign(is_open: Bool) {
+  <svg class="sign" viewBox="-11 -11 22 22" aria-hidden="true">
+    <ExitSign is_open={is_open} key={is_open}/>
+  </svg>
 }
