@@ -15,6 +15,11 @@
   --border: #2f5a4c;
   --foreground: #f6efdd;
   --muted-foreground: #b4c8bb;
+  --secondary: #28513f;
+  --secondary-foreground: #f6efdd;
+  --muted: #1d4438;
+  --accent: #33644f;
+  --input: #6f9484;
   --primary: #e9c46a;
   --primary-foreground: #261d05;
   --primary-text: #e9c46a;

@@ -1,4 +1,4 @@
-import test_tabs { css, open_tab, wait }
+import test_tabs { BrowserTab, css, open_tab, wait }
 import ./steps { click_word, play, standing, text_of, words_of }
 
 with test_tabs
@@ -86,4 +86,45 @@ test "pointing at a move shows the exits that it would leave, and makes no move"
   expect tab.count(css(".ghost-usher .pike")) == 1 and standing(tab) == "PIN BIG BAN"
   tab.hover(css("h1"))
   expect words_of(tab, ".open") == "TAN" and tab.count(css(".ghost-usher")) == 0
+}
+
+test "each usher's card offers just the letters that make a listed word" {
+  tab = open_tab("/")
+  expect text_of(tab, ".usher.pike .letter") == "P | I | N"
+  expect text_of(tab, ".usher.pike .wheel:nth-child(1) .choice") == "B"
+  expect text_of(tab, ".usher.pike .wheel:nth-child(2) .choice") == "E | A"
+  expect text_of(tab, ".usher.pike .wheel:nth-child(3) .choice") == "G"
+
+  // Pike is selected and could go there too, but this is Mace's letter.
+  tab.click("Mace to BIN")
+  wait(600ms)
+  expect standing(tab) == "PIN BIN BAG"
+  expect text_of(tab, ".usher.pike .choice") == "E | A | G"
+}
+
+fn send(tab: BrowserTab, word: Str) {
+  tab.type("Type a word", word)
+  tab.press("enter")
+}
+
+test "a typed word moves an usher, and each kind of mistake is explained" {
+  tab = open_tab("/")
+  for (word, reason) in [
+    ("pi", "That isn't a three-letter word."),
+    ("pint", "That isn't a three-letter word."),
+    ("pit", "PIT isn't on this map."),
+    ("big", "Mace is already on BIG."),
+    ("ban", "BAN is more than one letter from PIN and from BIG."),
+  ] {
+    send(tab, word)
+    expect text_of(tab, ".caption p") == reason and standing(tab) == "PIN BIG BAN"
+  }
+
+  send(tab, " Pen ")
+  expect standing(tab) == "PEN BIG BAN" and tab.value("Type a word") == ""
+
+  // A word that's sent before he has replied stays in the field.
+  send(tab, "beg")
+  wait(600ms)
+  expect standing(tab) == "PEN BIG TAN" and tab.value("Type a word") == "beg"
 }

@@ -75,16 +75,14 @@ pub fn select(usher: Usher) {
   @objection = none
 }
 
-// Sends an usher to a word, and returns whether one went.
-pub fn send_to(word: Str) -> Bool {
-  if not @can_move { return false }
+pub fn send_to(word: Str) {
+  if not @can_move { return }
   move = read_order(@chase.floor(), @chase.position(), @selected, word) catch refusal {
     @objection = refusal.explain(@chase.floor(), @chase.position(), word)
-    return false
+    return
   }
 
   play(move)
-  true
 }
 
 pub fn play(move: Move) {

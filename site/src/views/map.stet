@@ -57,7 +57,7 @@ view Person(room: Room, id: HtmlName, children: view()) {
 fn choose(room: Room) {
   match Usher.all.first_where(usher => game.shown.room_of(usher) == room) {
     some(usher) => game.select(usher)
-    none => _ = game.send_to(game.plan.words[room])
+    none => game.send_to(game.plan.words[room])
   }
 }
 

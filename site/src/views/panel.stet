@@ -1,10 +1,13 @@
 // The panel beside the map: the terms of the chase, and the controls.
 import icons { Icon }
 import /site/src/game
+import ./ushers { UsherCards, WordField }
 
 pub view Panel() {
   <aside>
     <Terms/>
+    <UsherCards/>
+    <WordField/>
     <div class="tools">
       <button disabled={game.chase.turns.is_empty()} on.click={game.undo()}>
         <Icon name={icons.undo_2}/>"Undo"
