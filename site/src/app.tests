@@ -128,3 +128,39 @@ test "a typed word moves an usher, and each kind of mistake is explained" {
   wait(600ms)
   expect standing(tab) == "PEN BIG TAN" and tab.value("Type a word") == "beg"
 }
+
+test "Hansard records each turn, and holds back a reply until it's made" {
+  tab = open_tab("/")
+  expect tab.count(css(".duties")) == 1 and tab.count(css(".record li")) == 0
+  click_word(tab, "PEN")
+  expect text_of(tab, ".order") == "Pike to PEN" and text_of(tab, ".reply") == ""
+  wait(600ms)
+  play(tab, "BEG")
+  expect text_of(tab, ".order") == "Pike to PEN | Mace to BEG"
+  expect text_of(tab, ".reply") == "He flees to TAN | He stays put"
+  expect text_of(tab, ".changed") == "E | T | E"
+  expect text_of(tab, ".open-exits") == "2 exits | 2 exits"
+  expect tab.count(css(".duties")) == 0 and tab.count(css(".slip")) == 0
+}
+
+test "a hint names the best move, and rings it on the map" {
+  tab = open_tab("/")
+  tab.click("Mace")
+  tab.click("Hint")
+  expect tab.is_visible("The Clerk whispers: send Pike to PAN.")
+  expect tab.count(css(".hint-ring")) == 1 and tab.count(css("[data-word=PAN] .hint-ring")) == 1
+  expect tab.attribute("Pike", "aria-pressed") == "true"
+  play(tab, "PAN")
+  expect tab.count(css(".hint-ring")) == 0
+}
+
+test "when it's too late for a hint, the page offers the last turn that could still win" {
+  tab = open_tab("/")
+
+  // After PEN he needs three more turns, which is just enough. BEG then wastes one.
+  play(tab, "PEN BEG")
+  tab.click("Hint")
+  expect tab.is_visible("He can't be caught in time from here.")
+  tab.click("Go back to turn 2")
+  expect standing(tab) == "PEN BIG TAN" and text_of(tab, ".turns-left") == "3 turns left"
+}

@@ -12,10 +12,13 @@ import ./setup { Setup, solve_place }
 // How long the speaker waits to reply, so that the two halves of a turn can be told apart.
 const reply_time = 550ms
 
-pub data Sitting { title: Text, setup: Setup, plan: Plan, chase: Chase }
+pub data Sitting { title: Text, setup: Setup, plan: Plan, chase: Chase, has_had_hint: Bool = false }
 
 // A turn is decided all at once, and then acted out. This is how far the acting has got.
 pub type Scene = still | replying
+
+// What the page has to say about the last order, or the last request for a hint.
+pub type Notice = refused(reason: Text) | hint(Move) | too_late
 
 pub var sitting = first_sitting()
 pub var scene = Scene.still
@@ -26,8 +29,7 @@ pub var selected = Usher.pike
 // The move that the pointer or the focus is resting on.
 pub var pointed: Move? = none
 
-// Why the last order was refused.
-pub var objection: Text? = none
+pub var notice: Notice? = none
 
 pub live plan = @sitting.plan
 pub live chase = @sitting.chase
@@ -72,13 +74,13 @@ pub fn point_at(move: Move?) { @pointed = move }
 pub fn select(usher: Usher) {
   @selected = usher
   @pointed = none
-  @objection = none
+  @notice = none
 }
 
 pub fn send_to(word: Str) {
   if not @can_move { return }
   move = read_order(@chase.floor(), @chase.position(), @selected, word) catch refusal {
-    @objection = refusal.explain(@chase.floor(), @chase.position(), word)
+    @notice = Notice.refused(refusal.explain(@chase.floor(), @chase.position(), word))
     return
   }
 
@@ -99,12 +101,25 @@ action act_out_turn() {
   @scene = :still
 }
 
+pub fn ask_for_hint() {
+  if not @can_move { return }
+  @sitting.has_had_hint = true
+  match @chase.hint() {
+    some(move) => {
+      // With the right usher selected, a click on the word makes this very move.
+      select(move.usher)
+      @notice = Notice.hint(move)
+    }
+    none => @notice = Notice.too_late
+  }
+}
+
 // Takes back every turn but the first `kept`.
-pub fn rewind(kept: Size) {
+fn rewind(kept: Size) {
   act_out_turn.stop()
   @scene = :still
   @pointed = none
-  @objection = none
+  @notice = none
   @sitting.chase.rewind(kept)
 }
 
@@ -112,4 +127,9 @@ pub fn undo() {
   if not @chase.turns.is_empty() { rewind(@chase.turns.size - 1) }
 }
 
-pub fn start_over() { rewind(0) }
+pub fn go_back_to_last_chance() { rewind(@chase.last_chance()) }
+
+pub fn start_over() {
+  rewind(0)
+  @sitting.has_had_hint = false
+}

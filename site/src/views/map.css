@@ -36,6 +36,7 @@ svg { display: block; width: 100%; height: 100%; overflow: visible; user-select:
 
 .standing { transition: transform 0.45s ease-in-out; }
 .hop { animation: hop 0.45s ease-in-out; }
+.hint-ring { fill: #ffe28a; stroke: #c8920a; stroke-width: 3; animation: beckon 0.7s infinite alternate; }
 .ghost-usher { opacity: 0.5; pointer-events: none; }
 .spotlight { fill: var(--usher-bright); opacity: 0.5; filter: blur(3px); pointer-events: none; }
 

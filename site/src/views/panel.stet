@@ -1,6 +1,7 @@
 // The panel beside the map: the terms of the chase, and the controls.
 import icons { Icon }
 import /site/src/game
+import ./hansard { Hansard }
 import ./ushers { UsherCards, WordField }
 
 pub view Panel() {
@@ -12,10 +13,17 @@ pub view Panel() {
       <button disabled={game.chase.turns.is_empty()} on.click={game.undo()}>
         <Icon name={icons.undo_2}/>"Undo"
       </button>
-      <button disabled={game.chase.turns.is_empty()} on.click={game.start_over()}>
+      <button
+        disabled={game.chase.turns.is_empty() and not game.sitting.has_had_hint}
+        on.click={game.start_over()}
+      >
         <Icon name={icons.rotate_ccw}/>"Start over"
       </button>
+      <button disabled={game.chase.outcome() != :undecided} on.click={game.ask_for_hint()}>
+        <Icon name={icons.lightbulb}/>"Hint"
+      </button>
     </div>
+    <Hansard/>
   </aside>
 }
 

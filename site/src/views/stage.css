@@ -30,7 +30,9 @@ q { font: italic 1.2rem/1.25 var(--font-heading); }
 .sign { width: 1.3rem; height: 1.3rem; }
 
 .caption { display: grid; place-content: center; min-height: 2.4rem; padding: 0 0.75rem 0.4rem; text-align: center; }
-.caption p { margin: 0; font-weight: 600; color: #8f1c2d; }
+.caption p { margin: 0; font-weight: 600; }
+.caption button { margin-left: 0.75rem; }
+.refusal { color: #8f1c2d; }
 
 .legend { display: flex; flex-wrap: wrap; justify-content: center; gap: 0.1rem 1.5rem; margin: 0; padding: 0; font-size: 0.9rem; }
 .legend li { display: flex; align-items: center; gap: 0.35rem; margin: 0; }

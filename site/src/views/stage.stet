@@ -12,10 +12,10 @@ pub view Stage() {
     </div>
     <div class="floor"><PalaceMap key={game.sitting.setup.code()}/></div>
     <div class="caption">
-      <p role="alert">
-        if game.objection is some(reason) { {reason} }
+      <p role="status">
+        if game.notice is some(notice) { <NoticeText notice={notice}/> }
       </p>
-      if game.objection is none { <Legend/> }
+      if game.notice is none { <Legend/> }
     </div>
   </section>
 }
@@ -32,6 +32,19 @@ view ExitCount() {
       if game.previewed is none { "open" } else { "left" }
     </span>
   </p>
+}
+
+view NoticeText(notice: game.Notice) {
+  match notice {
+    :refused(reason) => <span class="refusal">{reason}</span>
+    :hint(move) => "The Clerk whispers: send {move.usher.title} to {game.plan.words[move.to]}."
+    :too_late => {
+      <span class="refusal">"He can't be caught in time from here."</span>
+      <button class="small primary" on.click={game.go_back_to_last_chance()}>
+        "Go back to turn {game.chase.last_chance() + 1}"
+      </button>
+    }
+  }
 }
 
 view Legend() {

@@ -1,0 +1,27 @@
+.hansard {
+  display: flex;
+  flex: 1;
+  flex-direction: column;
+  min-height: 8rem;
+  padding: 0.6rem 0.8rem;
+  color: var(--ink);
+  border-radius: 6px;
+  background: #f6efdd;
+  font-family: var(--font-heading);
+}
+
+h3 { margin: 0 0 0.35rem; padding-bottom: 0.3rem; border-bottom: 3px double #8d8064; font-size: 0.85rem; letter-spacing: 0.2em; text-align: center; text-transform: uppercase; }
+
+.duties { margin: 0.25rem 0 0; font-size: 1.05rem; line-height: 1.45; }
+.record { min-height: 0; overflow-y: auto; color-scheme: light; }
+
+ol { margin: 0; padding: 0; counter-reset: turn; }
+li { display: grid; grid-template-columns: 1.4rem 6.3rem 1fr auto; align-items: baseline; margin: 0; padding: 0.2rem 0; font-size: 0.95rem; counter-increment: turn; }
+li + li { border-top: 1px solid #ddd2b6; }
+li::before { content: counter(turn) "."; color: #6d6350; }
+
+.order { color: color-mix(in srgb, var(--usher) 85%, black); }
+.word { font: 700 0.9rem var(--font-word); }
+.changed { text-decoration: underline 2px; text-underline-offset: 2px; }
+.open-exits { font-size: 0.85rem; color: #0a6238; }
+.slip { grid-column: 2 / -1; font-size: 0.85rem; font-style: italic; color: var(--carpet); }
