@@ -164,3 +164,63 @@ test "when it's too late for a hint, the page offers the last turn that could st
   tab.click("Go back to turn 2")
   expect standing(tab) == "PEN BIG TAN" and text_of(tab, ".turns-left") == "3 turns left"
 }
+
+test "an usher lands on him and hauls him to the Chair, and a perfect chase earns three stars" {
+  tab = open_tab("/")
+  play(tab, "PAN")
+  tab.click(css("#speaker"))
+  expect tab.count(css("#speaker.in-seizing")) == 1
+    and text_of(tab, ".reply") == "He stays put | Caught!"
+  wait(1.2s)
+  expect tab.count(css("#speaker.in-hauling")) == 1 and not tab.is_visible("Dragged to the Chair!")
+  wait(2s)
+  expect tab.is_visible("Dragged to the Chair!")
+    and tab.is_visible("You caught him on BAN in 2 turns.")
+  expect text_of(tab, ".earned .honor") == "Caught in time | In the fewest turns | Without a hint"
+  expect tab.count(css(".slip")) == 0 and tab.is_disabled("Hint")
+}
+
+test "a slower chase loses a star, and Hansard shows the slip" {
+  tab = open_tab("/")
+
+  // He's cornered after PAN, but Pike runs past him before landing on him.
+  play(tab, "PAN TAN BAN")
+  wait(3s)
+  expect tab.is_visible("You caught him on BAN in 3 turns.")
+  expect text_of(tab, ".earned .honor") == "Caught in time | Without a hint"
+  expect text_of(tab, "li:has(.slip) .order") == "Pike to TAN"
+}
+
+test "a hint costs a star, which Undo doesn't give back and Start over does" {
+  tab = open_tab("/")
+  play(tab, "PAN")
+  tab.click("Hint")
+  tab.click("Undo")
+  play(tab, "PAN BAN")
+  wait(3s)
+  expect text_of(tab, ".earned .honor") == "Caught in time | In the fewest turns"
+  tab.click("Start over")
+  play(tab, "PAN BAN")
+  wait(3s)
+  expect tab.count(css(".earned")) == 3
+}
+
+test "Undo in the middle of the hauling lets him go again" {
+  tab = open_tab("/")
+  play(tab, "PAN BAN")
+  wait(1s)
+  tab.click("Undo")
+  wait(5s)
+  expect standing(tab) == "PAN BIG BAN" and tab.count(css("#speaker.in-waiting")) == 1
+  expect not tab.is_visible("Dragged to the Chair!")
+}
+
+test "when the turns run out he gets away, and nobody can move until some are taken back" {
+  tab = open_tab("/")
+  play(tab, "PEN BEG BIG BEG")
+  expect tab.is_visible("He got away!") and text_of(tab, ".turns-left") == "0 turns left"
+  play(tab, "PAN")
+  expect tab.count(css(".record li")) == 4 and tab.count(css(".reachable")) == 0
+  tab.click("Go back to turn 2")
+  expect standing(tab) == "PEN BIG TAN" and not tab.is_visible("He got away!")
+}

@@ -1,9 +1,9 @@
 // The chase that's being played. The views read these vars, and change them by the functions here.
 import ./order_paper { listings }
 import ./orders { move_to, read_order }
-import ./patter { mood_with }
+import ./patter { Mood, mood_with }
 import ./plan { Plan }
-import ./rules/chase { Chase }
+import ./rules/chase { Chase, Outcome }
 import ./rules/exits { open_exits }
 import ./rules/floor { Room }
 import ./rules/position { Move, Usher }
@@ -11,17 +11,18 @@ import ./setup { Setup, solve_place }
 
 // How long the speaker waits to reply, so that the two halves of a turn can be told apart.
 const reply_time = 550ms
-
+const struggle_time = 1s
+const hauling_time = 1.7s
 pub data Sitting { title: Text, setup: Setup, plan: Plan, chase: Chase, has_had_hint: Bool = false }
 
 // A turn is decided all at once, and then acted out. This is how far the acting has got.
-pub type Scene = still | replying
+pub type Scene = waiting | replying | seizing | hauling | seated | fled
 
 // What the page has to say about the last order, or the last request for a hint.
 pub type Notice = refused(reason: Text) | hint(Move) | too_late
 
 pub var sitting = first_sitting()
-pub var scene = Scene.still
+pub var scene = Scene.waiting
 
 // The usher who goes, if both can reach the word that's chosen.
 pub var selected = Usher.pike
@@ -33,7 +34,7 @@ pub var notice: Notice? = none
 
 pub live plan = @sitting.plan
 pub live chase = @sitting.chase
-pub live can_move = @scene == :still and @chase.outcome() == :undecided
+pub live can_move = @scene == :waiting
 
 // Where everyone is drawn. The speaker's reply is held back until its moment.
 pub live shown = match @chase.turns.last() {
@@ -54,8 +55,12 @@ pub live safe_exits = if @supposed.is_caught() {
   open_exits(@chase.floor(), @supposed)
 }
 
-pub live mood =
-  mood_with(if @shown.is_caught() { 0 } else { open_exits(@chase.floor(), @shown).size })
+pub live mood: Mood = match @scene {
+  :waiting | :replying => mood_with(open_exits(@chase.floor(), @shown).size)
+  :seizing | :hauling => :frantic
+  :seated => :resigned
+  :fled => :smug
+}
 
 fn first_sitting() -> Sitting {
   setup = listings[0].setup
@@ -93,12 +98,26 @@ pub fn play(move: Move) {
   act_out_turn()
 }
 
+table resting_scene(outcome: Outcome) -> Scene {
+  :undecided => :waiting
+  :caught    => :seated
+  :escaped   => :fled
+}
+
 action act_out_turn() {
   restart if running
 
-  @scene = :replying
-  await sleep(reply_time)
-  @scene = :still
+  if @chase.outcome() == :caught {
+    @scene = :seizing
+    await sleep(struggle_time)
+    @scene = :hauling
+    await sleep(hauling_time)
+  } else {
+    @scene = :replying
+    await sleep(reply_time)
+  }
+
+  @scene = resting_scene(@chase.outcome())
 }
 
 pub fn ask_for_hint() {
@@ -117,7 +136,7 @@ pub fn ask_for_hint() {
 // Takes back every turn but the first `kept`.
 fn rewind(kept: Size) {
   act_out_turn.stop()
-  @scene = :still
+  @scene = :waiting
   @pointed = none
   @notice = none
   @sitting.chase.rewind(kept)

@@ -13,7 +13,9 @@
 h3 { margin: 0 0 0.35rem; padding-bottom: 0.3rem; border-bottom: 3px double #8d8064; font-size: 0.85rem; letter-spacing: 0.2em; text-align: center; text-transform: uppercase; }
 
 .duties { margin: 0.25rem 0 0; font-size: 1.05rem; line-height: 1.45; }
-.record { min-height: 0; overflow-y: auto; color-scheme: light; }
+
+/* Reversing the column keeps it scrolled to the latest turn. */
+.record { display: flex; flex-direction: column-reverse; min-height: 0; overflow-y: auto; color-scheme: light; }
 
 ol { margin: 0; padding: 0; counter-reset: turn; }
 li { display: grid; grid-template-columns: 1.4rem 6.3rem 1fr auto; align-items: baseline; margin: 0; padding: 0.2rem 0; font-size: 0.95rem; counter-increment: turn; }

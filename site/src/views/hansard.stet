@@ -16,7 +16,7 @@ pub view Hansard() {
         ". He then changes a letter of his own, or stays put. Shut his exits, and land on his word."
       </p>
     }
-    <div class="record" role="log" follow={game.chase.turns.size}>
+    <div class="record" role="log">
       <ol>
         for at in 0..game.chase.turns.size { <Entry at={at}/> }
       </ol>

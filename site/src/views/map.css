@@ -1,5 +1,9 @@
 svg { display: block; width: 100%; height: 100%; overflow: visible; user-select: none; }
 
+.camera { transition: transform 0.8s ease-in-out; }
+.rooms { transition: opacity 0.6s; }
+.rooms.faded { opacity: 0; pointer-events: none; }
+
 .corridor line { transition: stroke 0.35s; }
 .corridor .border { stroke: var(--floor-shade); stroke-width: 15; }
 .corridor .pile { stroke: var(--floor-carpet); stroke-width: 10; }
@@ -23,7 +27,7 @@ svg { display: block; width: 100%; height: 100%; overflow: visible; user-select:
 }
 
 .target { fill: transparent; }
-.room.reachable, .room.manned, .standing[id] { cursor: pointer; }
+.room.reachable, .room.manned { cursor: pointer; }
 .room.reachable .plaque { fill: var(--usher-pale); stroke: var(--usher); stroke-width: 2.5; }
 .room.reachable text { fill: var(--ink); }
 .room.open .plaque { fill: var(--exit); stroke: #075530; filter: drop-shadow(0 0 7px #22d07c); }
@@ -34,11 +38,6 @@ svg { display: block; width: 100%; height: 100%; overflow: visible; user-select:
 .room.manned .plaque { fill: var(--usher); stroke: var(--usher); }
 .room.manned text { fill: #fff; }
 
-.standing { transition: transform 0.45s ease-in-out; }
-.hop { animation: hop 0.45s ease-in-out; }
 .hint-ring { fill: #ffe28a; stroke: #c8920a; stroke-width: 3; animation: beckon 0.7s infinite alternate; }
-.ghost-usher { opacity: 0.5; pointer-events: none; }
-.spotlight { fill: var(--usher-bright); opacity: 0.5; filter: blur(3px); pointer-events: none; }
 
 @keyframes beckon { to { stroke-width: 9; } }
-@keyframes hop { 25%, 75% { translate: 0 -7px; } 50% { translate: 0 0; } }

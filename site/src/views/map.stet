@@ -1,56 +1,39 @@
 // The map: corridors, then a plaque for each word, and then the people who stand on them.
 import /site/src/game
+import /site/src/plan { Corridor }
 import /site/src/rules/floor { Room }
 import /site/src/rules/position { Usher }
-import ./figures { Chair, ExitSign, SpeakerFigure, UsherFigure }
-import ./geometry { Point, center_of, chair_footing, footing_of, map_height, map_width }
+import ./cast { Cast }
+import ./figures { ExitSign }
+import ./geometry { Camera, center_of, close_up, map_height, map_width }
 
 pub view PalaceMap() {
+  camera = if game.scene == :seated { close_up(game.plan) } else { Camera {} }
+
   <svg
     viewBox="0 0 {map_width(game.plan)} {map_height(game.plan)}"
     role="img"
-    aria-label="A map of the {game.sitting.setup.place.title}"
+    aria-label="A map of the {game.sitting.setup.place.title}, with the Speaker on {game.plan.words[game.shown.speaker]}"
   >
-    for at, corridor in game.plan.corridors key at {
-      (first, last) = (corridor.rooms[0], corridor.rooms[corridor.rooms.size - 1])
-      <g class="corridor" class.near={corridor.rooms.has(game.shown.speaker)}>
-        <Line from={first} to={last} class="border"/>
-        <Line from={first} to={last} class="pile"/>
+    <g class="camera" style.transform="translate({camera.x}px, {camera.y}px) scale({camera.scale})">
+      <g class="rooms" class.faded={game.scene == :seated}>
+        for at, corridor in game.plan.corridors key at { <Carpet corridor={corridor}/> }
+        for room in 0..game.plan.words.size { <Plaque room={room}/> }
       </g>
-    }
-    for room in 0..game.plan.words.size { <Plaque room={room}/> }
-    <Standing at={chair_footing}><Chair/></Standing>
-    <Person room={game.shown.speaker} id="speaker"><SpeakerFigure mood={game.mood}/></Person>
-    for usher in Usher.all {
-      <Person room={game.shown.room_of(usher)} id="usher-{usher.name}">
-        if game.selected == usher and game.chase.outcome() == :undecided {
-          <ellipse class="spotlight {usher.name}" cy="-32" rx="30" ry="36"/>
-        }
-        <UsherFigure usher={usher}/>
-      </Person>
-    }
-    if game.previewed is some(move) {
-      <Standing at={footing_of(game.plan, move.to)} class="ghost-usher" key={move}>
-        <UsherFigure usher={move.usher}/>
-      </Standing>
-    }
+      <Cast on.choose={choose(value)}/>
+    </g>
   </svg>
 }
 
-view Line(from: Room, to: Room, ...line) {
-  (start, end) = (center_of(game.plan, from), center_of(game.plan, to))
-  <line x1={start.x} y1={start.y} x2={end.x} y2={end.y} .../>
-}
+// The speaker's own corridors get the red carpet.
+view Carpet(corridor: Corridor) {
+  start = center_of(game.plan, corridor.rooms[0])
+  end = center_of(game.plan, corridor.rooms[corridor.rooms.size - 1])
 
-view Standing(at: Point, children: view(), ...g) {
-  <g class="standing" style.transform="translate({at.x}px, {at.y}px)" ...>children()</g>
-}
-
-// A new key starts the hop again each time that he changes rooms.
-view Person(room: Room, id: HtmlName, children: view()) {
-  <Standing at={footing_of(game.plan, room)} id={id} on.click={choose(room)}>
-    <g class="hop" key={room}>children()</g>
-  </Standing>
+  <g class="corridor" class.near={corridor.rooms.has(game.shown.speaker)}>
+    <line class="border" x1={start.x} y1={start.y} x2={end.x} y2={end.y}/>
+    <line class="pile" x1={start.x} y1={start.y} x2={end.x} y2={end.y}/>
+  </g>
 }
 
 // A click on an usher selects him, and one on any other word sends somebody there.

@@ -3,12 +3,19 @@ import icons { Icon }
 import /site/src/game
 import ./hansard { Hansard }
 import ./ushers { UsherCards, WordField }
+import ./verdict { Defeat, Triumph }
 
 pub view Panel() {
   <aside>
     <Terms/>
-    <UsherCards/>
-    <WordField/>
+    match game.scene {
+      :seated => <Triumph/>
+      :fled => <Defeat/>
+      else => {
+        <UsherCards/>
+        <WordField/>
+      }
+    }
     <div class="tools">
       <button disabled={game.chase.turns.is_empty()} on.click={game.undo()}>
         <Icon name={icons.undo_2}/>"Undo"

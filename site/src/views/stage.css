@@ -5,6 +5,7 @@
 .in-cellars { --floor: #dcdde2; --floor-shade: #999cab; --floor-carpet: #bfc1cc; }
 
 .stage {
+  position: relative;
   display: flex;
   flex-direction: column;
   min-height: 0;
@@ -37,3 +38,20 @@ q { font: italic 1.2rem/1.25 var(--font-heading); }
 .legend { display: flex; flex-wrap: wrap; justify-content: center; gap: 0.1rem 1.5rem; margin: 0; padding: 0; font-size: 0.9rem; }
 .legend li { display: flex; align-items: center; gap: 0.35rem; margin: 0; }
 .swatch { width: 1.2rem; height: 0.95rem; border: 2px solid var(--usher); border-radius: 4px; background: var(--usher-pale); }
+
+.papers span {
+  position: absolute;
+  top: -3rem;
+  width: 1.4rem;
+  height: 1.9rem;
+  border: 4px solid #fff;
+  background: repeating-linear-gradient(#b9b2a2 0 1px, #fff 1px 4px);
+  box-shadow: 0 1px 3px rgb(0 0 0 / 0.35);
+  animation: flutter linear both;
+}
+
+.papers span:nth-child(even) { --spin: -1; }
+
+@keyframes flutter {
+  to { top: 110%; transform: translateX(calc(var(--spin, 1) * 4rem)) rotate3d(1, 1, 1, calc(var(--spin, 1) * 620deg)); }
+}

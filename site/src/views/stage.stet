@@ -8,14 +8,15 @@ pub view Stage() {
   <section class="stage in-{game.sitting.setup.place.name}" aria-label="The map">
     <div class="top">
       <q>{remark(game.mood, game.chase.start.speaker + game.chase.turns.size)}</q>
-      <ExitCount/>
+      if game.scene != :seated { <ExitCount/> }
     </div>
     <div class="floor"><PalaceMap key={game.sitting.setup.code()}/></div>
+    if game.scene == :seated { <OrderPapers/> }
     <div class="caption">
       <p role="status">
         if game.notice is some(notice) { <NoticeText notice={notice}/> }
       </p>
-      if game.notice is none { <Legend/> }
+      if game.notice is none and game.scene != :seated { <Legend/> }
     </div>
   </section>
 }
@@ -32,6 +33,19 @@ view ExitCount() {
       if game.previewed is none { "open" } else { "left" }
     </span>
   </p>
+}
+
+// The members throw their order papers in the air. The sums only scatter them.
+view OrderPapers() {
+  <div class="papers" aria-hidden="true">
+    for paper in 0..28 {
+      <span
+        style.left="{paper * 37 % 100}%"
+        style.animation-delay="{paper * 53 % 17 * 90}ms"
+        style.animation-duration="{2200 + paper * 29 % 11 * 160}ms"
+      ></span>
+    }
+  </div>
 }
 
 view NoticeText(notice: game.Notice) {

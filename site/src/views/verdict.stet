@@ -1,0 +1,37 @@
+// What the panel says once the chase is over.
+import icons { Icon }
+import /site/src/game
+import /site/src/honors { Honor, is_earned }
+
+pub view Triumph() {
+  <section class="verdict" role="status">
+    <h3>"Dragged to the Chair!"</h3>
+    <p>
+      "You caught him on {game.plan.words[game.shown.speaker]} in {game.chase.turns.size.with_noun("turn", "turns")}."
+    </p>
+    <ul>
+      for honor in Honor.all {
+        has_earned = is_earned(honor, game.chase, game.sitting.has_had_hint)
+        <li class.earned={has_earned}>
+          <Icon name={icons.star}/>
+          if not has_earned { <span class="sr-only">"Not earned: "</span> }
+          <span class="honor">{honor.title}</span>
+        </li>
+      }
+    </ul>
+  </section>
+}
+
+pub view Defeat() {
+  turn = game.chase.last_chance() + 1
+
+  <section class="verdict" role="status">
+    <h3>"He got away!"</h3>
+    <p>
+      "Your turns are up, and the House has no Speaker. You could still have caught him from turn {turn}."
+    </p>
+    <button class="primary" autofocus on.click={game.go_back_to_last_chance()}>
+      "Go back to turn {turn}"
+    </button>
+  </section>
+}
