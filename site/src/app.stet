@@ -1,15 +1,28 @@
 // The page's frame. The rules are in rules/, the state is in game.stet and the parts are in views/.
+import icons { Icon }
+import ./order_paper { listings }
+import ./progress
+import ./views/chooser { Chooser }
 import ./views/panel { Panel }
 import ./views/stage { Stage }
 
 view Page() {
+  var is_choosing = false
+
   <div class="page dark">
     <header>
       <h1>"The Reluctant Speaker"</h1>
+      <p class="tally">
+        <Icon name={icons.star}/>
+        "{progress.total_stars} of {3 * listings.size}"
+        <span class="sr-only">" stars"</span>
+      </p>
+      <button on.click={@is_choosing = true}><Icon name={icons.scroll_text}/>"All chases"</button>
     </header>
     <main>
       <Stage/>
-      <Panel/>
+      <Panel on.browse={@is_choosing = true}/>
     </main>
+    if @is_choosing { <Chooser on.close={@is_choosing = false}/> }
   </div>
 }

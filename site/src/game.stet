@@ -1,19 +1,22 @@
 // The chase that's being played. The views read these vars, and change them by the functions here.
-import ./order_paper { listings }
+import ./honors { stars_for }
+import ./order_paper { Listing, listings }
 import ./orders { move_to, read_order }
+import ./palace { Place }
 import ./patter { Mood, mood_with }
-import ./plan { Plan }
-import ./rules/chase { Chase, Outcome }
+import ./progress
+import ./rules/chase { Outcome }
 import ./rules/exits { open_exits }
 import ./rules/floor { Room }
 import ./rules/position { Move, Usher }
-import ./setup { Setup, solve_place }
+import ./rules/solver { Solution }
+import ./setup { solve_place }
+import ./sitting { Sitting }
 
 // How long the speaker waits to reply, so that the two halves of a turn can be told apart.
 const reply_time = 550ms
 const struggle_time = 1s
 const hauling_time = 1.7s
-pub data Sitting { title: Text, setup: Setup, plan: Plan, chase: Chase, has_had_hint: Bool = false }
 
 // A turn is decided all at once, and then acted out. This is how far the acting has got.
 pub type Scene = waiting | replying | seizing | hauling | seated | fled
@@ -63,9 +66,24 @@ pub live mood: Mood = match @scene {
 }
 
 fn first_sitting() -> Sitting {
-  setup = listings[0].setup
-  offered = setup.chase(solve_place(setup.place)) else panic("every listed chase can be won")
-  Sitting { title: listings[0].title, setup, plan: setup.place.plan(), chase: offered }
+  first = listings[0]
+  Sitting.open(first.title, first.setup, solve_place(first.setup.place))
+    else panic("every listed chase can be won")
+}
+
+// The largest place takes a moment to solve, so the present one's solution is used again.
+pub fn solution_for(place: Place) -> Frozen<Solution> {
+  if place == @sitting.setup.place { @chase.solution } else { solve_place(place) }
+}
+
+pub fn begin(take next: Sitting) {
+  @sitting = next
+  @selected = :pike
+  settle()
+}
+
+pub fn begin_listing(listing: Listing) {
+  begin(Sitting.open(listing.title, listing.setup, solution_for(listing.setup.place)) else return)
 }
 
 // The move that a click on a room would make now.
@@ -95,6 +113,10 @@ pub fn send_to(word: Str) {
 pub fn play(move: Move) {
   if not @can_move or not @sitting.chase.play(move) { return }
   select(move.usher)
+  if @chase.outcome() == :caught {
+    progress.record_stars(@sitting.setup, stars_for(@chase, @sitting.has_had_hint))
+  }
+
   act_out_turn()
 }
 
@@ -133,13 +155,18 @@ pub fn ask_for_hint() {
   }
 }
 
-// Takes back every turn but the first `kept`.
-fn rewind(kept: Size) {
+// Cuts short whatever was being acted out or said, since the chase has changed under it.
+fn settle() {
   act_out_turn.stop()
-  @scene = :waiting
+  @scene = resting_scene(@chase.outcome())
   @pointed = none
   @notice = none
+}
+
+// Takes back every turn but the first `kept`.
+fn rewind(kept: Size) {
   @sitting.chase.rewind(kept)
+  settle()
 }
 
 pub fn undo() {

@@ -19,3 +19,9 @@ pub fn standing(tab: BrowserTab) -> Text {
 }
 
 pub fn text_of(tab: BrowserTab, selector: Str) -> Text { tab.texts(css(selector)).join(" | ") }
+
+pub fn choose(tab: BrowserTab, place: Str, title: Str) {
+  tab.click("All chases")
+  tab.click(place)
+  tab.click(css(".offer b", text: title))
+}

@@ -5,11 +5,11 @@ import ./hansard { Hansard }
 import ./ushers { UsherCards, WordField }
 import ./verdict { Defeat, Triumph }
 
-pub view Panel() {
+pub view Panel(on.browse) {
   <aside>
     <Terms/>
     match game.scene {
-      :seated => <Triumph/>
+      :seated => <Triumph on.browse={on.browse()}/>
       :fled => <Defeat/>
       else => {
         <UsherCards/>

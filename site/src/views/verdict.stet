@@ -2,8 +2,9 @@
 import icons { Icon }
 import /site/src/game
 import /site/src/honors { Honor, is_earned }
+import /site/src/order_paper { listing_after }
 
-pub view Triumph() {
+pub view Triumph(on.browse) {
   <section class="verdict" role="status">
     <h3>"Dragged to the Chair!"</h3>
     <p>
@@ -19,6 +20,14 @@ pub view Triumph() {
         </li>
       }
     </ul>
+    match listing_after(game.sitting.setup) {
+      some(next) => <button class="primary" autofocus on.click={game.begin_listing(next)}>
+        "Next chase"<Icon name={icons.arrow_right}/>
+      </button>
+      none => <button class="primary" autofocus on.click={on.browse()}>
+        "Choose another chase"
+      </button>
+    }
   </section>
 }
 

@@ -1,0 +1,21 @@
+.chooser { width: min(32rem, 100vw - 1rem); }
+
+header { display: flex; align-items: center; justify-content: space-between; }
+h2 { margin: 0; font-size: 1.5rem; color: var(--brass); }
+.blurb { margin: 0 0 0.75rem; font: italic 1.05rem var(--font-heading); color: var(--muted-foreground); }
+
+ol { display: grid; gap: 0.4rem; margin: 0; padding: 0; list-style: none; }
+li { margin: 0; }
+
+.offer { display: flex; align-items: center; gap: 0.8rem; width: 100%; padding: 0.5rem 0.7rem; border: 1px solid var(--border); border-radius: 10px; text-align: left; }
+.offer:hover { background: var(--secondary); }
+.offer[aria-current="true"] { border-color: var(--brass); }
+
+.fugitive { padding: 0.25rem 0.55rem; border: 1px solid #d8a93c; border-radius: 7px; font: 700 1.05rem var(--font-word); letter-spacing: 1px; color: var(--brass); background: var(--ink); }
+.about { display: grid; flex: 1; }
+.about b { font: 700 1.1rem var(--font-heading); }
+.about small { color: var(--muted-foreground); }
+
+.stars { display: flex; gap: 2px; font-size: 1.1rem; color: var(--input); }
+.won { color: var(--brass); }
+.won :global(svg) { fill: currentColor; }
