@@ -1,10 +1,18 @@
 // The page's frame. The rules are in rules/, the state is in game.stet and the parts are in views/.
 import icons { Icon }
+import site
+import widgets/toasts
+import widgets/tooltips
+import ./game
+import ./links
 import ./order_paper { listings }
 import ./progress
 import ./views/chooser { Chooser }
 import ./views/panel { Panel }
 import ./views/stage { Stage }
+
+// The site works in any folder of its host.
+const config = site.Config { base: "./" }
 
 view Page() {
   var is_choosing = false
@@ -18,11 +26,21 @@ view Page() {
         <span class="sr-only">" stars"</span>
       </p>
       <button on.click={@is_choosing = true}><Icon name={icons.scroll_text}/>"All chases"</button>
+      <button
+        class="ghost icon"
+        aria-label="Copy a link to this chase"
+        data-tip="Copy a link to this chase"
+        on.click={links.copy_link(game.sitting.setup)}
+      >
+        <Icon name={icons.link}/>
+      </button>
     </header>
     <main>
       <Stage/>
       <Panel on.browse={@is_choosing = true}/>
     </main>
     if @is_choosing { <Chooser on.close={@is_choosing = false}/> }
+    <toasts.ToastList/>
+    <tooltips.Tooltips/>
   </div>
 }

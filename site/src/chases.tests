@@ -62,3 +62,71 @@ test "a win leads on to the next chase" {
   tab.click("Next chase")
   expect tab.is_visible("Just Fetching My Hat") and standing(tab) == "BIN PIG PAN"
 }
+
+test "a reload carries on with the same chase, its turns and its hint" {
+  tab = open_tab("/")
+  choose(tab, "Cloakroom", "Just Fetching My Hat")
+  tab.click("Hint")
+  tab.reload()
+  play(tab, "BAN")
+  tab.reload()
+  expect tab.is_visible("Just Fetching My Hat") and standing(tab) == "BAN PIG PEN"
+  expect text_of(tab, ".turns-left") == "4 turns left"
+  play(tab, "PAN PEN")
+  tab.reload()
+  expect text_of(tab, ".earned .honor") == "Caught in time | In the fewest turns"
+  tab.click("Undo")
+  tab.reload()
+  expect standing(tab) == "PAN PIG PEN"
+}
+
+test "a copied link opens the start of the same chase for a friend" {
+  tab = open_tab("/")
+  choose(tab, "Tea Room", "One More Cup")
+  play(tab, "HOT")
+  tab.click("Copy a link to this chase")
+  expect tab.copied() is some(link) and link.ends_with("/?chase=tearoom-sap-pot-hit")
+
+  friend = open_tab("/?chase=tearoom-sap-pot-hit", browser: "friend")
+  expect friend.is_visible("One More Cup") and standing(friend) == "SAP POT HIT"
+  expect friend.address() == "/"
+  friend.reload()
+  expect standing(friend) == "SAP POT HIT"
+
+  // Whoever sent it keeps the turn that they've played.
+  tab.visit("/?chase=tearoom-sap-pot-hit")
+  expect standing(tab).starts_with("SAP HOT")
+}
+
+test "a link to any fair start is offered, and one that isn't fair is turned down" {
+  tab = open_tab("/?chase=cloakroom-pen-big-tan")
+  expect tab.is_visible("A Private Member's Chase") and tab.count(css(".toast")) == 0
+  expect text_of(tab, ".promise") == "Catch him within 5 turns. It can be done in 3."
+  for code in ["cloakroom-pen-pen-tan", "cloakroom-pen-big-elk", "nonsense"] {
+    tab.visit("/?chase={code}")
+    expect tab.is_visible("That link isn't to a chase that can be won, so here's another.")
+    expect standing(tab) == "PEN BIG TAN"
+  }
+}
+
+test "a bookmark with an illegal move in it is dropped" {
+  tab = open_tab("/")
+  for (word, expected) in [("BAN", "BAN PIG PEN"), ("TAG", "PIN BIG BAN")] {
+    orders = `[{"usher":"pike","word":"` + word + `"}]`
+    tab.store(
+      :local,
+      "reluctant-speaker.bookmark",
+      `{"title":"Mine","code":"cloakroom-bin-pig-pan","orders":` + orders + "}",
+    )
+    tab.reload()
+    expect standing(tab) == expected
+  }
+}
+
+test "the game goes on when nothing can be saved" {
+  tab = open_tab("/")
+  tab.set_storage_full(true)
+  play(tab, "PAN BAN")
+  wait(3s)
+  expect tab.is_visible("Dragged to the Chair!")
+}

@@ -1,6 +1,7 @@
 // The chase that's being played. The views read these vars, and change them by the functions here.
+import ./arrival
 import ./honors { stars_for }
-import ./order_paper { Listing, listings }
+import ./order_paper { Listing }
 import ./orders { move_to, read_order }
 import ./palace { Place }
 import ./patter { Mood, mood_with }
@@ -24,8 +25,8 @@ pub type Scene = waiting | replying | seizing | hauling | seated | fled
 // What the page has to say about the last order, or the last request for a hint.
 pub type Notice = refused(reason: Text) | hint(Move) | too_late
 
-pub var sitting = first_sitting()
-pub var scene = Scene.waiting
+pub var sitting = arrival.first_sitting()
+pub var scene = resting_scene(@sitting.chase.outcome())
 
 // The usher who goes, if both can reach the word that's chosen.
 pub var selected = Usher.pike
@@ -65,11 +66,7 @@ pub live mood: Mood = match @scene {
   :fled => :smug
 }
 
-fn first_sitting() -> Sitting {
-  first = listings[0]
-  Sitting.open(first.title, first.setup, solve_place(first.setup.place))
-    else panic("every listed chase can be won")
-}
+task finish_arriving { arrival.acknowledge_link(@sitting) }
 
 // The largest place takes a moment to solve, so the present one's solution is used again.
 pub fn solution_for(place: Place) -> Frozen<Solution> {
@@ -117,6 +114,7 @@ pub fn play(move: Move) {
     progress.record_stars(@sitting.setup, stars_for(@chase, @sitting.has_had_hint))
   }
 
+  arrival.save(@sitting)
   act_out_turn()
 }
 
@@ -145,6 +143,7 @@ action act_out_turn() {
 pub fn ask_for_hint() {
   if not @can_move { return }
   @sitting.has_had_hint = true
+  arrival.save(@sitting)
   match @chase.hint() {
     some(move) => {
       // With the right usher selected, a click on the word makes this very move.
@@ -155,8 +154,9 @@ pub fn ask_for_hint() {
   }
 }
 
-// Cuts short whatever was being acted out or said, since the chase has changed under it.
+// Saves a chase that has been replaced or rewound, and cuts short what was being acted out or said.
 fn settle() {
+  arrival.save(@sitting)
   act_out_turn.stop()
   @scene = resting_scene(@chase.outcome())
   @pointed = none
@@ -176,6 +176,6 @@ pub fn undo() {
 pub fn go_back_to_last_chance() { rewind(@chase.last_chance()) }
 
 pub fn start_over() {
-  rewind(0)
   @sitting.has_had_hint = false
+  rewind(0)
 }

@@ -36,6 +36,10 @@ pub const listings: List<Listing> = [
   listing(:cellars, "HOG", "HIM", "BIG", "The Filibuster"),
 ]
 
+pub fn title_of(setup: Setup) -> Text {
+  listings.first_where(it => it.setup == setup)?.title else "A Private Member's Chase"
+}
+
 // The chase that follows this one. It's none for the last, and for one that isn't listed.
 pub fn listing_after(setup: Setup) -> Listing? {
   listings.get((try listings.find_where(it => it.setup == setup)) + 1)
