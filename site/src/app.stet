@@ -3,6 +3,7 @@ import icons { Icon }
 import site
 import widgets/toasts
 import widgets/tooltips
+import ./choices
 import ./game
 import ./links
 import ./order_paper { listings }
@@ -25,6 +26,9 @@ view Page() {
         "{progress.total_stars} of {3 * listings.size}"
         <span class="sr-only">" stars"</span>
       </p>
+      <button class="ghost" on.click={choices.begin_todays()}>
+        <Icon name={icons.calendar_days}/>"Today's chase"
+      </button>
       <button on.click={@is_choosing = true}><Icon name={icons.scroll_text}/>"All chases"</button>
       <button
         class="ghost icon"

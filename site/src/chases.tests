@@ -1,6 +1,6 @@
 // Page tests of choosing a chase, and of what's remembered.
 import test_tabs { css, open_tab, wait }
-import ./steps { choose, play, standing, text_of }
+import ./steps { choose, follow_hints, play, standing, text_of }
 
 with test_tabs
 
@@ -129,4 +129,30 @@ test "the game goes on when nothing can be saved" {
   play(tab, "PAN BAN")
   wait(3s)
   expect tab.is_visible("Dragged to the Chair!")
+}
+
+test "today's chase is the same for everyone, and tomorrow's is another" {
+  (tab, friend) = (open_tab("/"), open_tab("/", browser: "friend"))
+  tab.click("Today's chase")
+  friend.click("Today's chase")
+  todays = standing(tab)
+  expect todays == standing(friend) and todays != "PIN BIG BAN"
+  wait(24h)
+  tab.click("Today's chase")
+  expect standing(tab) != todays
+}
+
+test "a surprise chase can be won in the turns that it states, and adds no stars to the tally" {
+  tab = open_tab("/")
+  tab.click("All chases")
+  tab.click("Terrace")
+  tab.click("Surprise me in the Terrace")
+  expect text_of(tab, ".place") == "The Terrace"
+  promise = text_of(tab, ".promise")
+  turns = follow_hints(tab)
+  expect promise == "Catch him within {turns + 2} turns. It can be done in {turns}."
+  wait(3s)
+  expect tab.is_visible("Dragged to the Chair!") and text_of(tab, ".tally") == "0 of 75 stars"
+  tab.click("Choose another chase")
+  expect tab.is_visible("The order paper")
 }

@@ -1,17 +1,13 @@
 // The chase that's being played. The views read these vars, and change them by the functions here.
 import ./arrival
 import ./honors { stars_for }
-import ./order_paper { Listing }
 import ./orders { move_to, read_order }
-import ./palace { Place }
 import ./patter { Mood, mood_with }
 import ./progress
 import ./rules/chase { Outcome }
 import ./rules/exits { open_exits }
 import ./rules/floor { Room }
 import ./rules/position { Move, Usher }
-import ./rules/solver { Solution }
-import ./setup { solve_place }
 import ./sitting { Sitting }
 
 // How long the speaker waits to reply, so that the two halves of a turn can be told apart.
@@ -68,19 +64,10 @@ pub live mood: Mood = match @scene {
 
 task finish_arriving { arrival.acknowledge_link(@sitting) }
 
-// The largest place takes a moment to solve, so the present one's solution is used again.
-pub fn solution_for(place: Place) -> Frozen<Solution> {
-  if place == @sitting.setup.place { @chase.solution } else { solve_place(place) }
-}
-
 pub fn begin(take next: Sitting) {
   @sitting = next
   @selected = :pike
   settle()
-}
-
-pub fn begin_listing(listing: Listing) {
-  begin(Sitting.open(listing.title, listing.setup, solution_for(listing.setup.place)) else return)
 }
 
 // The move that a click on a room would make now.

@@ -25,3 +25,16 @@ pub fn choose(tab: BrowserTab, place: Str, title: Str) {
   tab.click(place)
   tab.click(css(".offer b", text: title))
 }
+
+// Does as the Clerk says, for as long as he has anything to say. It returns the turns that took.
+pub fn follow_hints(tab: BrowserTab) -> Int {
+  var turns = 0
+  while not tab.is_disabled("Hint") {
+    tab.click("Hint")
+    play(tab, words_of(tab, ".room:has(.hint-ring)"))
+    turns += 1
+    expect turns < 20
+  }
+
+  turns
+}

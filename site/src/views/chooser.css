@@ -19,3 +19,5 @@ li { margin: 0; }
 .stars { display: flex; gap: 2px; font-size: 1.1rem; color: var(--input); }
 .won { color: var(--brass); }
 .won :global(svg) { fill: currentColor; }
+
+.surprise { width: 100%; margin-top: 0.75rem; }

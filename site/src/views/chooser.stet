@@ -2,6 +2,7 @@
 import icons { Icon }
 import widgets/dialog
 import widgets/tabs
+import /site/src/choices
 import /site/src/game
 import /site/src/order_paper { listings }
 import /site/src/palace { Place }
@@ -10,7 +11,7 @@ import /site/src/sitting { Sitting }
 
 pub view Chooser(on.close) {
   var place = game.sitting.setup.place
-  live solution = game.solution_for(@place)
+  live solution = choices.solution_for(@place)
 
   // A chase that couldn't be won would be left off the paper.
   live offers = listings
@@ -48,6 +49,15 @@ pub view Chooser(on.close) {
           </li>
         }
       </ol>
+      <button
+        class="surprise"
+        on.click={
+          choices.begin_surprise(@place)
+          on.close()
+        }
+      >
+        <Icon name={icons.dices}/>"Surprise me in the {@place.title}"
+      </button>
     </tabs.Panel>
   </dialog.Dialog>
 }

@@ -1,5 +1,6 @@
 // What the panel says once the chase is over.
 import icons { Icon }
+import /site/src/choices
 import /site/src/game
 import /site/src/honors { Honor, is_earned }
 import /site/src/order_paper { listing_after }
@@ -21,7 +22,7 @@ pub view Triumph(on.browse) {
       }
     </ul>
     match listing_after(game.sitting.setup) {
-      some(next) => <button class="primary" autofocus on.click={game.begin_listing(next)}>
+      some(next) => <button class="primary" autofocus on.click={choices.begin_listing(next)}>
         "Next chase"<Icon name={icons.arrow_right}/>
       </button>
       none => <button class="primary" autofocus on.click={on.browse()}>

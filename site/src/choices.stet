@@ -1,0 +1,39 @@
+// The ways to start another chase.
+import locale
+import time
+import ./ballot { draw_setup, place_of, seed_of }
+import ./game
+import ./order_paper { Listing }
+import ./palace { Place }
+import ./rules/solver { Solution }
+import ./setup { solve_place }
+import ./sitting { Sitting }
+
+// The largest place takes a moment to solve, so the present one's solution is used again.
+pub fn solution_for(place: Place) -> Frozen<Solution> {
+  if place == game.sitting.setup.place { game.chase.solution } else { solve_place(place) }
+}
+
+pub fn begin_listing(listing: Listing) {
+  solution = solution_for(listing.setup.place)
+  game.begin(
+    Sitting.open(listing.title, listing.setup, solution) else panic("every listed chase can be won")
+  )
+}
+
+pub fn begin_surprise(place: Place) {
+  begin_drawn("The Luck of the Ballot", place, Random.below(1_000_000_000))
+}
+
+pub fn begin_todays() {
+  today = locale.local_date(Clock.now()) else time.date(Clock.now())
+  begin_drawn("The Chase of {locale.date(today)}", place_of(today), seed_of(today))
+}
+
+fn begin_drawn(title: Str, place: Place, seed: Int) {
+  solution = solution_for(place)
+  setup = draw_setup(place, solution, seed)
+  game.begin(
+    Sitting.open(title, setup, solution) else panic("only chases that can be won are drawn")
+  )
+}
