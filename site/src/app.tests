@@ -224,3 +224,32 @@ test "when the turns run out he gets away, and nobody can move until some are ta
   tab.click("Go back to turn 2")
   expect standing(tab) == "PEN BIG TAN" and not tab.is_visible("He got away!")
 }
+
+test "a whole chase can be played from the keyboard, without first finding the field" {
+  tab = open_tab("/")
+  for key in ["2", "b", "i", "n", "enter"] { tab.press(key) }
+  wait(600ms)
+  expect standing(tab) == "PIN BIN BAG"
+  tab.focus("Hint")
+  tab.press("ctrl+z")
+  tab.press("!")
+  expect tab.is_visible("The Clerk whispers: send Pike to PAN.")
+  for word in ["pan", "ban"] {
+    for letter in word.chars { tab.press("{letter}") }
+    tab.press("enter")
+    wait(3s)
+  }
+
+  tab.press("enter")
+  expect tab.is_visible("Just Fetching My Hat")
+}
+
+test "the rules open over the game, which hears no keys until they close" {
+  tab = open_tab("/")
+  play(tab, "PEN")
+  tab.press("?")
+  expect tab.is_visible("Select Mace")
+  tab.press("ctrl+z")
+  tab.press("escape")
+  expect not tab.is_visible("Select Mace") and standing(tab) == "PEN BIG TAN"
+}

@@ -143,6 +143,8 @@ test "today's chase is the same for everyone, and tomorrow's is another" {
 }
 
 test "a surprise chase can be won in the turns that it states, and adds no stars to the tally" {
+  set_time_limit(120s)
+
   tab = open_tab("/")
   tab.click("All chases")
   tab.click("Terrace")

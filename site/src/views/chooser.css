@@ -1,7 +1,5 @@
 .chooser { width: min(32rem, 100vw - 1rem); }
 
-header { display: flex; align-items: center; justify-content: space-between; }
-h2 { margin: 0; font-size: 1.5rem; color: var(--brass); }
 .blurb { margin: 0 0 0.75rem; font: italic 1.05rem var(--font-heading); color: var(--muted-foreground); }
 
 ol { display: grid; gap: 0.4rem; margin: 0; padding: 0; list-style: none; }

@@ -8,6 +8,7 @@ import /site/src/order_paper { listings }
 import /site/src/palace { Place }
 import /site/src/progress
 import /site/src/sitting { Sitting }
+import ./heading { DialogHeading }
 
 pub view Chooser(on.close) {
   var place = game.sitting.setup.place
@@ -19,12 +20,7 @@ pub view Chooser(on.close) {
     .filter_map(listing => Sitting.open(listing.title, listing.setup, @solution))
 
   <dialog.Dialog class="chooser" aria-label="The order paper" on.close={on.close()}>
-    <header>
-      <h2>"The order paper"</h2>
-      <button class="ghost icon" aria-label="Close" on.click={on.close()}>
-        <Icon name={icons.x}/>
-      </button>
-    </header>
+    <DialogHeading title="The order paper" on.close={on.close()}/>
     <tabs.Tabs
       id="places"
       aria-label="Places"

@@ -1,0 +1,34 @@
+// The bar along the top of the page.
+import icons { Icon }
+import /site/src/choices
+import /site/src/game
+import /site/src/links
+import /site/src/order_paper { listings }
+import /site/src/progress
+
+pub view Masthead(on.browse, on.help) {
+  <header>
+    <h1>"The Reluctant Speaker"</h1>
+    <p class="tally">
+      <Icon name={icons.star}/>
+      "{progress.total_stars} of {3 * listings.size}"
+      <span class="sr-only">" stars"</span>
+    </p>
+    <nav>
+      <button on.click={on.browse()}><Icon name={icons.scroll_text}/>"All chases"</button>
+      <button on.click={choices.begin_todays()}>
+        <Icon name={icons.calendar_days}/>"Today's chase"
+      </button>
+      <IconButton
+        label="Copy a link to this chase"
+        icon={icons.link}
+        on.click={links.copy_link(game.sitting.setup)}
+      />
+      <IconButton label="How to play" icon={icons.circle_question_mark} on.click={on.help()}/>
+    </nav>
+  </header>
+}
+
+view IconButton(label: Str, icon: icons.Drawing, ...button) {
+  <button class="ghost icon" aria-label={label} data-tip={label} ...><Icon name={icon}/></button>
+}
