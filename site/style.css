@@ -9,27 +9,31 @@
   --font-word: ui-monospace, "SF Mono", Menlo, Consolas, "DejaVu Sans Mono", monospace;
   --radius: 10px;
 
-  --background: #0f2a23;
-  --card: #173a30;
-  --popover: #173a30;
-  --border: #2f5a4c;
-  --foreground: #f6efdd;
-  --muted-foreground: #b4c8bb;
-  --secondary: #28513f;
-  --secondary-foreground: #f6efdd;
-  --muted: #1d4438;
-  --accent: #33644f;
-  --input: #6f9484;
-  --primary: #e9c46a;
-  --primary-foreground: #261d05;
-  --primary-text: #e9c46a;
-  --ring: #e9c46a;
-
   --brass: #e9c46a;
   --ink: #26202b;
   --paper: #fffdf6;
   --carpet: #a32638;
   --exit: #0c7a45;
+}
+
+/* The page is always dark, so only the dark palette is changed. */
+:root:has(.dark) {
+  --background: #0f2a23;
+  --card: #173a30;
+  --popover: #173a30;
+  --muted: #1d4438;
+  --secondary: #28513f;
+  --selected: #28513f;
+  --accent: #2d5a47;
+  --border: #2f5a4c;
+  --input: #8cb0a0;
+  --foreground: #f6efdd;
+  --muted-foreground: #c2d4c8;
+  --primary: #e9c46a;
+  --primary-hover: #f5d78b;
+  --primary-foreground: #261d05;
+  --primary-text: #f0cf7d;
+  --ring: #e9c46a;
 }
 
 .pike { --usher: #2563c4; --usher-pale: #d6e6fd; --usher-bright: #93bdff; }

@@ -10,3 +10,16 @@
 }
 
 main { display: grid; grid-template: minmax(0, 1fr) / minmax(0, 1fr) 23rem; gap: 1.25rem; }
+
+/* On a narrow screen everything is in one column, and the page scrolls. */
+@media (max-width: 52rem) {
+  .page {
+    display: flex;
+    flex-direction: column;
+    gap: 0.6rem;
+    height: auto;
+    padding: 0.5rem 0.6rem 1rem;
+  }
+
+  main { display: flex; flex-direction: column; gap: 0.75rem; }
+}

@@ -15,8 +15,10 @@
 
 .standing :global(.leg.right) { --stride: alternate-reverse; }
 
+.chamber { animation: appear 0.8s 0.3s backwards; }
 .ghost-usher { opacity: 0.5; pointer-events: none; }
 .spotlight { fill: var(--usher-bright); opacity: 0.5; filter: blur(3px); pointer-events: none; }
 
+@keyframes appear { from { opacity: 0; } }
 @keyframes hop { 25%, 75% { translate: 0 -7px; } 50% { translate: 0 0; } }
 @keyframes kick { from { rotate: -28deg; } to { rotate: 28deg; } }

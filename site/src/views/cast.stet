@@ -2,11 +2,14 @@
 import /site/src/game
 import /site/src/rules/floor { Room }
 import /site/src/rules/position { Usher }
-import ./figures { Chair, SpeakerFigure, UsherFigure }
+import ./figures { Chair, Chamber, SpeakerFigure, UsherFigure }
 import ./geometry { Point, chair_footing, footing_of, map_width }
 
 pub view Cast(on.choose: Room) {
-  <Standing at={chair_footing}><Chair/></Standing>
+  <Standing at={chair_footing}>
+    if game.scene == :seated { <g class="chamber"><Chamber/></g> }
+    <Chair/>
+  </Standing>
   <Standing
     at={speaker_footing()}
     id="speaker"
@@ -61,7 +64,9 @@ fn usher_footing(usher: Usher) -> Point {
 }
 
 view Standing(at: Point, children: view(), ...g) {
-  <g class="standing" style.transform="translate({at.x}px, {at.y}px)" ...>children()</g>
+  <g class="standing" role="presentation" style.transform="translate({at.x}px, {at.y}px)" ...>
+    children()
+  </g>
 }
 
 // It hops when it appears, so its key is the room that has just been entered.

@@ -1,15 +1,38 @@
 .chooser { width: min(32rem, 100vw - 1rem); }
 
-.blurb { margin: 0 0 0.75rem; font: italic 1.05rem var(--font-heading); color: var(--muted-foreground); }
+.blurb {
+  margin: 0 0 0.75rem;
+  font: italic 1.05rem var(--font-heading);
+  color: var(--muted-foreground);
+}
 
 ol { display: grid; gap: 0.4rem; margin: 0; padding: 0; list-style: none; }
 li { margin: 0; }
 
-.offer { display: flex; align-items: center; gap: 0.8rem; width: 100%; padding: 0.5rem 0.7rem; border: 1px solid var(--border); border-radius: 10px; text-align: left; }
+.offer {
+  display: flex;
+  align-items: center;
+  gap: 0.8rem;
+  width: 100%;
+  padding: 0.5rem 0.7rem;
+  border: 1px solid var(--border);
+  border-radius: 10px;
+  text-align: left;
+}
+
 .offer:hover { background: var(--secondary); }
 .offer[aria-current="true"] { border-color: var(--brass); }
 
-.fugitive { padding: 0.25rem 0.55rem; border: 1px solid #d8a93c; border-radius: 7px; font: 700 1.05rem var(--font-word); letter-spacing: 1px; color: var(--brass); background: var(--ink); }
+.fugitive {
+  padding: 0.25rem 0.55rem;
+  border: 1px solid #d8a93c;
+  border-radius: 7px;
+  font: 700 1.05rem var(--font-word);
+  letter-spacing: 1px;
+  color: var(--brass);
+  background: var(--ink);
+}
+
 .about { display: grid; flex: 1; }
 .about b { font: 700 1.1rem var(--font-heading); }
 .about small { color: var(--muted-foreground); }
@@ -19,3 +42,9 @@ li { margin: 0; }
 .won :global(svg) { fill: currentColor; }
 
 .surprise { width: 100%; margin-top: 0.75rem; }
+
+@media (max-width: 30rem) {
+  .chooser { padding: 0.9rem; }
+  .chooser :global([role="tablist"]) { justify-content: space-between; gap: 0; }
+  .chooser :global([role="tab"]) { padding-inline: 0.1rem; font-size: 0.85rem; }
+}

@@ -10,6 +10,17 @@ g { stroke-linecap: round; stroke-linejoin: round; }
 .gold { fill: var(--brass); }
 .wood { fill: #7c4a24; }
 .leather { fill: #1f7a58; }
+.panelling { fill: #cfe3d3; stroke: #7c4a24; stroke-width: 4; }
+.mullions { stroke: #7c4a24; stroke-width: 1.2; opacity: 0.55; }
+.runner { fill: var(--carpet); stroke: #d8a93c; stroke-width: 1.5; }
+
+.motto {
+  font: 700 9px var(--font-heading);
+  letter-spacing: 2px;
+  text-anchor: middle;
+  fill: var(--brass);
+}
+
 .sweat { fill: #58b4f0; }
 
 .leg, .arm, .sleeve, .staff, .line, .braid, .buttons { fill: none; }

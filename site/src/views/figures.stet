@@ -87,7 +87,11 @@ view Pike() {
 
 view Mace() {
   <path class="staff" d="M-15 -12 L-21 -42"/>
-  <path class="gold" d="M-27 -53 l3.5 3 l1.5 -5 l3 4 l3 -4 l0.5 9 a5.5 5.5 0 0 1 -10 2Z"/>
+  <g transform="translate(-21 -42) rotate(-11)">
+    <circle class="gold" cy="-15" r="2"/>
+    <path class="gold" d="M-5 -7 Q-7 -13 0 -13 Q7 -13 5 -7Z"/>
+    <path class="gold" d="M-6 -7 H6 Q6 1 0 2 Q-6 1 -6 -7Z"/>
+  </g>
   <path class="sleeve" d="M-9 -28 l-8 6 M9 -28 l8 9"/>
   <path class="coat" d="M-8 -34 H8 Q18 -22 13 -8 L0 -11 L-13 -8 Q-18 -22 -8 -34Z"/>
   <path class="buttons" d="M0 -28 V-14"/>
@@ -98,6 +102,14 @@ view Mace() {
   <circle class="pupil" cx="-3.2" cy="-41" r="1.2"/>
   <circle class="pupil" cx="3.2" cy="-41" r="1.2"/>
   <path class="line" d="M-3 -36.5 q3 2.5 6 0"/>
+}
+
+// The window behind the Chair and the carpet before it, which only show in the close-up.
+pub view Chamber() {
+  <path class="panelling" d="M-92 6 V-58 Q-92 -92 0 -112 Q92 -92 92 -58 V6Z"/>
+  <path class="mullions" d="M-62 6 V-91 M-31 6 V-103 M31 6 V-103 M62 6 V-91 M-92 -30 H92"/>
+  <path class="runner" d="M-98 4 H98 L108 28 H-108Z"/>
+  <text class="motto" y="22">"ORDER! ORDER!"</text>
 }
 
 pub view Chair() {

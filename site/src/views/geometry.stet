@@ -31,7 +31,7 @@ pub data Camera { x: F64 = 0.0, y: F64 = 0.0, scale: F64 = 1.0 }
 
 // Closes in on the Chair, until it and the ushers fill the map.
 pub fn close_up(plan: Plan) -> Camera {
-  scale = F64(map_width(plan)) / 230.0
+  scale = F64(map_width(plan)) / 240.0
   Camera {
     x: F64(map_width(plan)) / 2.0 - F64(chair_footing.x) * scale,
     y: F64(map_height(plan)) / 2.0 - F64(chair_footing.y - 42) * scale,

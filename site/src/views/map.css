@@ -1,4 +1,12 @@
-svg { display: block; width: 100%; height: 100%; overflow: visible; user-select: none; }
+svg {
+  display: block;
+  width: 100%;
+  height: 100%;
+  overflow: visible;
+  user-select: none;
+  -webkit-tap-highlight-color: transparent;
+  touch-action: manipulation;
+}
 
 .camera { transition: transform 0.8s ease-in-out; }
 .rooms { transition: opacity 0.6s; }
@@ -34,10 +42,24 @@ svg { display: block; width: 100%; height: 100%; overflow: visible; user-select:
 .room.open text { fill: #fff; }
 .room.speaker .plaque { fill: var(--ink); stroke: #d8a93c; }
 .room.speaker text { fill: var(--brass); }
-.room.speaker.reachable .plaque { stroke: var(--usher-bright); animation: beckon 0.7s infinite alternate; }
+
+.room.speaker.reachable .plaque {
+  stroke: var(--usher-bright);
+  animation: beckon 0.7s infinite alternate;
+}
+
 .room.manned .plaque { fill: var(--usher); stroke: var(--usher); }
 .room.manned text { fill: #fff; }
 
-.hint-ring { fill: #ffe28a; stroke: #c8920a; stroke-width: 3; animation: beckon 0.7s infinite alternate; }
+.hint-ring {
+  fill: #ffe28a;
+  stroke: #c8920a;
+  stroke-width: 3;
+  animation: beckon 0.7s infinite alternate;
+}
 
 @keyframes beckon { to { stroke-width: 9; } }
+
+@media (max-width: 52rem) {
+  svg { height: auto; max-height: 75dvh; }
+}

@@ -36,6 +36,7 @@ view Carpet(corridor: Corridor) {
   </g>
 }
 
+// The map's clicks are a shortcut, since the ushers' cards have a button for every move.
 // A click on an usher selects him, and one on any other word sends somebody there.
 fn choose(room: Room) {
   match Usher.all.first_where(usher => game.shown.room_of(usher) == room) {
@@ -61,6 +62,7 @@ view Plaque(room: Room) {
     class.mace={occupant == :mace or arrival == :mace}
     class.open={is_open}
     class.shut={is_shut}
+    role="presentation"
     data-word={word}
     transform="translate({center.x} {center.y})"
     on.click={choose(room)}
@@ -75,7 +77,7 @@ view Plaque(room: Room) {
     <rect class="plaque" x="-35" y="-17" width="70" height="34" rx="9"/>
     <text y="8">{word}</text>
     if is_open or is_shut {
-      <g transform="translate(-34 15)"><ExitSign is_open={is_open} key={is_open}/></g>
+      <g transform="translate(34 -16)"><ExitSign is_open={is_open} key={is_open}/></g>
     }
   </g>
 }

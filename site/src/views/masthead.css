@@ -1,5 +1,36 @@
 header, nav { display: flex; align-items: center; gap: 0.5rem; }
-h1 { margin: 0 auto 0 0; font-size: 1.75rem; color: var(--brass); }
+h1 { margin: 0; font-size: 1.75rem; white-space: nowrap; color: var(--brass); }
 
-.tally { display: flex; align-items: center; gap: 0.35rem; margin: 0 0.5rem 0 0; font-weight: 600; white-space: nowrap; color: var(--brass); }
+.tagline {
+  margin: 0.35rem 0 0 0.5rem;
+  font: italic 1.05rem var(--font-heading);
+  color: var(--muted-foreground);
+}
+
+.tally {
+  display: flex;
+  align-items: center;
+  gap: 0.35rem;
+  margin: 0 0.5rem 0 auto;
+  font-weight: 600;
+  white-space: nowrap;
+  color: var(--brass);
+}
+
 .tally :global(svg) { fill: currentColor; }
+
+@media (52rem < width < 66rem) {
+  .tagline { display: none; }
+}
+
+@media (max-width: 52rem) {
+  header { flex-wrap: wrap; row-gap: 0; }
+  .tagline { order: 1; flex-basis: 100%; margin: 0 0 0.5rem; font-size: 1rem; }
+  h1 { font-size: 1.4rem; }
+  nav { order: 2; flex-basis: 100%; gap: 0.35rem; }
+  nav > :nth-child(-n + 2) { flex: 1 1 auto; padding-inline: 0.5rem; }
+}
+
+@media (max-width: 26rem) {
+  nav > :nth-child(-n + 2) :global(svg) { display: none; }
+}

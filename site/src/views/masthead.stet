@@ -9,6 +9,7 @@ import /site/src/progress
 pub view Masthead(on.browse, on.help) {
   <header>
     <h1>"The Reluctant Speaker"</h1>
+    <p class="tagline">"Corner him, one letter at a time."</p>
     <p class="tally">
       <Icon name={icons.star}/>
       "{progress.total_stars} of {3 * listings.size}"

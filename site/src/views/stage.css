@@ -22,7 +22,14 @@
 
 .floor { flex: 1; min-height: 0; padding: 0.5rem 1rem; }
 
-.top { display: flex; align-items: center; justify-content: space-between; gap: 1rem; padding: 0.7rem 1.1rem 0; }
+.top {
+  display: flex;
+  align-items: center;
+  justify-content: space-between;
+  gap: 1rem;
+  padding: 0.7rem 1.1rem 0;
+}
+
 q { font: italic 1.2rem/1.25 var(--font-heading); }
 
 .exits { display: flex; flex: none; align-items: center; gap: 0.5rem; margin: 0; font-weight: 700; }
@@ -30,14 +37,37 @@ q { font: italic 1.2rem/1.25 var(--font-heading); }
 .signs { display: flex; gap: 2px; }
 .sign { width: 1.3rem; height: 1.3rem; }
 
-.caption { display: grid; place-content: center; min-height: 2.4rem; padding: 0 0.75rem 0.4rem; text-align: center; }
+.caption {
+  display: grid;
+  place-content: center;
+  min-height: 2.4rem;
+  padding: 0 0.75rem 0.4rem;
+  text-align: center;
+}
+
 .caption p { margin: 0; font-weight: 600; }
 .caption button { margin-left: 0.75rem; }
 .refusal { color: #8f1c2d; }
 
-.legend { display: flex; flex-wrap: wrap; justify-content: center; gap: 0.1rem 1.5rem; margin: 0; padding: 0; font-size: 0.9rem; }
+.legend {
+  display: flex;
+  flex-wrap: wrap;
+  justify-content: center;
+  gap: 0.1rem 1.5rem;
+  margin: 0;
+  padding: 0;
+  font-size: 0.9rem;
+}
+
 .legend li { display: flex; align-items: center; gap: 0.35rem; margin: 0; }
-.swatch { width: 1.2rem; height: 0.95rem; border: 2px solid var(--usher); border-radius: 4px; background: var(--usher-pale); }
+
+.swatch {
+  width: 1.2rem;
+  height: 0.95rem;
+  border: 2px solid var(--usher);
+  border-radius: 4px;
+  background: var(--usher-pale);
+}
 
 .papers span {
   position: absolute;
@@ -53,5 +83,17 @@ q { font: italic 1.2rem/1.25 var(--font-heading); }
 .papers span:nth-child(even) { --spin: -1; }
 
 @keyframes flutter {
-  to { top: 110%; transform: translateX(calc(var(--spin, 1) * 4rem)) rotate3d(1, 1, 1, calc(var(--spin, 1) * 620deg)); }
+  to {
+    top: 110%;
+    transform: translateX(calc(var(--spin, 1) * 4rem)) rotate3d(1, 1, 1, calc(var(--spin, 1) * 620deg));
+  }
+}
+
+@media (max-width: 52rem) {
+  .floor { flex: none; padding: 0; }
+  .top { height: 3.4rem; gap: 0.5rem; padding: 0.4rem 0.7rem 0; }
+  q { font-size: 1rem; line-height: 1.1; }
+  .exits { flex-direction: column; align-items: end; gap: 0.1rem; font-size: 0.8rem; }
+  .sign { width: 1rem; height: 1rem; }
+  .legend { column-gap: 0.7rem; font-size: 0.75rem; }
 }

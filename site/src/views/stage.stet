@@ -63,7 +63,7 @@ view NoticeText(notice: game.Notice) {
 
 view Legend() {
   <ul class="legend">
-    <li><span class="swatch pike"></span><span class="swatch mace"></span>"Send an usher here"</li>
+    <li><span class="swatch pike"></span><span class="swatch mace"></span>"Your moves"</li>
     <li><Sign is_open={true}/>"Open exit"</li>
     <li><Sign is_open={false}/>"Watched exit"</li>
   </ul>

@@ -3,7 +3,8 @@
   flex-direction: column;
   justify-content: center;
   gap: 0.7rem;
-  min-height: 16.2rem;
+  flex: 0 1 16.2rem;
+  min-height: fit-content;
   padding: 0.9rem 1rem;
   border: 2px solid var(--brass);
   border-radius: 12px;
@@ -16,12 +17,29 @@ h3 { margin: 0; font-size: 1.6rem; color: var(--brass); }
 p { margin: 0; }
 
 ul { display: grid; grid-template-columns: repeat(3, 1fr); gap: 0.5rem; margin: 0; padding: 0; }
-li { display: flex; flex-direction: column; align-items: center; gap: 0.3rem; margin: 0; font-size: 0.85rem; line-height: 1.2; color: var(--muted-foreground); }
+
+li {
+  display: flex;
+  flex-direction: column;
+  align-items: center;
+  gap: 0.3rem;
+  margin: 0;
+  font-size: 0.85rem;
+  line-height: 1.2;
+  color: var(--muted-foreground);
+}
+
 li :global(svg) { width: 2.4rem; height: 2.4rem; stroke-width: 1.2; }
 li:not(.earned) .honor { text-decoration: line-through; }
 
 .earned { color: var(--foreground); }
-.earned :global(svg) { fill: var(--brass); color: var(--brass); animation: shine 0.4s 0.2s ease-out backwards; }
+
+.earned :global(svg) {
+  fill: var(--brass);
+  color: var(--brass);
+  animation: shine 0.4s 0.2s ease-out backwards;
+}
+
 .earned:nth-child(2) :global(svg) { animation-delay: 0.4s; }
 .earned:nth-child(3) :global(svg) { animation-delay: 0.6s; }
 

@@ -1,0 +1,51 @@
+// Page tests that need a real browser's layout.
+import test_tabs { css, open_blank_tab, open_tab, wait }
+import ./steps { standing }
+
+with test_tabs
+
+test "the largest map fits a phone, and is played by tapping" {
+  tab = open_blank_tab()
+  tab.add_touch_screen()
+  tab.resize(360, 740)
+  tab.visit("/?chase=cellars-pun-peg-rag")
+  expect not tab.overflows_horizontally(css("html"))
+  tab.tap(css("[data-word=PAN]"))
+  wait(600ms)
+  expect standing(tab) == "PAN PEG RAG" and tab.count(css(".ghost-usher")) == 0
+  tab.tap("All chases")
+  expect not tab.overflows_horizontally(css("[role=tablist]"))
+}
+
+test "each person is drawn standing on the word that he occupies" {
+  tab = open_tab("/?chase=library-pad-mat-pin")
+  tab.set_reduced_motion(true)
+  tab.click("Mace to PAT")
+  wait(1s)
+  expect standing(tab) == "PAD PAT BIN"
+  for (person, word) in [("#usher-pike", "PAD"), ("#usher-mace", "PAT"), ("#speaker", "BIN")] {
+    figure = tab.bounding_box(css("{person} .hop"))
+    plaque = tab.bounding_box(css("[data-word={word}] .plaque"))
+    expect plaque.x < figure.x + figure.width / 2.0 < plaque.x + plaque.width
+    expect (figure.y + figure.height - plaque.y).abs() < 8.0
+  }
+}
+
+test "the red carpet runs from end to end of the speaker's own corridors" {
+  tab = open_tab("/")
+
+  // BAN is at column 3 of row 3, and its corridors join BAG, BIN, and TAN with PAN.
+  ends = [1, 2, 3].map(nth => {
+    line = css(":nth-child({nth} of .near) .pile")
+    ["x1", "y1", "x2", "y2"].map(name => tab.attribute(line, name) else "").join(" ")
+  })
+
+  expect tab.count(css(".near")) == 3
+  expect ends == ["170 288 224 382", "278 288 224 382", "116 382 332 382"]
+}
+
+test "clicking about at random never breaks the page" {
+  set_time_limit(120s)
+
+  open_tab("/").run_random_steps(60)
+}
