@@ -20,7 +20,8 @@ var popup: Popup? = none
 var listener = shortcuts.Listener()
 
 fn hear_key(event: KeyEvent) {
-  match @listener.press(event, keys.commands) {
+  // The only field takes nothing but letters, so the shortcuts work there too.
+  match @listener.press(KeyEvent { ..event, in_text_field: false }, keys.commands) {
     some(shortcut) => run(shortcut)
     none => if keys.starts_a_word(event) { Window.focus("word") }
   }

@@ -76,6 +76,7 @@ test "the map marks his exits, and they shrink as the ushers close in" {
   // He's cornered, so he stays where he is, and Pike can land on him.
   wait(600ms)
   expect standing(tab) == "PAN BIG BAN" and words_of(tab, ".speaker.reachable.pike") == "BAN"
+  expect text_of(tab, ".caption") == "He's cornered! Land on BAN."
 }
 
 test "pointing at a move shows the exits that it would leave, and makes no move" {
@@ -230,9 +231,9 @@ test "a whole chase can be played from the keyboard, without first finding the f
   for key in ["2", "b", "i", "n", "enter"] { tab.press(key) }
   wait(600ms)
   expect standing(tab) == "PIN BIN BAG"
-  tab.focus("Hint")
   tab.press("ctrl+z")
   tab.press("!")
+  expect tab.is_focused("Type a word") and tab.value("Type a word") == ""
   expect tab.is_visible("The Clerk whispers: send Pike to PAN.")
   for word in ["pan", "ban"] {
     for letter in word.chars { tab.press("{letter}") }

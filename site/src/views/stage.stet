@@ -12,12 +12,7 @@ pub view Stage() {
     </div>
     <div class="floor"><PalaceMap key={game.sitting.setup.code()}/></div>
     if game.scene == :seated { <OrderPapers/> }
-    <div class="caption">
-      <p role="status">
-        if game.notice is some(notice) { <NoticeText notice={notice}/> }
-      </p>
-      if game.notice is none and game.scene != :seated { <Legend/> }
-    </div>
+    <Caption/>
   </section>
 }
 
@@ -45,6 +40,21 @@ view OrderPapers() {
         style.animation-duration="{2200 + paper * 29 % 11 * 160}ms"
       ></span>
     }
+  </div>
+}
+
+view Caption() {
+  is_cornered = game.move_for(game.shown.speaker) is not none
+
+  <div class="caption">
+    <p role="status">
+      if game.notice is some(notice) {
+        <NoticeText notice={notice}/>
+      } else if is_cornered {
+        "He's cornered! Land on {game.plan.words[game.shown.speaker]}."
+      }
+    </p>
+    if game.notice is none and not is_cornered and game.scene is :waiting | :replying { <Legend/> }
   </div>
 }
 
