@@ -4,7 +4,7 @@ import ./floor { Floor, Room }
 import ./position { Move, Position, can_catch, is_legal, legal_moves }
 import ./solver { Solution, is_within }
 import ./strategy { best_move, best_reply, catches_by, is_best_reply }
-import ./word { Word }
+import ./word { Word, is_one_letter_apart }
 
 // An usher's move and the speaker's reply. If the move caught him, the reply is where he stood.
 pub data Turn { before: Position, move: Move, reply: Room }
@@ -45,6 +45,20 @@ pub spec fn is_fair(words: [Word], turn: Turn) -> Bool {
     } else {
       is_best_reply(words, turn.halfway(), turn.reply) and not turn.end().is_caught()
     }
+}
+
+// The first rule again, said of the words themselves: on every turn, one usher changes exactly one
+// letter while the other stands still, and the speaker changes one letter or none.
+pub proof fn every_move_changes_one_letter(chase: Chase, at: Size) {
+  require at < chase.turns.size
+
+  spec words = chase.solution.floor.words
+  spec from = chase.turns[at].before
+  spec to = chase.turns[at].end()
+  claim to.pike < words.size and to.mace < words.size and to.speaker < words.size
+  claim (to.mace == from.mace and is_one_letter_apart(words[from.pike], words[to.pike]))
+    or (to.pike == from.pike and is_one_letter_apart(words[from.mace], words[to.mace]))
+  claim to.speaker == from.speaker or is_one_letter_apart(words[from.speaker], words[to.speaker])
 }
 
 // This is the only way to get a chase.
@@ -152,10 +166,20 @@ pub fn Chase.is_slip(self, at: Size) -> Bool {
 
 // How many turns to keep, to go back to the last moment when the chase could still be won.
 pub fn Chase.last_chance(self) -> Size {
+  claim result <= @turns.size and @was_winnable_after(result)
+  claim every later in result + 1..=@turns.size { not @was_winnable_after(later) }
+
   var kept = @turns.size
   while kept > 0 and not is_within(@solution.delay(@turns[kept - 1].end()), @limit - kept) {
     kept -= 1
   }
 
   kept
+}
+
+spec fn Chase.was_winnable_after(self, played: Int) -> Bool {
+  require 0 <= played <= @turns.size
+
+  position = if played == 0 { @start } else { @turns[played - 1].end() }
+  can_catch(@solution.floor.words, position, @limit - played)
 }
