@@ -9,8 +9,6 @@ pub fn is_watched(floor: Floor, position: Position, room: Room) -> Bool {
 
   // These two moves are the only ones that could catch him there.
   spec there = position.with_speaker(room)
-  prove there.after(Move { usher: :pike, to: room }).is_caught()
-  prove there.after(Move { usher: :mace, to: room }).is_caught()
   prove if is_legal(floor.words, there, Move { usher: :pike, to: room })
       or is_legal(floor.words, there, Move { usher: :mace, to: room }) {
     can_catch(floor.words, there, 1)

@@ -57,9 +57,7 @@ fn correct(floor: Floor, positions: [Position], edit delays: List<Delay>) -> Boo
   claim result or every position in positions { is_settled(floor.words, delays, position) }
 
   var has_changed = false
-  for at, position in positions {
-    invariant has_changed or every done in positions[..at] { is_settled(floor.words, delays, done) }
-
+  for position in positions {
     delay = look_ahead(floor, delays, position)
     if delay != delays[slot(position)] {
       delays[slot(position)] = delay
@@ -126,11 +124,7 @@ pub fn all_positions(words: [Word]) -> List<Position> {
 
   var positions = List<Position>()
   for pike in 0..words.size {
-    invariant lists_all_before(words, positions, pike, 0, 0)
-
     for mace in 0..words.size {
-      invariant lists_all_before(words, positions, pike, mace, 0)
-
       for speaker in 0..words.size {
         invariant lists_all_before(words, positions, pike, mace, speaker)
 

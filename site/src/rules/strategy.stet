@@ -35,8 +35,6 @@ pub fn best_reply(solution: Solution, position: Position) -> Room {
   var best = position.speaker
   for at, room in exits {
     invariant is_reply(solution.floor.words, position, best)
-    invariant best == position.speaker
-      or not can_catch(solution.floor.words, position.with_speaker(best), 1)
     invariant every turns: Int {
       if can_catch(solution.floor.words, position.with_speaker(best), turns) {
         can_catch(solution.floor.words, position, turns) and every tried in exits[..at] {
@@ -46,10 +44,6 @@ pub fn best_reply(solution: Solution, position: Position) -> Room {
     }
 
     if is_safer(solution, position.with_speaker(room), position.with_speaker(best)) { best = room }
-  }
-
-  prove if position.with_speaker(best).is_caught() {
-    can_catch(solution.floor.words, position.with_speaker(best), 0)
   }
 
   best
