@@ -158,3 +158,10 @@ test "a surprise chase can be won in the turns that it states, and adds no stars
   tab.click("Choose another chase")
   expect tab.is_visible("The order paper")
 }
+
+test "links keep to the path that the page is served at" {
+  tab = open_tab("/index.html?chase=tearoom-sap-pot-hit")
+  expect tab.address() == "/index.html"
+  tab.click("Copy a link to this chase")
+  expect tab.copied() is some(link) and link.ends_with("/index.html?chase=tearoom-sap-pot-hit")
+}

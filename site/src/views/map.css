@@ -45,7 +45,7 @@ svg {
 
 .room.speaker.reachable .plaque {
   stroke: var(--usher-bright);
-  animation: beckon 0.7s infinite alternate;
+  animation: beckon 0.7s 6 alternate;
 }
 
 .room.manned .plaque { fill: var(--usher); stroke: var(--usher); }
@@ -55,7 +55,7 @@ svg {
   fill: #ffe28a;
   stroke: #c8920a;
   stroke-width: 3;
-  animation: beckon 0.7s infinite alternate;
+  animation: beckon 0.7s 6 alternate;
 }
 
 @keyframes beckon { to { stroke-width: 9; } }
