@@ -8,7 +8,7 @@ test "the first screen shows the whole list, who is on which word, and the terms
   expect words_of(tab, ".room") == "BEG PEG BIG PIG PEN TAG BAG BIN PIN TAN BAN PAN"
   expect standing(tab) == "PIN BIG BAN"
   expect text_of(tab, ".promise") == "Catch him within 4 turns. It can be done in 2."
-  expect text_of(tab, ".turns-left") == "4 turns left"
+  expect text_of(tab, ".turns-left") == "4 turns left" and tab.count(css(".pips .spare")) == 2
 }
 
 test "an usher moves first, and the speaker replies a moment later" {
@@ -25,7 +25,9 @@ test "a word that both can reach goes to the selected usher, and has his color" 
   tab = open_tab("/")
   expect words_of(tab, ".reachable.pike") == "PIG PEN BIN PAN"
   expect words_of(tab, ".reachable.mace") == "BEG BAG"
+  expect tab.count(css("#usher-pike .spotlight")) == 1
   click_word(tab, "BIG")
+  expect tab.count(css("#usher-mace .spotlight")) == 1 and tab.count(css(".spotlight")) == 1
   expect words_of(tab, ".reachable.mace") == "BEG PIG BAG BIN"
   play(tab, "BIN")
   expect standing(tab).starts_with("PIN BIN")
@@ -85,6 +87,9 @@ test "pointing at a move shows the exits that it would leave, and makes no move"
   expect words_of(tab, ".open") == "TAN PAN"
   expect text_of(tab, ".exit-count") == "2 of 4 exits left"
   expect tab.count(css(".ghost-usher .pike")) == 1 and standing(tab) == "PIN BIG BAN"
+
+  // PIG is at column 5 of row 1.
+  expect (tab.attribute(css(".ghost-usher"), "style") else "").contains("translate(332px, 178px)")
   tab.hover(css("h1"))
   expect words_of(tab, ".open") == "TAN" and tab.count(css(".ghost-usher")) == 0
 }

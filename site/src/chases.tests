@@ -165,3 +165,16 @@ test "links keep to the path that the page is served at" {
   tab.click("Copy a link to this chase")
   expect tab.copied() is some(link) and link.ends_with("/index.html?chase=tearoom-sap-pot-hit")
 }
+
+test "going from the largest place to the smallest leaves nothing of the old chase behind" {
+  tab = open_tab("/?chase=cellars-pun-peg-rag")
+  play(tab, "PAN RAN")
+  tab.click("Hint")
+  tab.focus("Pike to RUN")
+  choose(tab, "Cloakroom", "A Modest Refusal")
+  expect standing(tab) == "PIN BIG BAN" and tab.count(css(".room")) == 12
+  expect tab.count(css(".hint-ring, .ghost-usher, .record li")) == 0
+  play(tab, "PAN BAN")
+  wait(3s)
+  expect tab.count(css(".earned")) == 3
+}
