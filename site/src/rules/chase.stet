@@ -3,7 +3,7 @@
 import ./floor { Floor, Room }
 import ./position { Move, Position, can_catch, is_legal, legal_moves }
 import ./solver { Solution, is_within }
-import ./strategy { best_move, best_reply, catches_by, is_best_reply }
+import ./strategy { best_move, best_reply, catches_by, has_quicker_move, is_best_reply }
 import ./word { Word, is_one_letter_apart }
 
 // An usher's move and the speaker's reply. If the move caught him, the reply is where he stood.
@@ -149,6 +149,7 @@ pub fn Chase.hint(self) -> Move? {
   claim if result is some(move) {
     is_legal(@solution.floor.words, @position(), move)
       and catches_by(@solution.floor.words, @position(), move, @turns_left())
+      and not has_quicker_move(@solution.floor.words, @position(), move)
   }
 
   if @outcome() != :undecided or not @is_winnable() { return none }
@@ -158,10 +159,31 @@ pub fn Chase.hint(self) -> Move? {
 // Whether a turn brought the capture no nearer, as the best move would have.
 pub fn Chase.is_slip(self, at: Size) -> Bool {
   require at < @turns.size
+  claim result == has_quicker_move(@solution.floor.words, @turns[at].before, @turns[at].move)
 
   turn = @turns[at]
+  spec words = @solution.floor.words
+  proof reply_settles_the_move(words, turn)
+  prove every turns: Size {
+    can_catch(words, turn.before, turns) == any other: Move {
+      is_legal(words, turn.before, other) and catches_by(words, turn.before, other, turns)
+    }
+  }
+
   needed = @solution.delay(turn.before) else return false
+  prove can_catch(words, turn.before, needed)
+  prove catches_by(words, turn.before, turn.move, needed)
+    == can_catch(words, turn.end(), needed - 1)
   not is_within(@solution.delay(turn.end()), needed - 1)
+}
+
+// Whoever catches him is told of a slip just when they took more than the fewest turns.
+pub proof fn only_a_slip_loses_time(chase: Chase) {
+  require chase.outcome() == :caught
+  claim (chase.turns.size == chase.par())
+    == every at in 0..chase.turns.size { not chase.is_slip(at) }
+
+  keeps_pace_until_a_slip(chase, chase.turns.size)
 }
 
 // How many turns to keep, to go back to the last moment when the chase could still be won.
@@ -177,9 +199,38 @@ pub fn Chase.last_chance(self) -> Size {
   kept
 }
 
+spec fn Chase.position_after(self, played: Int) -> Position {
+  require 0 <= played <= @turns.size
+
+  if played == 0 { @start } else { @turns[played - 1].end() }
+}
+
 spec fn Chase.was_winnable_after(self, played: Int) -> Bool {
   require 0 <= played <= @turns.size
 
-  position = if played == 0 { @start } else { @turns[played - 1].end() }
-  can_catch(@solution.floor.words, position, @limit - played)
+  can_catch(@solution.floor.words, @position_after(played), @limit - played)
+}
+
+// The speaker's reply is his best, so a move is just as good as the position that its turn ends in.
+proof fn reply_settles_the_move(words: [Word], turn: Turn) {
+  require is_fair(words, turn)
+  claim every turns: Size {
+    catches_by(words, turn.before, turn.move, turns) == can_catch(words, turn.end(), turns - 1)
+  }
+}
+
+// No turn gains more than one on a perfect chase, and only a slip falls behind it.
+proof fn keeps_pace_until_a_slip(chase: Chase, played: Size) {
+  require played <= chase.turns.size
+  decreases played
+
+  spec words = chase.solution.floor.words
+  claim not can_catch(words, chase.position_after(played), chase.par() - played - 1)
+  claim can_catch(words, chase.position_after(played), chase.par() - played)
+    == every at in 0..played { not chase.is_slip(at) }
+
+  if played > 0 {
+    keeps_pace_until_a_slip(chase, played - 1)
+    reply_settles_the_move(words, chase.turns[played - 1])
+  }
 }

@@ -70,6 +70,15 @@ pub spec fn catches_by(words: [Word], position: Position, move: Move, turns: Int
     })
 }
 
+// Whether some other move would be sure of him sooner than `move` is.
+pub spec fn has_quicker_move(words: [Word], position: Position, move: Move) -> Bool {
+  any turns: Size {
+    not catches_by(words, position, move, turns) and any other: Move {
+      is_legal(words, position, other) and catches_by(words, position, other, turns)
+    }
+  }
+}
+
 // A move that leads to the quickest capture. It's none if no capture can be forced.
 pub fn best_move(solution: Solution, position: Position) -> Move? {
   require position.is_on(solution.floor.words) and not position.is_caught()
