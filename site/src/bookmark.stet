@@ -28,10 +28,10 @@ pub fn Bookmark.resume(self) -> Sitting? {
   var sitting = try Sitting.open(@title, setup, solve_place(setup.place))
   for order in @orders {
     to = try sitting.chase.floor().room_of(order.word)
-    if not sitting.chase.play(Move { usher: order.usher, to }) { return none }
+    if not sitting.play(Move { usher: order.usher, to }) { return none }
   }
 
-  sitting.has_had_hint = @has_had_hint
+  if @has_had_hint { sitting.note_hint() }
   sitting
 }
 

@@ -95,7 +95,7 @@ pub fn send_to(word: Str) {
 }
 
 pub fn play(move: Move) {
-  if not @can_move or not @sitting.chase.play(move) { return }
+  if not @can_move or not @sitting.play(move) { return }
   select(move.usher)
   if @chase.outcome() == :caught {
     progress.record_stars(@sitting.setup, stars_for(@chase, @sitting.has_had_hint))
@@ -129,7 +129,7 @@ action act_out_turn() {
 
 pub fn ask_for_hint() {
   if not @can_move { return }
-  @sitting.has_had_hint = true
+  @sitting.note_hint()
   arrival.save(@sitting)
   match @chase.hint() {
     some(move) => {
@@ -152,7 +152,7 @@ fn settle() {
 
 // Takes back every turn but the first `kept`.
 fn rewind(kept: Size) {
-  @sitting.chase.rewind(kept)
+  @sitting.rewind(kept)
   settle()
 }
 
@@ -163,6 +163,6 @@ pub fn undo() {
 pub fn go_back_to_last_chance() { rewind(@chase.last_chance()) }
 
 pub fn start_over() {
-  @sitting.has_had_hint = false
-  rewind(0)
+  @sitting.start_over()
+  settle()
 }

@@ -2,15 +2,26 @@
 import ./palace { Place }
 import ./rules/chase { Chase, offer }
 import ./rules/floor { Floor }
-import ./rules/position { Position }
+import ./rules/position { Position, can_catch }
 import ./rules/solver { Solution, solve }
+import ./rules/word { Word }
 
 // A chase allows this many turns more than a perfect one takes.
 pub const spare_turns = 2
 
+// The 2 is written out again, so that a slip in `spare_turns` doesn't change the rule too.
+pub spec fn allows_two_spare_turns(chase: Chase) -> Bool {
+  can_catch(chase.solution.floor.words, chase.start, chase.limit - 2)
+    and not can_catch(chase.solution.floor.words, chase.start, chase.limit - 3)
+}
+
 pub data Setup { place: Place, pike: Text, mace: Text, speaker: Text }
 
-pub fn solve_place(place: Place) -> Frozen<Solution> { Frozen.of(solve(Floor(place.plan().words))) }
+pub fn solve_place(place: Place) -> Frozen<Solution> {
+  claim result.floor.words == place.plan().words
+
+  Frozen.of(solve(Floor(place.plan().words)))
+}
 
 pub fn Setup.code(self) -> Text { "{@place.name}-{@pike}-{@mace}-{@speaker}".lower_ascii() }
 
@@ -20,8 +31,24 @@ pub fn Setup.from_code(code: Str) -> Setup? {
   Setup { place: try Place.from_name(place.lower_ascii()), pike, mace, speaker }
 }
 
+// Whether each of the three stands on the word that this gives him.
+pub spec fn Setup.describes(self, words: [Word], start: Position) -> Bool {
+  start.is_on(words)
+    and words[start.pike] == @pike
+    and words[start.mace] == @mace
+    and words[start.speaker] == @speaker
+}
+
 // It's none unless the words are on the place's list, and a capture can be forced from them.
 pub fn Setup.chase(self, solution: Frozen<Solution>) -> Chase? {
+  spec words = solution.floor.words
+  claim if result is some(chase) {
+    chase.solution.floor.words == words
+      and @describes(words, chase.start)
+      and allows_two_spare_turns(chase)
+      and chase.turns.is_empty()
+  }
+
   start = Position {
     pike: try solution.floor.room_of(@pike),
     mace: try solution.floor.room_of(@mace),

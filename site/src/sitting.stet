@@ -1,14 +1,73 @@
 // A chase together with what the page needs to show it.
 import ./plan { Plan }
 import ./rules/chase { Chase }
+import ./rules/position { Move, is_legal }
 import ./rules/solver { Solution }
-import ./setup { Setup }
+import ./setup { Setup, allows_two_spare_turns }
 
-pub data Sitting { title: Text, setup: Setup, plan: Plan, chase: Chase, has_had_hint: Bool = false }
+pub type Sitting {
+  pub readonly title: Text,
+  pub readonly setup: Setup,
+  pub readonly plan: Plan,
+  pub readonly chase: Chase,
+  pub readonly has_had_hint: Bool,
+}
+  // The map is that of the setup's place, and shows the very list that the chase is played on.
+  claim @plan == @setup.place.plan() and @plan.words == @chase.solution.floor.words
+  // Links, bookmarks and stars go by the setup, so it has to be where this chase started.
+  claim @setup.describes(@plan.words, @chase.start)
+  claim allows_two_spare_turns(@chase)
 
 // `solution` is that of the setup's place. The result is none if the chase can't be offered.
 pub fn Sitting.open(title: Str, setup: Setup, solution: Frozen<Solution>) -> Sitting? {
-  plan = setup.place.plan()
-  if plan.words != solution.floor.words { panic("the solution is for another place") }
-  Sitting { title, setup, plan, chase: try setup.chase(solution) }
+  require solution.floor.words == setup.place.plan().words
+  claim if result is some(sitting) {
+    sitting.title == title
+      and sitting.setup == setup
+      and sitting.chase.turns.is_empty()
+      and not sitting.has_had_hint
+  }
+
+  chase = try setup.chase(solution)
+  Sitting { title, setup, plan: setup.place.plan(), chase, has_had_hint: false }
+}
+
+// Plays a whole turn. It returns false, and changes nothing, if the move isn't allowed.
+pub fn Sitting.play(edit self, move: Move) -> Bool {
+  spec before = old @chase
+  claim result
+    == (before.outcome() == :undecided and is_legal(@plan.words, before.position(), move))
+  claim identical(self, Sitting { ..old self, chase: @chase })
+  claim if result {
+    before.turns.is_prefix_of(@chase.turns)
+      and @chase.turns.size == before.turns.size + 1
+      and @chase.turns[before.turns.size].move == move
+  } else {
+    identical(self, old self)
+  }
+
+  @chase.play(move)
+}
+
+// Takes back every turn but the first `kept`. A hint that was had still counts.
+pub fn Sitting.rewind(edit self, kept: Size) {
+  claim identical(self, Sitting { ..old self, chase: @chase })
+  claim @chase.turns == (old @chase.turns)[..min(kept, old @chase.turns.size)]
+
+  @chase.rewind(kept)
+}
+
+pub fn Sitting.note_hint(edit self) {
+  claim identical(self, Sitting { ..old self, has_had_hint: true })
+
+  @has_had_hint = true
+}
+
+// This is the only way to forget a hint, and it forgets every turn too.
+pub fn Sitting.start_over(edit self) {
+  claim identical(self, Sitting { ..old self, chase: @chase, has_had_hint: false })
+  claim @chase.turns.is_empty()
+
+  @chase.rewind(0)
+  @has_had_hint = false
 }
