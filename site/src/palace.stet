@@ -10,14 +10,18 @@ pub table Place | title: Str  | blurb: Str {
   cellars       | "Cellars"   | "He has a lantern, and provisions for a week."
 }
 
-pub fn Place.plan(self) -> Plan {
-  Plan.read(match self {
-    :cloakroom => cloakroom_drawing
-    :tearoom => tearoom_drawing
-    :library => library_drawing
-    :terrace => terrace_drawing
-    :cellars => cellars_drawing
-  })
+// The drawings are read when the site is built, so one with a bad list stops the build.
+const plans: Plans = Place.all.map(place => Plan.read(drawing_of(place)))
+type Plans = List<Plan> where it.size == Place.all.size
+
+pub fn Place.plan(self) -> Plan { plans[Int(self)] }
+
+table drawing_of(place: Place) -> Str {
+  :cloakroom => cloakroom_drawing
+  :tearoom   => tearoom_drawing
+  :library   => library_drawing
+  :terrace   => terrace_drawing
+  :cellars   => cellars_drawing
 }
 
 const cloakroom_drawing = """

@@ -3,7 +3,7 @@
 // The words stand on a triangular grid, so there are three directions, one for each letter. Words
 // that differ in just that letter lie along one straight corridor.
 import ./rules/floor { Room }
-import ./rules/word { Letter, Word, changed_letter }
+import ./rules/word { Letter, Word, changed_letter, has_no_repeats, is_in_capitals }
 
 // A column is half of the gap between two neighbors in a row.
 pub data Spot { column: Int, row: Int }
@@ -11,7 +11,13 @@ pub data Spot { column: Int, row: Int }
 // Its rooms are all one move from each other, and are listed from one end to the other.
 pub data Corridor { letter: Letter, rooms: List<Room> }
 
-pub data Plan { words: List<Word>, spots: List<Spot>, corridors: List<Corridor> }
+// Links and bookmarks name a room by its word, so a word has to stand for just one, and be made of
+// letters that a code can carry.
+pub type WordList = List<Word>
+  where has_no_repeats(it) and it.all(word => is_in_capitals(word)),
+    "must be in capitals, with no word twice"
+
+pub data Plan { words: WordList, spots: List<Spot>, corridors: List<Corridor> }
 
 // Reads a drawing in which each word is written where it stands, with three characters to a column.
 pub fn Plan.read(drawing: Str) -> Plan {
@@ -48,6 +54,11 @@ fn find_corridors(words: [Word]) -> List<Corridor> {
 pub fn Plan.last_column(self) -> Int { @spots.map(spot => spot.column).max() else 0 }
 
 pub fn Plan.last_row(self) -> Int { @spots.map(spot => spot.row).max() else 0 }
+
+expect WordList.of(["CAT", "HAT"]) is not none
+expect WordList.of(["CAT", "HAT", "CAT"]) is none
+expect WordList.of(["CAT", "Hat"]) is none
+expect WordList.of(["CAT", "H-T"]) is none
 
 test "a drawing gives the words, their spots and their corridors" {
   plan = Plan.read("CAT   HAT   BAT\n   CAP")

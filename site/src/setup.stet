@@ -1,10 +1,10 @@
 // The start of a chase in words, as it's written in a link or a saved game.
 import ./palace { Place }
-import ./rules/chase { Chase, offer }
+import ./rules/chase { Chase, is_apart, offer }
 import ./rules/floor { Floor }
 import ./rules/position { Position, can_catch }
 import ./rules/solver { Solution, solve }
-import ./rules/word { Word }
+import ./rules/word { Word, has_no_repeats }
 
 // A chase allows this many turns more than a perfect one takes.
 pub const spare_turns = 2
@@ -39,6 +39,15 @@ pub spec fn Setup.describes(self, words: [Word], start: Position) -> Bool {
     and words[start.speaker] == @speaker
 }
 
+// Whether these are three different words of the list, from which a capture can be forced.
+pub spec fn Setup.can_be_won(self, words: [Word]) -> Bool {
+  any start: Position {
+    @describes(words, start)
+      and is_apart(words, start)
+      and any turns: Size { can_catch(words, start, turns) }
+  }
+}
+
 // It's none unless the words are on the place's list, and a capture can be forced from them.
 pub fn Setup.chase(self, solution: Frozen<Solution>) -> Chase? {
   spec words = solution.floor.words
@@ -48,6 +57,8 @@ pub fn Setup.chase(self, solution: Frozen<Solution>) -> Chase? {
       and allows_two_spare_turns(chase)
       and chase.turns.is_empty()
   }
+
+  claim if has_no_repeats(words) { (result is not none) == @can_be_won(words) }
 
   start = Position {
     pike: try solution.floor.room_of(@pike),

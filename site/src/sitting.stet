@@ -28,6 +28,8 @@ pub fn Sitting.open(title: Str, setup: Setup, solution: Frozen<Solution>) -> Sit
       and not sitting.has_had_hint
   }
 
+  claim (result is not none) == setup.can_be_won(setup.place.plan().words)
+
   chase = try setup.chase(solution)
   Sitting { title, setup, plan: setup.place.plan(), chase, has_had_hint: false }
 }

@@ -1,6 +1,6 @@
 // A floor of the palace is a list of words. Each word is a room, and a door joins every two rooms
 // whose words are one letter apart.
-import ./word { Word, changed_letter, is_one_letter_apart }
+import ./word { Word, changed_letter, has_no_repeats, is_one_letter_apart }
 
 // The solver keeps a number for every way to place three people, so a floor has to be small.
 pub const most_rooms = 36
@@ -52,6 +52,12 @@ pub fn Floor.room_of(self, word: Str) -> Room? {
   claim if result is some(room) { room < @words.size and @words[room] == word }
   claim if result is none {
     every listed in @words { listed != word }
+  }
+
+  claim if has_no_repeats(@words) {
+    every room in 0..@words.size {
+      if @words[room] == word { result == room }
+    }
   }
 
   try @words.find_where(listed => listed == word)

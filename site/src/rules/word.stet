@@ -9,6 +9,14 @@ pub table Letter | index: Size {
   last           | 2
 }
 
+pub fn is_in_capitals(word: Str) -> Bool { word.bytes.all(letter => letter is 'A'..='Z') }
+
+pub fn has_no_repeats(words: [Word]) -> Bool {
+  every later in 0..words.size {
+    every earlier in 0..later { words[earlier] != words[later] }
+  }
+}
+
 // The brief's rule, as plainly as it can be put.
 pub spec fn is_one_letter_apart(a: Word, b: Word) -> Bool {
   (a[0] != b[0] and a[1] == b[1] and a[2] == b[2])
