@@ -3,7 +3,9 @@
 import ./floor { Floor, Room }
 import ./position { Move, Position, can_catch, is_legal, legal_moves }
 import ./solver { Solution, is_within }
-import ./strategy { best_move, best_reply, catches_by, has_quicker_move, is_best_reply }
+import ./strategy {
+  best_move, best_reply, catches_by, has_quicker_move, is_best_reply, is_chosen_reply,
+}
 import ./word { Word, is_one_letter_apart }
 
 // An usher's move and the speaker's reply. If the move caught him, the reply is where he stood.
@@ -36,14 +38,16 @@ pub fn is_apart(words: [Word], position: Position) -> Bool {
 }
 
 // The usher changes one letter to a listed word. Then the speaker, unless he's been caught, makes
-// the reply that delays capture longest.
+// the reply that delays capture longest, and breaks a tie by his rule.
 pub spec fn is_fair(words: [Word], turn: Turn) -> Bool {
   is_apart(words, turn.before)
     and is_legal(words, turn.before, turn.move)
     and if turn.halfway().is_caught() {
       turn.reply == turn.before.speaker
     } else {
-      is_best_reply(words, turn.halfway(), turn.reply) and not turn.end().is_caught()
+      is_best_reply(words, turn.halfway(), turn.reply)
+        and is_chosen_reply(words, turn.halfway(), turn.reply)
+        and not turn.end().is_caught()
     }
 }
 

@@ -1,6 +1,7 @@
 // The speaker's ways out, which the map shows and counts.
-import ./floor { Floor, Room, is_step }
+import ./floor { Floor, Room, is_step, most_rooms, steps_from }
 import ./position { Move, Position, can_catch, is_legal }
+import ./word { Word }
 
 // Whether an usher is in the room, or could land there with one move.
 pub fn is_watched(floor: Floor, position: Position, room: Room) -> Bool {
@@ -20,6 +21,13 @@ pub fn is_watched(floor: Floor, position: Position, room: Room) -> Bool {
     or floor.neighbors(position.mace).has(room)
 }
 
+pub spec fn open_exit_count(words: [Word], position: Position) -> Int {
+  opaque
+
+  steps_from(words, position.speaker)
+    .count(room => 0 <= room < most_rooms and not can_catch(words, position.with_speaker(room), 1))
+}
+
 // The words that he could change to without being caught on the very next turn.
 pub fn open_exits(floor: Floor, position: Position) -> List<Room> {
   require position.is_on(floor.words)
@@ -28,6 +36,8 @@ pub fn open_exits(floor: Floor, position: Position) -> List<Room> {
       == (is_step(floor.words, position.speaker, room)
         and not can_catch(floor.words, position.with_speaker(room), 1))
   }
+
+  claim result.size == open_exit_count(floor.words, position)
 
   floor.neighbors(position.speaker).filter(room => not is_watched(floor, position, room))
 }

@@ -13,10 +13,16 @@ pub type Floor { pub readonly words: List<Word>, doors: List<List<Room>> }
   claim every from in 0..@words.size {
     every to: Room { @doors[from].has(to) == is_step(@words, from, to) }
   }
+  claim every from in 0..@words.size { @doors[from] == steps_from(@words, from) }
 
 // Whether both rooms are on the list, and their words are exactly one letter apart.
 pub spec fn is_step(words: [Word], from: Int, to: Int) -> Bool {
   0 <= from < words.size and 0 <= to < words.size and is_one_letter_apart(words[from], words[to])
+}
+
+// The rooms that are one letter from `from`, each once and in the list's order.
+pub spec fn steps_from(words: [Word], from: Int) -> [Int] {
+  range_list(0, words.size).filter(to => is_step(words, from, to))
 }
 
 pub fn Floor.new(take words: List<Word>) -> Floor {
@@ -31,6 +37,7 @@ pub fn Floor.new(take words: List<Word>) -> Floor {
 fn find_doors(words: [Word], from: Room) -> List<Room> {
   require from < words.size <= most_rooms
   claim every to: Room { result.has(to) == is_step(words, from, to) }
+  claim result == steps_from(words, from)
 
   var doors = List<Room>()
   for to in 0..words.size {
@@ -44,6 +51,10 @@ fn find_doors(words: [Word], from: Room) -> List<Room> {
 pub fn Floor.neighbors(self, from: Room) -> [Room] {
   require from < @words.size
   claim every to: Room { result.has(to) == is_step(@words, from, to) }
+  claim result == steps_from(@words, from)
+  claim every later in 0..result.size {
+    every earlier in 0..later { result[earlier] < result[later] }
+  }
 
   @doors[from]
 }

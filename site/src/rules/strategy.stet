@@ -1,5 +1,5 @@
 // The best play for each side: the speaker's replies, and the ushers' moves for a hint.
-import ./exits { open_exits }
+import ./exits { open_exit_count, open_exits }
 import ./floor { Room }
 import ./position { Move, Position, can_catch, is_legal, is_reply, legal_moves }
 import ./solver { Delay, Solution, is_shorter, is_within }
@@ -18,11 +18,39 @@ pub spec fn is_best_reply(words: [Word], position: Position, reply: Room) -> Boo
   }
 }
 
-// Of the replies that are equally good, he takes the one with the most open exits. If that's a tie
-// too, he stays put, or else takes the first on the list.
+// The one reply that he makes. When he's cornered, he stands his ground. Otherwise it's a best
+// reply, and wins the tie with every other.
+pub spec fn is_chosen_reply(words: [Word], position: Position, reply: Room) -> Bool {
+  is_best_reply(words, position, reply)
+    and if can_catch(words, position.with_speaker(reply), 1) {
+      reply == position.speaker
+    } else {
+      every other: Room {
+        if other != reply and is_best_reply(words, position, other) {
+          wins_tie(words, position, reply, other)
+        }
+      }
+    }
+}
+
+// Of two replies that are equally good, he takes the one with more open exits. If that's a tie too,
+// he stays put, or else takes the first on the list.
+spec fn wins_tie(words: [Word], position: Position, reply: Room, other: Room) -> Bool {
+  exits = open_exit_count(words, position.with_speaker(reply))
+  other_exits = open_exit_count(words, position.with_speaker(other))
+  if exits != other_exits { return exits > other_exits }
+  reply == position.speaker or (other != position.speaker and reply < other)
+}
+
+pub proof fn only_one_reply_is_chosen(words: [Word], position: Position, one: Room, other: Room) {
+  require is_chosen_reply(words, position, one) and is_chosen_reply(words, position, other)
+  claim one == other
+}
+
 pub fn best_reply(solution: Solution, position: Position) -> Room {
   require position.is_on(solution.floor.words) and not position.is_caught()
   claim is_best_reply(solution.floor.words, position, result)
+  claim is_chosen_reply(solution.floor.words, position, result)
 
   // He never gives himself up by walking into an usher.
   claim not position.with_speaker(result).is_caught()
@@ -43,10 +71,49 @@ pub fn best_reply(solution: Solution, position: Position) -> Room {
       }
     }
 
+    invariant best == position.speaker
+      or (exits[..at].has(best)
+        and not can_catch(solution.floor.words, position.with_speaker(best), 1))
+    invariant every other: Room {
+      if other != best
+          and (other == position.speaker or exits[..at].has(other))
+          and not can_catch(solution.floor.words, position.with_speaker(best), 1)
+          and solution.delay(position.with_speaker(other))
+            == solution.delay(position.with_speaker(best)) {
+        wins_tie(solution.floor.words, position, best, other)
+      }
+    }
+
     if is_safer(solution, position.with_speaker(room), position.with_speaker(best)) { best = room }
   }
 
+  prove every other: Room {
+    if is_best_reply(solution.floor.words, position, other) {
+      solution.delay(position.with_speaker(other)) == solution.delay(position.with_speaker(best))
+    }
+  } by {
+    best_replies_last_as_long(solution, position, other, best)
+  }
+
   best
+}
+
+proof fn best_replies_last_as_long(solution: Solution, position: Position, one: Room, other: Room) {
+  spec words = solution.floor.words
+
+  require position.is_on(solution.floor.words)
+  require is_best_reply(solution.floor.words, position, one)
+    and is_best_reply(solution.floor.words, position, other)
+
+  claim solution.delay(position.with_speaker(one)) == solution.delay(position.with_speaker(other))
+
+  if solution.delay(position.with_speaker(one)) is some(turns) {
+    prove can_catch(words, position.with_speaker(one), turns)
+  }
+
+  if solution.delay(position.with_speaker(other)) is some(turns) {
+    prove can_catch(words, position.with_speaker(other), turns)
+  }
 }
 
 fn is_safer(solution: Solution, there: Position, here: Position) -> Bool {
