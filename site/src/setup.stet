@@ -4,7 +4,7 @@ import ./rules/chase { Chase, is_apart, offer }
 import ./rules/floor { Floor }
 import ./rules/position { Position, can_catch }
 import ./rules/solver { Solution, solve }
-import ./rules/word { Word, has_no_repeats }
+import ./rules/word { Word, has_no_repeats, is_in_capitals }
 
 // A chase allows this many turns more than a perfect one takes.
 pub const spare_turns = 2
@@ -29,6 +29,34 @@ pub fn Setup.from_code(code: Str) -> Setup? {
   capitals = code.upper_ascii()
   [place, pike, mace, speaker] = capitals.split('-').list() else return none
   Setup { place: try Place.from_name(place.lower_ascii()), pike, mace, speaker }
+}
+
+pub proof fn code_reads_back(setup: Setup) {
+  require is_in_capitals(setup.pike)
+    and is_in_capitals(setup.mace)
+    and is_in_capitals(setup.speaker)
+  claim Setup.from_code(setup.code()) == setup
+
+  spec name = setup.place.name.upper_ascii()
+  spec capitals = setup.code().upper_ascii()
+  name_reads_back(setup.place)
+  spec written = "{setup.place.name}-{setup.pike}-{setup.mace}-{setup.speaker}"
+  spec wanted = name + "-" + setup.pike + "-" + setup.mace + "-" + setup.speaker
+  prove capitals.size == wanted.size
+  prove every at in 0..capitals.size { capitals[at] == written[at].upper_ascii() }
+  prove every at in 0..capitals.size { wanted[at] == written[at].upper_ascii() }
+  prove capitals == wanted
+  parts_join(name, '-', setup.pike)
+  parts_join(name + "-" + setup.pike, '-', setup.mace)
+  parts_join(name + "-" + setup.pike + "-" + setup.mace, '-', setup.speaker)
+  prove capitals.parts('-') == [name, setup.pike, setup.mace, setup.speaker]
+}
+
+proof fn name_reads_back(place: Place) {
+  claim not place.name.upper_ascii().has('-')
+  claim Place.from_name(place.name.upper_ascii().lower_ascii()) == place
+
+  prove place.name.upper_ascii().lower_ascii() == place.name by { cases place }
 }
 
 // Whether each of the three stands on the word that this gives him.
