@@ -1,15 +1,37 @@
 // A chase in progress, in the form in which it's saved.
 import json { Json }
-import ./rules/position { Move, Usher }
-import ./setup { Setup, solve_place }
-import ./sitting { Sitting }
+import ./rules/position { Move, Usher, is_legal }
+import ./rules/strategy { only_one_reply_is_chosen }
+import ./rules/word { has_no_repeats, is_listed_once }
+import ./setup { Setup, code_reads_back, solve_place }
+import ./sitting { Sitting, setup_settles_the_terms }
 
 pub data Order { usher: Usher, word: Text }
 
 pub data Bookmark { title: Text, code: Text, orders: List<Order> = [], has_had_hint: Bool = false }
 Bookmark is Json
 
+// Whether this has the sitting's title, start and hint, and an order for each of its turns.
+spec fn Bookmark.records(self, sitting: Sitting) -> Bool {
+  @orders.size == sitting.chase.turns.size
+    and @begins_with(sitting)
+    and @has_had_hint == sitting.has_had_hint
+}
+
+// Whether this has the sitting's title and start, and its first orders are the sitting's turns.
+spec fn Bookmark.begins_with(self, sitting: Sitting) -> Bool {
+  @title == sitting.title
+    and Setup.from_code(@code) == sitting.setup
+    and sitting.chase.turns.size <= @orders.size
+    and every at, turn in sitting.chase.turns {
+      @orders[at].usher == turn.move.usher and @orders[at].word == sitting.plan.words[turn.move.to]
+    }
+}
+
 pub fn Bookmark.of(sitting: Sitting) -> Bookmark {
+  claim result.records(sitting)
+
+  proof code_reads_back(sitting.setup)
   Bookmark {
     title: sitting.title,
     code: sitting.setup.code(),
@@ -24,15 +46,106 @@ pub fn Bookmark.of(sitting: Sitting) -> Bookmark {
 // The chase is offered afresh and its orders are played again, so a bookmark that has been tampered
 // with can't break a rule. It gives none instead.
 pub fn Bookmark.resume(self) -> Sitting? {
+  claim if result is some(sitting) { @records(sitting) }
+  claim every saved: Sitting {
+    if @records(saved) { result is not none }
+  }
+
   setup = try Setup.from_code(@code)
+  prove every saved: Sitting {
+    if @records(saved) { setup.can_be_won(setup.place.plan().words) }
+  }
+
   var sitting = try Sitting.open(@title, setup, solve_place(setup.place))
-  for order in @orders {
+  for at, order in @orders {
+    invariant sitting.chase.turns.size == at and @begins_with(sitting) and not sitting.has_had_hint
+
+    prove every saved: Sitting {
+      if @records(saved) { can_follow(sitting, order) }
+    } by {
+      can_follow_next_order(self, sitting, saved)
+    }
+
     to = try sitting.chase.floor().room_of(order.word)
     if not sitting.play(Move { usher: order.usher, to }) { return none }
   }
 
   if @has_had_hint { sitting.note_hint() }
   sitting
+}
+
+pub proof fn reads_back_from_storage(bookmark: Bookmark) {
+  claim json.try_decode<Bookmark>(json.encode(bookmark)) == bookmark
+}
+
+// A chase that's saved always resumes, with the same turns: his replies as well as the orders.
+pub proof fn resumes_as_it_was_saved(saved: Sitting, bookmark: Bookmark) {
+  require bookmark == Bookmark.of(saved)
+  claim if Setup.from_code(bookmark.code) returns _ and bookmark.resume() returns found {
+    found is some(resumed)
+      and resumed.title == saved.title
+      and resumed.setup == saved.setup
+      and resumed.chase.start == saved.chase.start
+      and resumed.chase.limit == saved.chase.limit
+      and resumed.chase.turns == saved.chase.turns
+      and resumed.has_had_hint == saved.has_had_hint
+  }
+
+  prove bookmark.records(saved)
+  prove every resumed: Sitting {
+    if bookmark.records(resumed) {
+      resumed.chase.start == saved.chase.start
+        and resumed.chase.limit == saved.chase.limit
+        and resumed.chase.turns == saved.chase.turns
+    }
+  } by {
+    replays_alike(bookmark, resumed, saved, saved.chase.turns.size)
+  }
+}
+
+spec fn can_follow(sitting: Sitting, order: Order) -> Bool {
+  sitting.chase.outcome() == :undecided
+    and sitting.chase.floor().room_of(order.word) is some(to)
+    and is_legal(sitting.plan.words, sitting.chase.position(), Move { usher: order.usher, to })
+}
+
+proof fn can_follow_next_order(bookmark: Bookmark, replayed: Sitting, saved: Sitting) {
+  require bookmark.begins_with(replayed) and bookmark.records(saved)
+  require replayed.chase.turns.size < bookmark.orders.size
+  claim can_follow(replayed, bookmark.orders[replayed.chase.turns.size])
+
+  spec at = replayed.chase.turns.size
+  spec turn = saved.chase.turns[at]
+  setup_settles_the_terms(replayed, saved)
+  replays_alike(bookmark, replayed, saved, at)
+  prove replayed.chase.position() == turn.before
+  prove has_no_repeats(replayed.chase.floor().words)
+  prove replayed.chase.floor().words[turn.move.to] == bookmark.orders[at].word
+  if replayed.chase.floor().room_of(bookmark.orders[at].word) is some(to) {
+    is_listed_once(saved.plan.words, to, turn.move.to)
+  }
+}
+
+// The speaker has only one reply to each move, so two sittings that follow a bookmark go the same
+// way.
+proof fn replays_alike(bookmark: Bookmark, one: Sitting, other: Sitting, played: Size) {
+  require bookmark.begins_with(one) and bookmark.begins_with(other)
+  require played <= one.chase.turns.size and played <= other.chase.turns.size
+  decreases played
+  claim one.chase.start == other.chase.start and one.chase.limit == other.chase.limit
+  claim every at in 0..played { one.chase.turns[at] == other.chase.turns[at] }
+
+  setup_settles_the_terms(one, other)
+  if played > 0 {
+    replays_alike(bookmark, one, other, played - 1)
+    spec a = one.chase.turns[played - 1]
+    spec b = other.chase.turns[played - 1]
+    is_listed_once(one.plan.words, a.move.to, b.move.to)
+    prove a.before == b.before and a.move == b.move
+    if not a.halfway().is_caught() {
+      only_one_reply_is_chosen(one.plan.words, a.halfway(), a.reply, b.reply)
+    }
+  }
 }
 
 test "a bookmark resumes only if all of its orders are legal" {

@@ -3,6 +3,7 @@ import ./plan { Plan }
 import ./rules/chase { Chase }
 import ./rules/position { Move, is_legal }
 import ./rules/solver { Solution }
+import ./rules/word { is_listed_once }
 import ./setup { Setup, allows_two_spare_turns }
 
 pub type Sitting {
@@ -72,4 +73,20 @@ pub fn Sitting.start_over(edit self) {
 
   @chase.rewind(0)
   @has_had_hint = false
+}
+
+// A setup leaves nothing open, so two sittings that share one are on the same terms.
+pub proof fn setup_settles_the_terms(one: Sitting, other: Sitting) {
+  require one.setup == other.setup
+  claim one.chase.solution.floor.words == other.chase.solution.floor.words
+  claim one.chase.start == other.chase.start and one.chase.limit == other.chase.limit
+
+  spec words = one.plan.words
+  prove other.plan.words == words
+  is_listed_once(words, one.chase.start.pike, other.chase.start.pike)
+  is_listed_once(words, one.chase.start.mace, other.chase.start.mace)
+  is_listed_once(words, one.chase.start.speaker, other.chase.start.speaker)
+  prove one.chase.start == other.chase.start
+  prove one.chase.limit == one.chase.par() + 2 and other.chase.limit == other.chase.par() + 2
+  prove one.chase.par() == other.chase.par()
 }

@@ -17,6 +17,11 @@ pub fn has_no_repeats(words: [Word]) -> Bool {
   }
 }
 
+pub proof fn is_listed_once(words: [Word], one: Size, other: Size) {
+  require has_no_repeats(words) and one < words.size and other < words.size
+  claim if words[one] == words[other] { one == other }
+}
+
 // The brief's rule, as plainly as it can be put.
 pub spec fn is_one_letter_apart(a: Word, b: Word) -> Bool {
   (a[0] != b[0] and a[1] == b[1] and a[2] == b[2])
