@@ -3,8 +3,10 @@ import random
 import time
 import ./palace { Place }
 import ./rules/chase { is_apart }
-import ./rules/exits { open_exits }
+import ./rules/exits { open_exit_count, open_exits }
+import ./rules/position { Position, can_catch }
 import ./rules/solver { Solution, all_positions }
+import ./rules/word { Word }
 import ./setup { Setup, solve_place }
 
 // How long a drawn chase should take at best, to be neither dull nor a slog.
@@ -16,8 +18,29 @@ table par_range(place: Place) -> (Int, Int) {
   :cellars   => (6, 11)
 }
 
+// Whether it can be won, takes as long as its place asks, and gives him two ways out at the start.
+spec fn is_worth_drawing(place: Place, words: [Word], start: Position) -> Bool {
+  is_apart(words, start)
+    and can_catch(words, start, par_range(place).1)
+    and not can_catch(words, start, par_range(place).0 - 1)
+    and open_exit_count(words, start) >= 2
+}
+
 // `solution` is that of the place. The speaker always starts with a choice of exits.
 pub fn draw_setup(place: Place, solution: Solution, seed: Int) -> Setup {
+  claim result.place == place
+  claim any start: Position {
+    result.describes(solution.floor.words, start)
+      and is_worth_drawing(place, solution.floor.words, start)
+  }
+
+  // Whatever the ranges are, it's never over in two turns, and `Sitting.open` never turns it down.
+  claim any start: Position {
+    result.describes(solution.floor.words, start) and not can_catch(solution.floor.words, start, 2)
+  }
+
+  claim result.can_be_won(solution.floor.words)
+
   (shortest, longest) = par_range(place)
   words = solution.floor.words
   starts = all_positions(words).filter(start => {
@@ -37,6 +60,10 @@ const daily_places: List<Place> = [:tearoom, :library, :terrace, :cellars]
 // Everyone gets the same chase on the same date.
 pub fn seed_of(day: time.Date) -> Int { (day.year * 100 + day.month) * 100 + day.day }
 
+pub proof fn no_two_dates_share_a_seed(day: time.Date, other: time.Date) {
+  claim if seed_of(day) == seed_of(other) { day == other }
+}
+
 pub fn place_of(day: time.Date) -> Place { daily_places[seed_of(day).floor_mod(daily_places.size)] }
 
 test "a drawn chase is always offered, and its length is in its place's range" {
@@ -50,3 +77,5 @@ test "a drawn chase is always offered, and its length is in its place's range" {
     }
   }
 }
+
+expect Place.all.map(par_range) == [(3, 5), (4, 8), (5, 9), (6, 10), (6, 11)]
