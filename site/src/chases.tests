@@ -1,5 +1,5 @@
 // Page tests of choosing a chase, and of what's remembered.
-import test_tabs { css, open_tab, wait }
+import test_tabs { BrowserTab, css, open_blank_tab, open_tab, wait }
 import ./steps { choose, follow_hints, play, standing, text_of }
 
 with test_tabs
@@ -61,6 +61,51 @@ test "a win leads on to the next chase" {
   expect tab.is_focused("Next chase")
   tab.click("Next chase")
   expect tab.is_visible("Just Fetching My Hat") and standing(tab) == "BIN PIG PAN"
+}
+
+type Way = from_the_paper | the_same_again | next_chase | todays | surprise
+
+test "however a chase is begun, Pike is selected and nothing is left of the last one" {
+  way = each(Way.all)
+  tab = open_tab("/")
+  tab.click("Hint")
+  play(tab, "PAN")
+  tab.click("Mace")
+  expect text_of(tab, ".usher.selected .name") == "Mace"
+  match way {
+    :from_the_paper => choose(tab, "Tea Room", "One More Cup")
+    :the_same_again => choose(tab, "Cloakroom", "A Modest Refusal")
+    :next_chase => {
+      play(tab, "BAN")
+      wait(3s)
+
+      // Pike was selected by catching him.
+      tab.press("2")
+      tab.click("Next chase")
+    }
+    :todays => tab.click("Today's chase")
+    :surprise => {
+      tab.click("All chases")
+      tab.click("Surprise me in the Cloakroom")
+    }
+  }
+
+  expect text_of(tab, ".usher.selected .name") == "Pike"
+  expect tab.count(css("#usher-pike .spotlight")) == 1 and tab.count(css(".spotlight")) == 1
+
+  // Start over is only offered once there's a turn or a hint to forget.
+  expect tab.is_disabled("Start over") and tab.count(css(".record li, .hint-ring")) == 0
+}
+
+test "a reload resumes the chase that was last played in any tab" {
+  (first, second) = (open_tab("/"), open_tab("/"))
+  choose(second, "Tea Room", "One More Cup")
+  play(second, "HOT")
+  expect standing(first) == "PIN BIG BAN"
+  play(first, "PEN")
+  expect standing(second).starts_with("SAP HOT")
+  second.reload()
+  expect standing(second) == "PEN BIG TAN" and text_of(second, ".turns-left") == "3 turns left"
 }
 
 test "a reload carries on with the same chase, its turns and its hint" {
@@ -140,6 +185,36 @@ test "today's chase is the same for everyone, and tomorrow's is another" {
   wait(24h)
   tab.click("Today's chase")
   expect standing(tab) != todays
+}
+
+fn open_in_zone(zone: Str) -> BrowserTab {
+  tab = open_blank_tab(browser: zone)
+  tab.set_time_zone(zone)
+  tab.visit("/")
+  tab
+}
+
+fn todays_chase(tab: BrowserTab) -> Text {
+  tab.click("Today's chase")
+  "{text_of(tab, ".place, .terms h2")} | {standing(tab)}"
+}
+
+test "today's chase goes by the player's own date, and changes at their midnight" {
+  // It's 09:00 on March 1 in London, 23:00 the day before in Honolulu, and 23:00 in Kiritimati.
+  london = open_in_zone("Europe/London")
+  (behind, ahead) = (open_in_zone("Pacific/Honolulu"), open_in_zone("Pacific/Kiritimati"))
+  march_1 = todays_chase(london)
+  expect march_1.starts_with("The Library | The Chase of Mar 1, 2027 |")
+  expect todays_chase(behind) == "The Tea Room | The Chase of Feb 28, 2027 | HIT HIP POP"
+  expect todays_chase(ahead) == march_1
+
+  wait(1h)
+  march_2 = todays_chase(ahead)
+  expect march_2.starts_with("The Terrace | The Chase of Mar 2, 2027 |")
+  expect todays_chase(behind) == march_1 and todays_chase(london) == march_1
+
+  wait(14h)
+  expect todays_chase(london) == march_2 and todays_chase(behind) == march_1
 }
 
 test "a surprise chase can be won in the turns that it states, and adds no stars to the tally" {
