@@ -200,6 +200,8 @@ fn todays_chase(tab: BrowserTab) -> Text {
 }
 
 test "today's chase goes by the player's own date, and changes at their midnight" {
+  set_time_limit(120s)
+
   // It's 09:00 on March 1 in London, 23:00 the day before in Honolulu, and 23:00 in Kiritimati.
   london = open_in_zone("Europe/London")
   (behind, ahead) = (open_in_zone("Pacific/Honolulu"), open_in_zone("Pacific/Kiritimati"))

@@ -1,0 +1,208 @@
+// Page tests in all five places. After every step, what the page shows is compared with what the
+// referee says that it should.
+import test_tabs { BrowserTab, css, open_tab, wait }
+import ./order_paper { listings }
+import ./palace { Place }
+import ./referee { Referee, Stand }
+import ./steps { click_word, standing, text_of, words_of }
+
+with test_tabs
+
+// A chase as the referee follows it. `stands` has the start, and then the end of each turn.
+data Game {
+  tab: BrowserTab,
+  referee: Referee,
+  stands: List<Stand>,
+  is_mace_selected: Bool = false,
+  has_had_hint: Bool = false,
+}
+
+fn Game.new(place: Place, take referee: Referee, start: Stand) -> Game {
+  words = [start.pike, start.mace, start.speaker].map(room => referee.words[room]).join("-")
+  game = Game { tab: open_tab("/?chase={place.name}-{words}"), referee, stands: [start] }
+  game.check()
+  game
+}
+
+fn Game.now(self) -> Stand { @stands[@played()] }
+
+fn Game.played(self) -> Int { @stands.size - 1 }
+
+fn Game.limit(self) -> Int { @referee.par(@stands[0]) + 2 }
+
+fn Game.is_won(self) -> Bool { @referee.par(@now()) == 0 }
+
+fn Game.is_over(self) -> Bool { @is_won() or @played() == @limit() }
+
+fn Game.last_chance(self) -> Int {
+  List
+      .filled_by(@stands.size, played => played)
+      .last_where(played => played + @referee.par(@stands[played]) <= @limit())
+    else panic("the start can be won")
+}
+
+fn Game.named(self, rooms: [Int]) -> Text { rooms.map(room => @referee.words[room]).join(" ") }
+
+// The usher who has moved between two stands, and the word that he went to.
+fn Game.order(self, from: Stand, to: Stand) -> (Text, Text) {
+  if from.pike != to.pike {
+    ("Pike", @referee.words[to.pike])
+  } else {
+    ("Mace", @referee.words[to.mace])
+  }
+}
+
+fn counted(count: Int, noun: Str) -> Text { "{count} {noun}{if count == 1 { "" } else { "s" }}" }
+
+fn Game.check(self) {
+  now = @now()
+  expect standing(@tab) == @named([now.pike, now.mace, now.speaker])
+  expect text_of(@tab, ".promise, .turns-left")
+    == "Catch him within {@limit()} turns. It can be done in {@limit() - 2}. | {counted(@limit() - @played(), "turn")} left"
+  if not @is_won() { @check_exits(now, "open") }
+  @check_moves()
+  @check_hansard()
+  @check_verdict()
+}
+
+fn Game.check_exits(self, stand: Stand, tense: Str) {
+  (exits, open) = (@referee.near[stand.speaker], @referee.open_exits(stand))
+  expect words_of(@tab, ".open") == @named(open)
+  expect words_of(@tab, ".shut") == @named(exits.filter(exit => not open.has(exit)))
+  expect text_of(@tab, ".exit-count") == "{open.size} of {counted(exits.size, "exit")} {tense}"
+}
+
+// A word that both can reach has the color of the selected one.
+fn Game.check_moves(self) {
+  now = @now()
+  moves = if @is_over() { List<Stand>() } else { @referee.moves(now) }
+  pikes = moves.map(it => it.pike).filter(to => to != now.pike)
+  maces = moves.map(it => it.mace).filter(to => to != now.mace)
+  expect words_of(@tab, ".reachable.pike")
+    == @named(pikes.filter(to => not (@is_mace_selected and maces.has(to))))
+  expect words_of(@tab, ".reachable.mace")
+    == @named(maces.filter(to => @is_mace_selected or not pikes.has(to)))
+  expect @tab.count(css(".choice")) == moves.size
+}
+
+fn Game.check_hansard(self) {
+  var lines = List<Text>()
+  for turn in 0..@played() {
+    (from, to) = (@stands[turn], @stands[turn + 1])
+    (usher, word) = @order(from, to)
+    lines.push("{usher} to {word}")
+    if @referee.par(to) == 0 {
+      lines.push("Caught!")
+    } else {
+      lines.push(
+        if to.speaker == from.speaker {
+          "He stays put"
+        } else {
+          "He flees to {@referee.words[to.speaker]}"
+        }
+      )
+      lines.push(counted(@referee.open_exits(to).size, "exit"))
+    }
+
+    if @is_over() and @referee.par(to) >= @referee.par(from) {
+      lines.push("There was a quicker move here.")
+    }
+  }
+
+  expect @tab.texts(css(".order, .reply, .open-exits, .slip")).filter(it => not it.is_empty())
+    == lines
+}
+
+fn Game.check_verdict(self) {
+  var lines = List<Text>()
+  if @is_won() {
+    lines.push("Dragged to the Chair!")
+    lines.push(
+      "You caught him on {@referee.words[@now().speaker]} in {counted(@played(), "turn")}."
+    )
+    lines.push("Caught in time")
+    if @played() == @limit() - 2 { lines.push("In the fewest turns") }
+    if not @has_had_hint { lines.push("Without a hint") }
+  } else if @is_over() {
+    lines.push("He got away!")
+    lines.push(
+      "Your turns are up, and the House has no Speaker. You could still have caught him from turn {@last_chance() + 1}."
+    )
+  }
+
+  expect @tab.texts(css(".verdict h3, .verdict p, .earned .honor")) == lines
+}
+
+// The three ways to give an order.
+type Means = map | card | field
+
+// `moved` is where everyone stands after the usher's move.
+fn Game.play(edit self, moved: Stand, means: Means) {
+  (usher, word) = @order(@now(), moved)
+  if means != :card { @tab.click(usher) }
+  match means {
+    :map => {
+      @tab.hover(css(".room[data-word={word}]"))
+      @check_exits(moved, "left")
+      click_word(@tab, word)
+    }
+    :card => @tab.click("{usher} to {word}")
+    :field => {
+      @tab.type("Type a word", word.lower_ascii())
+      @tab.press("enter")
+    }
+  }
+
+  @is_mace_selected = usher == "Mace"
+  @stands.push(@referee.reply(moved))
+  @tab.hover(css("h1"))
+  wait(if @is_won() { 3s } else { 600ms })
+  @check()
+}
+
+// The moves that are allowed now, from the best to the worst.
+fn Game.ranked_moves(self) -> List<Stand> {
+  @referee.moves(@now()).sorted_by(moved => @referee.lasts(moved))
+}
+
+fn Game.play_best(edit self) { @play(@ranked_moves()[0], Means.all[@played() % 3]) }
+
+fn Game.play_worst(edit self) {
+  @play(@ranked_moves().reversed()[0], Means.all[@played() % 3])
+}
+
+fn Game.rewind(edit self, button: Str, kept: Int) {
+  @tab.click(button)
+  @stands.truncate(kept + 1)
+  @check()
+}
+
+fn Game.reload(edit self) {
+  @tab.reload()
+  @is_mace_selected = false
+  @check()
+}
+
+fn hardest_game(place: Place) -> Game {
+  referee = Referee(place)
+  setup =
+    listings.last_where(it => it.setup.place == place)?.setup else panic("each place has chases")
+  rooms = [setup.pike, setup.mace, setup.speaker].filter_map(word => referee.words.find(word))
+  Game(place, referee, Stand { pike: rooms[0], mace: rooms[1], speaker: rooms[2] })
+}
+
+test "each place's hardest chase is lost by bad play, and then won from the last chance" {
+  set_time_limit(300s)
+
+  var game = hardest_game(each(Place.all))
+  game.play_best()
+  game.play_best()
+  while not game.is_over() { game.play_worst() }
+  expect game.tab.is_visible("He got away!") and game.tab.count(css(".slip")) >= 3
+  game.reload()
+
+  game.rewind("Go back to turn {game.last_chance() + 1}", game.last_chance())
+  while not game.is_over() { game.play_best() }
+  expect game.tab.is_visible("Dragged to the Chair!")
+  game.reload()
+}
