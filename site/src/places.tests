@@ -1,5 +1,6 @@
 // Page tests in all five places. After every step, what the page shows is compared with what the
 // referee says that it should.
+import random
 import test_tabs { BrowserTab, css, open_tab, wait }
 import ./order_paper { listings }
 import ./palace { Place }
@@ -192,7 +193,7 @@ fn hardest_game(place: Place) -> Game {
 }
 
 test "each place's hardest chase is lost by bad play, and then won from the last chance" {
-  set_time_limit(300s)
+  set_time_limit(180s)
 
   var game = hardest_game(each(Place.all))
   game.play_best()
@@ -205,4 +206,70 @@ test "each place's hardest chase is lost by bad play, and then won from the last
   while not game.is_over() { game.play_best() }
   expect game.tab.is_visible("Dragged to the Chair!")
   game.reload()
+}
+
+// The referee takes any of the best moves for a hint, and the test then follows it.
+fn Game.follow_hint(edit self) {
+  @tab.click("Hint")
+  @has_had_hint = true
+  if @last_chance() < @played() {
+    expect text_of(@tab, ".caption .refusal") == "He can't be caught in time from here."
+    @rewind("Go back to turn {@last_chance() + 1}", @last_chance())
+    return
+  }
+
+  whisper = text_of(@tab, ".caption p")
+  hinted = @referee.moves(@now()).first_where(moved => {
+    (usher, word) = @order(@now(), moved)
+    whisper == "The Clerk whispers: send {usher} to {word}."
+  }) else panic("no move that's allowed matches: {whisper}")
+
+  expect @referee.lasts(hinted) == @referee.par(@now()) - 1
+  (usher, word) = @order(@now(), hinted)
+  expect words_of(@tab, ".room:has(.hint-ring)") == word
+  expect text_of(@tab, ".usher.selected .name") == usher
+  @play(hinted, :map)
+}
+
+type Step = best_move | any_move | hint | select | undo | start_over | reload
+
+// Moves come up most often, so that some chases reach their end.
+const step_mix: List<Step> = [
+  :best_move, :best_move, :best_move, :any_move, :any_move, :any_move, :any_move, :any_move, :hint,
+  :hint, :select, :undo, :start_over, :reload,
+]
+
+fn Game.take_step(edit self, step: Step, edit rng: random.Rng) {
+  match step {
+    :reload => @reload()
+    :start_over if @played() > 0 => {
+      @has_had_hint = false
+      @rewind("Start over", 0)
+    }
+    :undo if @played() > 0 => @rewind("Undo", @played() - 1)
+    _ if @is_over() => @rewind("Undo", @played() - 1)
+    :best_move => @play_best()
+    :hint => @follow_hint()
+    :select => {
+      @is_mace_selected = not @is_mace_selected
+      @tab.press(if @is_mace_selected { "2" } else { "1" })
+      @check()
+    }
+    else => {
+      moves = @referee.moves(@now())
+      @play(moves[rng.below(moves.size)], Means.all[rng.below(3)])
+    }
+  }
+}
+
+// A run takes about six seconds in Chromium, so there are three for each place.
+test "from a random start, and after random steps, the page agrees with the referee" {
+  set_time_limit(120s)
+
+  place = each(Place.all)
+  var rng = random.stream(each(0..3), Int(place))
+  referee = Referee(place)
+  start = rng.choice(referee.starts()) else panic("every place has starts")
+  var game = Game(place, referee, start)
+  for step in rng.sample(step_mix, step_mix.size) { game.take_step(step, edit rng) }
 }
