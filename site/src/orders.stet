@@ -1,6 +1,7 @@
 // Turns a word that the player chose into a move, or says why it can't be one.
 import ./rules/floor { Floor, Room }
 import ./rules/position { Move, Position, Usher, is_legal, legal_moves }
+import ./rules/word { has_no_repeats }
 
 pub type Objection = not_three_letters | unlisted | taken(Usher) | out_of_reach
 
@@ -26,6 +27,19 @@ pub fn move_to(floor: Floor, position: Position, preferred: Usher, to: Room) -> 
 
 pub fn read_order(floor: Floor, position: Position, preferred: Usher, word: Str) -> Move {
   require position.is_on(floor.words)
+  claim if succeeds {
+    is_legal(floor.words, position, result)
+      and floor.words[result.to] == word
+      and (result.usher == preferred
+        or not is_legal(floor.words, position, Move { usher: preferred, to: result.to }))
+  }
+
+  // No word that an usher may go to is turned down.
+  claim if has_no_repeats(floor.words) and word.char_count() == 3 {
+    every move: Move {
+      if is_legal(floor.words, position, move) and floor.words[move.to] == word { succeeds }
+    }
+  }
 
   if word.char_count() != 3 { fail Objection.not_three_letters }
   room = floor.room_of(word) else fail Objection.unlisted

@@ -85,11 +85,16 @@ pub fn Chase.floor(self) -> read Floor { @solution.floor }
 
 pub fn Chase.position(self) -> Position {
   claim result.is_on(@solution.floor.words) and result.pike != result.mace
+  claim result == @position_after(@turns.size)
 
   if @turns.last() is some(turn) { turn.end() } else { @start }
 }
 
-pub fn Chase.turns_left(self) -> Size { @limit - @turns.size }
+pub fn Chase.turns_left(self) -> Size {
+  claim result + @turns.size == @limit
+
+  @limit - @turns.size
+}
 
 pub fn Chase.outcome(self) -> Outcome {
   // He only gets away when every turn has been used, and a capture on the last turn counts.
@@ -186,6 +191,14 @@ pub proof fn only_a_slip_loses_time(chase: Chase) {
   require chase.outcome() == :caught
   claim (chase.turns.size == chase.par())
     == every at in 0..chase.turns.size { not chase.is_slip(at) }
+
+  keeps_pace_until_a_slip(chase, chase.turns.size)
+}
+
+// The second rule again, from the speaker's side: whatever the ushers do, he's never caught sooner
+// than he has to be.
+pub proof fn no_capture_beats_par(chase: Chase) {
+  claim if chase.outcome() == :caught { chase.turns.size >= chase.par() }
 
   keeps_pace_until_a_slip(chase, chase.turns.size)
 }
