@@ -52,10 +52,6 @@ pub fn Bookmark.resume(self) -> Sitting? {
   }
 
   setup = try Setup.from_code(@code)
-  prove every saved: Sitting {
-    if @records(saved) { setup.can_be_won(setup.place.plan().words) }
-  }
-
   var sitting = try Sitting.open(@title, setup, solve_place(setup.place))
   for at, order in @orders {
     invariant sitting.chase.turns.size == at and @begins_with(sitting) and not sitting.has_had_hint

@@ -4,7 +4,8 @@ import ./floor { Floor, Room }
 import ./position { Move, Position, can_catch, is_legal, legal_moves }
 import ./solver { Solution, is_within }
 import ./strategy {
-  best_move, best_reply, catches_by, has_quicker_move, is_best_reply, is_chosen_reply,
+  best_move, best_reply, catches_by, has_quicker_move, is_as_good_as_its_best_move, is_best_reply,
+  is_chosen_reply,
 }
 import ./word { Word, is_one_letter_apart }
 
@@ -172,17 +173,11 @@ pub fn Chase.is_slip(self, at: Size) -> Bool {
 
   turn = @turns[at]
   spec words = @solution.floor.words
-  proof reply_settles_the_move(words, turn)
-  prove every turns: Size {
-    can_catch(words, turn.before, turns) == any other: Move {
-      is_legal(words, turn.before, other) and catches_by(words, turn.before, other, turns)
-    }
-  }
 
+  // A position is as good as its best move, and a move is as good as the position that it leads to.
+  proof is_as_good_as_its_best_move(words, turn.before)
+  proof reply_settles_the_move(words, turn)
   needed = @solution.delay(turn.before) else return false
-  prove can_catch(words, turn.before, needed)
-  prove catches_by(words, turn.before, turn.move, needed)
-    == can_catch(words, turn.end(), needed - 1)
   not is_within(@solution.delay(turn.end()), needed - 1)
 }
 

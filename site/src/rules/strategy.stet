@@ -62,7 +62,6 @@ pub fn best_reply(solution: Solution, position: Position) -> Room {
   exits = solution.floor.neighbors(position.speaker)
   var best = position.speaker
   for at, room in exits {
-    invariant is_reply(solution.floor.words, position, best)
     invariant every turns: Int {
       if can_catch(solution.floor.words, position.with_speaker(best), turns) {
         can_catch(solution.floor.words, position, turns) and every tried in exits[..at] {
@@ -137,6 +136,15 @@ pub spec fn catches_by(words: [Word], position: Position, move: Move, turns: Int
     })
 }
 
+pub proof fn is_as_good_as_its_best_move(words: [Word], position: Position) {
+  require not position.is_caught()
+  claim every turns: Size {
+    can_catch(words, position, turns) == any move: Move {
+      is_legal(words, position, move) and catches_by(words, position, move, turns)
+    }
+  }
+}
+
 // Whether some other move would be sure of him sooner than `move` is.
 pub spec fn has_quicker_move(words: [Word], position: Position, move: Move) -> Bool {
   any turns: Size {
@@ -157,6 +165,8 @@ pub fn best_move(solution: Solution, position: Position) -> Move? {
   }
 
   needed = try solution.delay(position)
+  proof is_as_good_as_its_best_move(solution.floor.words, position)
+  prove can_catch(solution.floor.words, position, needed)
   for move in legal_moves(solution.floor, position) {
     if is_within(delay_after(solution, position, move), needed - 1) { return move }
   }
