@@ -38,6 +38,7 @@ test "the best result is remembered, and a worse one doesn't replace it" {
   play(tab, "PAN TAN BAN")
   tab.reload()
   expect text_of(tab, ".tally") == "2 of 75 stars"
+  expect tab.stored(:local, "reluctant-speaker.progress") == `{"stars":{"cloakroom-pin-big-ban":2}}`
   tab.click("All chases")
   expect tab.count(css("li:first-child .won")) == 2 and tab.count(css(".won")) == 2
 }
@@ -61,6 +62,23 @@ test "a win leads on to the next chase" {
   expect tab.is_focused("Next chase")
   tab.click("Next chase")
   expect tab.is_visible("Just Fetching My Hat") and standing(tab) == "BIN PIG PAN"
+}
+
+test "a place's last chase leads into the next place, and its stars are shown for it alone" {
+  tab = open_tab("/?chase=cloakroom-tag-tan-pin")
+  expect follow_hints(tab) == 5
+  wait(3s)
+  tab.click("Next chase")
+  expect text_of(tab, ".place, .terms h2") == "The Tea Room | One More Cup"
+  expect standing(tab) == "SAP POT HIT" and tab.count(css(".room")) == 17
+  tab.click("All chases")
+  for (place, stars) in [
+    ("Cloakroom", 2), ("Tea Room", 0), ("Library", 0), ("Terrace", 0), ("Cellars", 0),
+  ] {
+    tab.click(place)
+    expect tab.count(css(".offer")) == 5
+    expect tab.count(css(".won")) == stars and tab.count(css("li:last-child .won")) == stars
+  }
 }
 
 type Way = from_the_paper | the_same_again | next_chase | todays | surprise
@@ -123,6 +141,15 @@ test "a reload carries on with the same chase, its turns and its hint" {
   tab.click("Undo")
   tab.reload()
   expect standing(tab) == "PAN PIG PEN"
+}
+
+test "a reload after Start over brings back neither the turns nor the hint" {
+  tab = open_tab("/")
+  tab.click("Hint")
+  play(tab, "PEN")
+  tab.click("Start over")
+  tab.reload()
+  expect standing(tab) == "PIN BIG BAN" and tab.is_disabled("Start over")
 }
 
 test "a copied link opens the start of the same chase for a friend" {
@@ -232,8 +259,20 @@ test "a surprise chase can be won in the turns that it states, and adds no stars
   expect promise == "Catch him within {turns + 2} turns. It can be done in {turns}."
   wait(3s)
   expect tab.is_visible("Dragged to the Chair!") and text_of(tab, ".tally") == "0 of 75 stars"
+  expect tab.stored(:local, "reluctant-speaker.progress") is none
   tab.click("Choose another chase")
   expect tab.is_visible("The order paper")
+}
+
+test "surprise chases differ from one to the next" {
+  tab = open_tab("/")
+  starts = [1, 2, 3, 4].map(_ => {
+    tab.click("All chases")
+    tab.click("Surprise me in the Cloakroom")
+    standing(tab)
+  })
+
+  expect Set.of(starts).size >= 3
 }
 
 test "links keep to the path that the page is served at" {
