@@ -1,6 +1,6 @@
 // Page tests of choosing a chase, and of what's remembered.
 import test_tabs { BrowserTab, css, open_blank_tab, open_tab, wait }
-import ./steps { choose, follow_hints, play, standing, text_of }
+import ./steps { choose, follow_hints, play, standing, text_of, words_of }
 
 with test_tabs
 
@@ -113,6 +113,16 @@ test "however a chase is begun, Pike is selected and nothing is left of the last
 
   // Start over is only offered once there's a turn or a hint to forget.
   expect tab.is_disabled("Start over") and tab.count(css(".record li, .hint-ring")) == 0
+}
+
+test "asking for today's chase in the middle of it carries on" {
+  tab = open_tab("/")
+  tab.click("Today's chase")
+  tab.click("Hint")
+  play(tab, words_of(tab, ".room:has(.hint-ring)"))
+  after_one = standing(tab)
+  tab.click("Today's chase")
+  expect tab.count(css(".record li")) == 1 and standing(tab) == after_one
 }
 
 test "a reload resumes the chase that was last played in any tab" {
