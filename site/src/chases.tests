@@ -125,6 +125,40 @@ test "asking for today's chase in the middle of it carries on" {
   expect tab.count(css(".record li")) == 1 and standing(tab) == after_one
 }
 
+// It presses whatever buttons it finds, so it covers any that are added later.
+test "no button in the masthead or on the order paper costs a turn of a chase that it stays on" {
+  set_time_limit(120s)
+
+  (is_todays, is_lost) = each((false, false), (false, true), (true, false))
+  tab = open_tab("/")
+  if is_todays { tab.click("Today's chase") }
+  (title, start) = (text_of(tab, ".terms h2"), standing(tab))
+  tab.click("Hint")
+  play(tab, if is_lost { "PEN BEG BIG BEG" } else { words_of(tab, ".room:has(.hint-ring)") })
+  (record, saved) = (text_of(tab, ".record li"), tab.stored(:local, "reluctant-speaker.bookmark"))
+  expect standing(tab) != start
+
+  var buttons = List.filled_by(tab.count(css("nav button")), at => "nav > :nth-child({at + 1})")
+  tab.click("All chases")
+  for at in 0..tab.count(css(".offer")) { buttons.push("dialog li:nth-child({at + 1}) .offer") }
+  var stayed = 0
+  for button in buttons {
+    tab.store(:local, "reluctant-speaker.bookmark", saved)
+    tab.reload()
+    if button.starts_with("dialog") { tab.click("All chases") }
+    tab.click(css(button))
+    if tab.count(css("dialog")) > 0 { tab.press("escape") }
+    if text_of(tab, ".terms h2") == title {
+      expect text_of(tab, ".record li") == record
+      expect tab.stored(:local, "reluctant-speaker.bookmark") == saved
+      stayed += 1
+    }
+  }
+
+  // Three buttons choose no chase, and one chooses this one.
+  expect stayed == 4
+}
+
 test "a reload resumes the chase that was last played in any tab" {
   (first, second) = (open_tab("/"), open_tab("/"))
   choose(second, "Tea Room", "One More Cup")

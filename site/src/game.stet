@@ -65,7 +65,7 @@ pub live mood: Mood = match @scene {
 task finish_arriving { arrival.acknowledge_link(@sitting) }
 
 pub fn begin(take next: Sitting) {
-  @sitting = next
+  @sitting.switch_to(next)
   @selected = :pike
   settle()
 }

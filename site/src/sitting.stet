@@ -66,13 +66,26 @@ pub fn Sitting.note_hint(edit self) {
   @has_had_hint = true
 }
 
-// This is the only way to forget a hint, and it forgets every turn too.
+// Forgets the hint, and every turn with it.
 pub fn Sitting.start_over(edit self) {
   claim identical(self, Sitting { ..old self, chase: @chase, has_had_hint: false })
   claim @chase.turns.is_empty()
 
   @chase.rewind(0)
   @has_had_hint = false
+}
+
+// Goes on to the chase that has been asked for. If that's this one, and he's still at large, no turn
+// is lost and a hint still counts.
+pub fn Sitting.switch_to(edit self, take next: Sitting) {
+  spec before = old self
+  claim if next.setup == before.setup and not before.chase.position().is_caught() {
+    identical(self, Sitting { ..before, title: next.title })
+  } else {
+    identical(self, next)
+  }
+
+  self = next
 }
 
 // A setup leaves nothing open, so two sittings that share one are on the same terms.
