@@ -81,7 +81,7 @@ test "a place's last chase leads into the next place, and its stars are shown fo
   }
 }
 
-type Way = from_the_paper | the_same_again | next_chase | todays | surprise
+type Way = from_the_paper | the_same_once_won | next_chase | todays | surprise
 
 test "however a chase is begun, Pike is selected and nothing is left of the last one" {
   way = each(Way.all)
@@ -92,7 +92,11 @@ test "however a chase is begun, Pike is selected and nothing is left of the last
   expect text_of(tab, ".usher.selected .name") == "Mace"
   match way {
     :from_the_paper => choose(tab, "Tea Room", "One More Cup")
-    :the_same_again => choose(tab, "Cloakroom", "A Modest Refusal")
+    :the_same_once_won => {
+      play(tab, "BAN")
+      tab.press("2")
+      choose(tab, "Cloakroom", "A Modest Refusal")
+    }
     :next_chase => {
       play(tab, "BAN")
       wait(3s)

@@ -85,7 +85,11 @@ pub fn Sitting.switch_to(edit self, take next: Sitting) {
     identical(self, next)
   }
 
-  self = next
+  if next.setup == @setup and @chase.outcome() != :caught {
+    @title = next.title
+  } else {
+    self = next
+  }
 }
 
 // A setup leaves nothing open, so two sittings that share one are on the same terms.
