@@ -89,6 +89,7 @@ test "however a chase is begun, Pike is selected and nothing is left of the last
   tab.click("Hint")
   play(tab, "PAN")
   tab.click("Mace")
+  tab.type("Type a word", "be")
   expect text_of(tab, ".usher.selected .name") == "Mace"
   match way {
     :from_the_paper => choose(tab, "Tea Room", "One More Cup")
@@ -117,6 +118,11 @@ test "however a chase is begun, Pike is selected and nothing is left of the last
 
   // Start over is only offered once there's a turn or a hint to forget.
   expect tab.is_disabled("Start over") and tab.count(css(".record li, .hint-ring")) == 0
+
+  // A reload forgets all that isn't saved, so anything that was left over would be a difference.
+  begun = tab.screen()
+  tab.reload()
+  expect begun == tab.screen()
 }
 
 test "a word that was half typed in one chase doesn't spoil the first order of the next" {
