@@ -24,6 +24,9 @@ pub type Notice = refused(reason: Text) | hint(Move) | too_late
 pub var sitting = arrival.first_sitting()
 pub var scene = resting_scene(@sitting.chase.outcome())
 
+// This goes up whenever a chase is chosen, so that a view can start afresh.
+pub var chases_chosen = 0
+
 // The usher who goes, if both can reach the word that's chosen.
 pub var selected = Usher.pike
 
@@ -66,6 +69,7 @@ task finish_arriving { arrival.acknowledge_link(@sitting) }
 
 pub fn begin(take next: Sitting) {
   @sitting.switch_to(next)
+  @chases_chosen += 1
   @selected = :pike
   settle()
 }

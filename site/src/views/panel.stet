@@ -13,7 +13,7 @@ pub view Panel(on.browse) {
       :fled => <Defeat/>
       else => {
         <UsherCards/>
-        <WordField/>
+        <WordField key={game.chases_chosen}/>
       }
     }
     <div class="tools">
