@@ -1,6 +1,6 @@
 // Page tests that need a real browser's layout.
-import test_tabs { css, open_blank_tab, open_tab, wait }
-import ./steps { standing }
+import test_tabs { BrowserTab, css, open_blank_tab, open_tab, wait }
+import ./steps { play, standing }
 
 with test_tabs
 
@@ -15,6 +15,28 @@ test "the largest map fits a phone, and is played by tapping" {
   expect standing(tab) == "PAN PEG RAG" and tab.count(css(".ghost-usher")) == 0
   tab.tap("All chases")
   expect not tab.overflows_horizontally(css("[role=tablist]"))
+}
+
+// Whether all of an element is within a window of this height, to the nearest pixel.
+fn is_in_sight(tab: BrowserTab, selector: Str, height: Int) -> Bool {
+  box = tab.bounding_box(css(selector))
+  box.y > -1.0 and box.y + box.height < F64(height) + 1.0
+}
+
+test "on a phone, the next chase starts with its terms and its map in sight" {
+  tab = open_tab("/")
+  tab.resize(390, 664)
+  play(tab, "PAN BAN")
+  wait(3s)
+  tab.click("Next chase")
+  expect is_in_sight(tab, ".terms", 664) and is_in_sight(tab, ".floor", 664)
+}
+
+test "in a narrow window, a typed word's move is made in sight" {
+  tab = open_tab("/")
+  tab.resize(680, 650)
+  for key in ["p", "e", "n", "enter"] { tab.press(key) }
+  expect standing(tab) == "PEN BIG BAN" and is_in_sight(tab, ".floor", 650)
 }
 
 test "each person is drawn standing on the word that he occupies" {
