@@ -17,10 +17,10 @@ test "the largest map fits a phone, and is played by tapping" {
   expect not tab.overflows_horizontally(css("[role=tablist]"))
 }
 
-// Whether all of an element is within a window of this height, to the nearest pixel.
+// Whether all of each match is within a window of this height, to the nearest pixel.
 fn is_in_sight(tab: BrowserTab, selector: Str, height: Int) -> Bool {
-  box = tab.bounding_box(css(selector))
-  box.y > -1.0 and box.y + box.height < F64(height) + 1.0
+  tab.bounding_boxes(css(selector))
+    .all(box => box.y > -1.0 and box.y + box.height < F64(height) + 1.0)
 }
 
 test "on a phone, the next chase starts with its terms and its map in sight" {
@@ -29,7 +29,7 @@ test "on a phone, the next chase starts with its terms and its map in sight" {
   play(tab, "PAN BAN")
   wait(3s)
   tab.click("Next chase")
-  expect is_in_sight(tab, ".terms", 664) and is_in_sight(tab, ".floor", 664)
+  expect is_in_sight(tab, ".terms, .floor", 664)
 }
 
 test "in a narrow window, a typed word's move is made in sight" {
@@ -37,6 +37,30 @@ test "in a narrow window, a typed word's move is made in sight" {
   tab.resize(680, 650)
   for key in ["p", "e", "n", "enter"] { tab.press(key) }
   expect standing(tab) == "PEN BIG BAN" and is_in_sight(tab, ".floor", 650)
+}
+
+// Each step starts from the foot of the page, where the last one could have left it.
+test "in one column, whatever a key or the end of a chase has changed is brought into sight" {
+  set_time_limit(120s)
+
+  (width, height) = each((320, 568), (390, 664), (680, 650))
+  tab = open_tab("/")
+  tab.resize(width, height)
+  tab.set_reduced_motion(true)
+  (board, verdict) = (".floor, .caption", ".verdict, #speaker")
+  for (keys, changed) in [
+    ("z z z enter", board), ("!", board), ("2", board), ("p e n enter", board), ("ctrl+z", board),
+    ("p e n enter", board), ("b e g enter", board), ("b i g enter", board),
+    ("b e g enter", ".verdict"), ("enter", board), ("ctrl+z", board), ("p a n enter", board),
+    ("b a n enter", verdict), ("ctrl+z", board), ("b a n enter", verdict), ("enter", "h1, .terms"),
+  ] {
+    tab.scroll_by(css("body"), 0.0, 2000.0)
+    for key in keys.words() { tab.press(key) }
+    wait(3s)
+    expect is_in_sight(tab, changed, height)
+  }
+
+  expect tab.is_visible("Just Fetching My Hat")
 }
 
 test "each person is drawn standing on the word that he occupies" {
