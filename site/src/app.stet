@@ -5,6 +5,7 @@ import widgets/toasts
 import widgets/tooltips
 import ./game
 import ./keys { Shortcut }
+import ./scrolling { show_map }
 import ./views/chooser { Chooser }
 import ./views/help { Help }
 import ./views/masthead { Masthead }
@@ -35,6 +36,8 @@ fn run(shortcut: Shortcut) {
     :hint => game.ask_for_hint()
     :help => @popup = :help
   }
+
+  if shortcut != :help { show_map() }
 }
 
 view Page() {

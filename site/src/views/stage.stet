@@ -5,7 +5,7 @@ import ./figures { ExitSign }
 import ./map { PalaceMap }
 
 pub view Stage() {
-  <section class="stage in-{game.sitting.setup.place.name}" aria-label="The map">
+  <section id="stage" class="stage in-{game.sitting.setup.place.name}" aria-label="The map">
     <div class="top">
       <q>{remark(game.mood, game.chase.start.speaker + game.chase.turns.size)}</q>
       if game.scene != :seated { <ExitCount/> }

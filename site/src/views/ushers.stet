@@ -2,6 +2,7 @@
 import /site/src/game
 import /site/src/rules/position { Move, Usher, legal_moves }
 import /site/src/rules/word { Letter, changed_letter }
+import /site/src/scrolling { show_map }
 import ./figures { UsherFigure }
 
 pub view UsherCards() {
@@ -65,6 +66,7 @@ pub view WordField() {
     if @typed.is_blank() or not game.can_move { return }
     game.send_to(@typed.trim().upper_ascii())
     @typed = ""
+    show_map()
   }
 
   <form on.submit={send()}>

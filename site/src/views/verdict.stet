@@ -6,7 +6,7 @@ import /site/src/honors { Honor, is_earned }
 import /site/src/order_paper { listing_after }
 
 pub view Triumph(on.browse) {
-  <section class="verdict" role="status">
+  <section id="verdict" class="verdict" role="status">
     <h3>"Dragged to the Chair!"</h3>
     <p>
       "You caught him on {game.plan.words[game.shown.speaker]} in {game.chase.turns.size.with_noun("turn", "turns")}."
@@ -35,7 +35,7 @@ pub view Triumph(on.browse) {
 pub view Defeat() {
   turn = game.chase.last_chance() + 1
 
-  <section class="verdict" role="status">
+  <section id="verdict" class="verdict" role="status">
     <h3>"He got away!"</h3>
     <p>
       "Your turns are up, and the House has no Speaker. You could still have caught him from turn {turn}."
