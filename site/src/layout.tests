@@ -1,6 +1,6 @@
 // Page tests that need a real browser's layout.
 import test_tabs { BrowserTab, css, open_blank_tab, open_tab, wait }
-import ./steps { play, standing }
+import ./steps { play, standing, text_of }
 
 with test_tabs
 
@@ -15,6 +15,21 @@ test "the largest map fits a phone, and is played by tapping" {
   expect standing(tab) == "PAN PEG RAG" and tab.count(css(".ghost-usher")) == 0
   tab.tap("All chases")
   expect not tab.overflows_horizontally(css("[role=tablist]"))
+}
+
+fn open_on_touch_screen() -> BrowserTab {
+  tab = open_blank_tab()
+  tab.add_touch_screen()
+  tab.visit("/")
+  tab
+}
+
+test "a letter that's tapped before he has replied leaves his exits as they are" {
+  tab = open_on_touch_screen()
+  tab.tap("Pike to PEN")
+  tab.tap("Mace to BAG")
+  wait(1s)
+  expect standing(tab) == "PEN BIG TAN" and text_of(tab, ".exit-count") == "2 of 3 exits open"
 }
 
 // Whether all of each match is within a window of this height, to the nearest pixel.
