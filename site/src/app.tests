@@ -94,6 +94,15 @@ test "pointing at a move shows the exits that it would leave, and makes no move"
   expect words_of(tab, ".open") == "TAN" and tab.count(css(".ghost-usher")) == 0
 }
 
+test "the keyboard previews a move too, for as long as its letter has the focus" {
+  tab = open_tab("/")
+  tab.press_in("Mace", "shift+tab")
+  expect tab.is_focused("Pike to PIG") and words_of(tab, ".open") == "TAN PAN"
+  expect tab.count(css(".ghost-usher .pike")) == 1
+  tab.press("tab")
+  expect words_of(tab, ".open") == "TAN" and tab.count(css(".ghost-usher")) == 0
+}
+
 test "each usher's card offers just the letters that make a listed word" {
   tab = open_tab("/")
   expect text_of(tab, ".usher.pike .letter") == "P | I | N"

@@ -32,6 +32,24 @@ test "a letter that's tapped before he has replied leaves his exits as they are"
   expect standing(tab) == "PEN BIG TAN" and text_of(tab, ".exit-count") == "2 of 3 exits open"
 }
 
+test "whatever is tapped, and whenever, no preview outlasts the finger" {
+  set_time_limit(120s)
+
+  pause = each(0ms, 600ms)
+  tab = open_on_touch_screen()
+  for target in [
+    "Mace to BAG", "Pike to PAN", "Mace", "Hint", "Undo", "Type a word", css("[data-word=BAG]"),
+    css("[data-word=TAG]"), css("#speaker"),
+  ] {
+    tab.tap("Pike to PEN")
+    wait(pause)
+    tab.tap(target)
+    wait(1s)
+    expect tab.count(css(".ghost-usher")) == 0 and text_of(tab, ".exit-count").ends_with("open")
+    if tab.is_enabled("Start over") { tab.tap("Start over") }
+  }
+}
+
 // Whether all of each match is within a window of this height, to the nearest pixel.
 fn is_in_sight(tab: BrowserTab, selector: Str, height: Int) -> Bool {
   tab.bounding_boxes(css(selector))
