@@ -52,12 +52,15 @@ view LetterButton(move: Move, word: Str, children: view()) {
     on.click={game.play(move)}
     on.pointermove={game.point_at(move)}
     on.pointerleave={game.point_at(none)}
-    on.focus={game.point_at(move)}
+    on.focus={if has_keyboard_focus() { game.point_at(move) }}
     on.blur={game.point_at(none)}
   >
     children()
   </button>
 }
+
+// A tap gives a button the focus too, and it stays there after the finger has gone.
+fn has_keyboard_focus() -> Bool { not Window.find(":focus-visible", "").is_empty() }
 
 pub view WordField() {
   var typed = ""
