@@ -96,6 +96,16 @@ test "in one column, whatever a key or the end of a chase has changed is brought
   expect tab.is_visible("Just Fetching My Hat")
 }
 
+test "on a tablet, the map holds still when he makes a longer remark" {
+  tab = open_tab("/")
+  tab.resize(1024, 768)
+  play(tab, "PAN")
+  before = tab.bounding_box(css(".floor"))
+  tab.click("Undo")
+  expect text_of(tab, "q") == "One door is all that a gentleman requires."
+  expect tab.bounding_box(css(".floor")) == before
+}
+
 test "each person is drawn standing on the word that he occupies" {
   tab = open_tab("/?chase=library-pad-mat-pin")
   tab.set_reduced_motion(true)
