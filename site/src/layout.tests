@@ -106,6 +106,33 @@ test "on a tablet, the map holds still when he makes a longer remark" {
   expect tab.bounding_box(css(".floor")) == before
 }
 
+// The map's place on the stage, and its height, in whole pixels.
+fn map_frame(tab: BrowserTab) -> (F64, F64) {
+  (map, stage) = (tab.bounding_box(css(".floor")), tab.bounding_box(css(".stage")))
+  ((map.y - stage.y).round(), map.height.round())
+}
+
+test "at any width, nothing that's said above or below the map moves it or is cut off" {
+  set_time_limit(120s)
+
+  tab = open_on_touch_screen()
+  tab.resize(each(360, 840, 1060, 1280), 700)
+  tab.set_reduced_motion(true)
+  frame = map_frame(tab)
+  for target in [
+    css("[data-word=TAG]"), "Hint", "Pike to PAN", "Undo", "Pike to PEN", "Mace to BEG", "Hint",
+    "Mace to BIG", "Mace to BEG", "Start over", "Pike to PAN", "Pike to BAN",
+  ] {
+    tab.tap(target)
+    wait(3s)
+    expect map_frame(tab) == frame
+    stage = tab.bounding_box(css(".stage"))
+    for box in tab.bounding_boxes(css("q, .exits, .caption > *")) {
+      expect stage.y < box.y and box.y + box.height < stage.y + stage.height
+    }
+  }
+}
+
 test "each person is drawn standing on the word that he occupies" {
   tab = open_tab("/?chase=library-pad-mat-pin")
   tab.set_reduced_motion(true)
