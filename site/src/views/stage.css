@@ -22,8 +22,11 @@
 
 .floor { flex: 1; min-height: 0; padding: 0.5rem 1rem; }
 
+/* The lines above and below the map have fixed heights, so that what they say never moves it. */
 .top {
   display: flex;
+  flex: none;
+  height: 2.2rem;
   align-items: center;
   justify-content: space-between;
   gap: 1rem;
@@ -39,8 +42,9 @@ q { font: italic 1.2rem/1.25 var(--font-heading); }
 
 .caption {
   display: grid;
+  flex: none;
   place-content: center;
-  min-height: 2.4rem;
+  height: 2.65rem;
   padding: 0 0.75rem 0.4rem;
   text-align: center;
 }
@@ -89,11 +93,20 @@ q { font: italic 1.2rem/1.25 var(--font-heading); }
   }
 }
 
-@media (max-width: 52rem) {
-  .floor { flex: none; padding: 0; }
+@media (width < 80rem) {
+  .top { height: 3.7rem; }
+}
+
+@media (max-width: 66rem) {
   .top { height: 3.4rem; gap: 0.5rem; padding: 0.4rem 0.7rem 0; }
+  .caption { height: 3.4rem; line-height: 1.1; }
   q { font-size: 1rem; line-height: 1.1; }
   .exits { flex-direction: column; align-items: end; gap: 0.1rem; font-size: 0.8rem; }
   .sign { width: 1rem; height: 1rem; }
   .legend { column-gap: 0.7rem; font-size: 0.75rem; }
+}
+
+@media (max-width: 52rem) {
+  .floor { flex: none; padding: 0; }
+  .caption { height: auto; min-height: 2.4rem; line-height: inherit; }
 }
