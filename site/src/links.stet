@@ -7,19 +7,24 @@ import ./setup { Setup }
 pub fn linked_code() -> Text? { router.query("chase") }
 
 // The site may be served from any folder.
-fn own_path() -> Text { router.url.cut('#').0.cut('?').0 }
+fn path_of(url: Str) -> Text { url.cut('#').0.cut('?').0 }
+
+fn without_link(url: Str) -> Href? { Href.on_this_site(path_of(url)) }
 
 // Once a link has been opened, it's taken out of the address. Otherwise a reload would go back to
 // that chase, after the player had gone on to another.
-pub fn forget_link() { router.replace(Href.on_this_site(own_path()) else return) }
+pub fn forget_link() { router.replace(without_link(router.url) else return) }
 
 pub action copy_link(setup: Setup) {
   skip if running
 
-  link = "{window.origin}{own_path()}?chase={setup.code()}"
+  link = "{window.origin}{path_of(router.url)}?chase={setup.code()}"
   if await Clipboard.write(link) {
     toasts.show("A link to this chase has been copied.", kind: :success)
   } else {
     toasts.show("The browser wouldn't copy the link. It's {link}", kind: :error, duration: 0s)
   }
 }
+
+// A page test can't be served from such an address.
+expect without_link("//speaker/?chase=tearoom-sap-pot-hit") is not none
