@@ -28,3 +28,19 @@ pub action copy_link(setup: Setup) {
 
 // A page test can't be served from such an address.
 expect without_link("//speaker/?chase=tearoom-sap-pot-hit") is not none
+
+type Folder = unnamed | plain | escaped
+
+table name_of(folder: Folder) -> Str {
+  :unnamed => ""
+  :plain   => "games"
+  :escaped => "my%20games%3F"
+}
+
+test "in any folder, the link goes and the path stays" (folders: List<Folder>) {
+  path = folders.map(folder => "/{name_of(folder)}").join("") + "/"
+  address = without_link("{path}?chase=tearoom-sap-pot-hit#top") else panic("{path} was refused")
+
+  // A browser drops a dot that stands for a folder.
+  expect address == path or address == "/.{path}"
+}
