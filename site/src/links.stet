@@ -9,11 +9,17 @@ pub fn linked_code() -> Text? { router.query("chase") }
 // The site may be served from any folder.
 fn path_of(url: Str) -> Text { url.cut('#').0.cut('?').0 }
 
-fn without_link(url: Str) -> Href? { Href.on_this_site(path_of(url)) }
+// Two slashes at the start would name another host. With a dot before them, they're still a path.
+fn without_link(url: Str) -> Href? {
+  path = path_of(url)
+  Href.on_this_site(if path.starts_with("//") { "/." + path } else { path })
+}
 
 // Once a link has been opened, it's taken out of the address. Otherwise a reload would go back to
 // that chase, after the player had gone on to another.
-pub fn forget_link() { router.replace(without_link(router.url) else return) }
+pub fn forget_link() {
+  router.replace(without_link(router.url) else panic("a page's own path is on its site"))
+}
 
 pub action copy_link(setup: Setup) {
   skip if running
