@@ -147,6 +147,44 @@ test "each person is drawn standing on the word that he occupies" {
   }
 }
 
+fn middle_of(tab: BrowserTab, selector: Str) -> F64 {
+  box = tab.bounding_box(css(selector))
+  box.x + box.width / 2.0
+}
+
+test "he's hauled to the Chair, and sits in it between the ushers, with his captor on the left" {
+  (code, captor, other) = each(
+    ("cloakroom-pan-big-ban", "#usher-pike", "#usher-mace"),
+    ("cellars-him-pin-pan", "#usher-mace", "#usher-pike"),
+  )
+  tab = open_tab("/?chase={code}")
+  tab.set_reduced_motion(true)
+  expect not tab.bounding_box(css("#speaker")).overlaps(tab.bounding_box(css(".chair")))
+  tab.click(css("#speaker"))
+
+  // The first wait ends during the hauling, and the second once he's seated.
+  for pause in [1.5s, 2s] {
+    wait(pause)
+    chair = tab.bounding_box(css(".chair"))
+    expect tab.bounding_box(css("#speaker")).overlaps(chair)
+    expect middle_of(tab, captor) < chair.x and chair.x + chair.width < middle_of(tab, other)
+  }
+
+  (stage, chamber) = (tab.bounding_box(css(".stage")), tab.bounding_box(css(".chamber")))
+  expect stage.x < chamber.x and chamber.x + chamber.width < stage.x + stage.width
+  expect stage.y < chamber.y and chamber.y + chamber.height < stage.y + stage.height
+  expect chamber.width > stage.width / 2.0
+}
+
+test "when he gets away he leaves the stage, and he's back when the turn is undone" {
+  tab = open_tab("/")
+  tab.set_reduced_motion(true)
+  play(tab, "PEN BEG BIG BEG")
+  expect not tab.bounding_box(css("#speaker")).overlaps(tab.bounding_box(css(".stage")))
+  tab.click("Undo")
+  expect tab.bounding_box(css("#speaker")).overlaps(tab.bounding_box(css(".room.speaker")))
+}
+
 test "the red carpet runs from end to end of the speaker's own corridors" {
   tab = open_tab("/")
 
