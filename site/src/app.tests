@@ -220,6 +220,19 @@ test "a hint costs a star, which Undo doesn't give back and Start over does" {
   expect tab.count(css(".earned")) == 3
 }
 
+test "a hint that it's too late is free, and doesn't clear an earlier one" {
+  has_had_hint = each(false, true)
+  tab = open_tab("/")
+  if has_had_hint { tab.click("Hint") }
+  play(tab, "PEN BEG")
+  tab.click("Hint")
+  expect tab.is_visible("He can't be caught in time from here.")
+  for _ in 0..2 { tab.click("Undo") }
+  play(tab, "PAN BAN")
+  wait(3s)
+  expect tab.count(css(".earned")) == if has_had_hint { 2 } else { 3 }
+}
+
 test "Undo in the middle of the hauling lets him go again" {
   tab = open_tab("/")
   play(tab, "PAN BAN")

@@ -133,10 +133,10 @@ action act_out_turn() {
 
 pub fn ask_for_hint() {
   if not @can_move { return }
-  @sitting.note_hint()
-  arrival.save(@sitting)
-  match @chase.hint() {
+  match @sitting.ask_for_hint() {
     some(move) => {
+      arrival.save(@sitting)
+
       // With the right usher selected, a click on the word makes this very move.
       select(move.usher)
       @notice = Notice.hint(move)

@@ -211,13 +211,13 @@ test "each place's hardest chase is lost by bad play, and then won from the last
 // The referee takes any of the best moves for a hint, and the test then follows it.
 fn Game.follow_hint(edit self) {
   @tab.click("Hint")
-  @has_had_hint = true
   if @last_chance() < @played() {
     expect text_of(@tab, ".caption .refusal") == "He can't be caught in time from here."
     @rewind("Go back to turn {@last_chance() + 1}", @last_chance())
     return
   }
 
+  @has_had_hint = true
   whisper = text_of(@tab, ".caption p")
   hinted = @referee.moves(@now()).first_where(moved => {
     (usher, word) = @order(@now(), moved)

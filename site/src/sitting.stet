@@ -66,6 +66,17 @@ pub fn Sitting.note_hint(edit self) {
   @has_had_hint = true
 }
 
+// Gives the move to make next, if there's one that can still win. Only then is a hint recorded.
+pub fn Sitting.ask_for_hint(edit self) -> Move? {
+  claim result == (old @chase).hint()
+  claim identical(self, Sitting { ..old self, has_had_hint: @has_had_hint })
+  claim @has_had_hint == (old @has_had_hint or result is not none)
+
+  move = try @chase.hint()
+  @note_hint()
+  move
+}
+
 // Forgets the hint, and every turn with it.
 pub fn Sitting.start_over(edit self) {
   claim identical(self, Sitting { ..old self, chase: @chase, has_had_hint: false })
@@ -75,8 +86,8 @@ pub fn Sitting.start_over(edit self) {
   @has_had_hint = false
 }
 
-// Goes on to the chase that has been asked for. If that's this one, and he's still at large, no turn
-// is lost and a hint still counts.
+// Goes on to the chase that has been asked for. If that's this one, and he's still at large, no
+// turn is lost and a hint still counts.
 pub fn Sitting.switch_to(edit self, take next: Sitting) {
   spec before = old self
   claim if next.setup == before.setup and not before.chase.position().is_caught() {
