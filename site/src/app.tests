@@ -1,5 +1,5 @@
 import test_tabs { BrowserTab, css, open_tab, wait }
-import ./steps { click_word, play, standing, text_of, words_of }
+import ./steps { choose, click_word, play, standing, text_of, words_of }
 
 with test_tabs
 
@@ -62,6 +62,64 @@ test "Undo takes back one turn, even halfway through it, and Start over takes ba
   play(tab, "BEG")
   tab.click("Start over")
   expect standing(tab) == "PIN BIG BAN" and text_of(tab, ".turns-left") == "4 turns left"
+}
+
+test "straight after Start over, Undo brings back the turns and the hint" {
+  tab = open_tab("/")
+  tab.click("Hint")
+  play(tab, "PAN")
+  tab.click("Start over")
+  tab.click("Undo")
+  expect standing(tab) == "PAN BIG BAN" and text_of(tab, ".turns-left") == "3 turns left"
+  play(tab, "BAN")
+  wait(3s)
+  expect text_of(tab, ".earned .honor") == "Caught in time | In the fewest turns"
+}
+
+test "whatever Start over wiped comes back as it was, and is saved again" {
+  (has_hint, words) = each((true, ""), (false, "PEN BEG BIG BEG"), (true, "PAN TAN BAN"))
+  tab = open_tab("/")
+  if has_hint { tab.click("Hint") }
+  play(tab, words)
+  tab.reload()
+  before = tab.screen()
+  tab.click("Start over")
+  expect tab.is_disabled("Start over")
+
+  // Neither selecting an usher nor a word that's refused is a move.
+  play(tab, "BIG PIN TAG")
+  tab.press("ctrl+z")
+  expect tab.screen() == before and tab.is_enabled("Start over")
+  tab.reload()
+  expect tab.screen() == before and tab.is_enabled("Start over")
+}
+
+type Sequel = a_move | a_hint | the_same_chase | another_chase | a_reload
+
+test "the chance to take back Start over ends with a move, a hint, a choice or a reload" {
+  tab = open_tab("/")
+  tab.click("Hint")
+  play(tab, "PAN")
+  tab.click("Start over")
+  expect tab.is_enabled("Undo")
+  match each(Sequel.all) {
+    :a_move => {
+      play(tab, "PEN")
+      tab.click("Undo")
+    }
+    :a_hint => tab.click("Hint")
+    :the_same_chase => choose(tab, "Cloakroom", "A Modest Refusal")
+    :another_chase => {
+      choose(tab, "Tea Room", "One More Cup")
+      expect tab.is_disabled("Undo")
+      choose(tab, "Cloakroom", "A Modest Refusal")
+    }
+    :a_reload => tab.reload()
+  }
+
+  expect tab.is_disabled("Undo")
+  tab.press("ctrl+z")
+  expect standing(tab) == "PIN BIG BAN"
 }
 
 test "the map marks his exits, and they shrink as the ushers close in" {

@@ -35,6 +35,10 @@ pub var pointed: Move? = none
 
 pub var notice: Notice? = none
 
+// What Start over has just wiped, for as long as Undo can bring it back.
+var wiped: Sitting? = none
+
+pub live can_undo = @wiped is not none or not @chase.turns.is_empty()
 pub live plan = @sitting.plan
 pub live chase = @sitting.chase
 pub live can_move = @scene == :waiting
@@ -105,7 +109,7 @@ pub fn play(move: Move) {
     progress.record_stars(@sitting.setup, stars_for(@chase, @sitting.has_had_hint))
   }
 
-  arrival.save(@sitting)
+  save()
   act_out_turn()
 }
 
@@ -135,7 +139,7 @@ pub fn ask_for_hint() {
   if not @can_move { return }
   match @sitting.ask_for_hint() {
     some(move) => {
-      arrival.save(@sitting)
+      save()
 
       // With the right usher selected, a click on the word makes this very move.
       select(move.usher)
@@ -145,9 +149,15 @@ pub fn ask_for_hint() {
   }
 }
 
+// Every change to the chase is saved, and ends the chance to take back Start over.
+fn save() {
+  arrival.save(@sitting)
+  @wiped = none
+}
+
 // Saves a chase that has been replaced or rewound, and cuts short what was being acted out or said.
 fn settle() {
-  arrival.save(@sitting)
+  save()
   act_out_turn.stop()
   @scene = resting_scene(@chase.outcome())
   @pointed = none
@@ -161,12 +171,19 @@ fn rewind(kept: Size) {
 }
 
 pub fn undo() {
-  if not @chase.turns.is_empty() { rewind(@chase.turns.size - 1) }
+  if @wiped is some(wiped) {
+    @sitting = wiped
+    settle()
+  } else if not @chase.turns.is_empty() {
+    rewind(@chase.turns.size - 1)
+  }
 }
 
 pub fn go_back_to_last_chance() { rewind(@chase.last_chance()) }
 
 pub fn start_over() {
+  before = @sitting
   @sitting.start_over()
   settle()
+  @wiped = before
 }

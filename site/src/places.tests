@@ -231,12 +231,12 @@ fn Game.follow_hint(edit self) {
   @play(hinted, :map)
 }
 
-type Step = best_move | any_move | hint | select | undo | start_over | reload
+type Step = best_move | any_move | hint | select | undo | start_over | start_over_and_undo | reload
 
 // Moves come up most often, so that some chases reach their end.
 const step_mix: List<Step> = [
   :best_move, :best_move, :best_move, :any_move, :any_move, :any_move, :any_move, :any_move, :hint,
-  :hint, :select, :undo, :start_over, :reload,
+  :hint, :select, :undo, :start_over, :start_over_and_undo, :reload,
 ]
 
 fn Game.take_step(edit self, step: Step, edit rng: random.Rng) {
@@ -245,6 +245,10 @@ fn Game.take_step(edit self, step: Step, edit rng: random.Rng) {
     :start_over if @played() > 0 => {
       @has_had_hint = false
       @rewind("Start over", 0)
+    }
+    :start_over_and_undo if @played() > 0 => {
+      @tab.click("Start over")
+      @rewind("Undo", @played())
     }
     :undo if @played() > 0 => @rewind("Undo", @played() - 1)
     _ if @is_over() => @rewind("Undo", @played() - 1)

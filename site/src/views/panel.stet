@@ -17,7 +17,7 @@ pub view Panel(on.browse) {
       }
     }
     <div class="tools">
-      <button disabled={game.chase.turns.is_empty()} on.click={game.undo()}>
+      <button disabled={not game.can_undo} on.click={game.undo()}>
         <Icon name={icons.undo_2}/>"Undo"
       </button>
       <button
