@@ -5,35 +5,78 @@ import ./bookmark { Bookmark }
 import ./links { forget_link, linked_code }
 import ./order_paper { listings, title_of }
 import ./setup { Setup }
+import ./shelf
 import ./sitting { Sitting }
 
 live saved = storage.slot("reluctant-speaker.bookmark", start_of(listings[0].setup))
 
 fn start_of(setup: Setup) -> Bookmark { Bookmark { title: title_of(setup), code: setup.code() } }
 
-pub fn save(sitting: Sitting) { @saved.set(Bookmark.of(sitting)) }
+// Makes this the chase that a reload resumes. Opening a chase saves nothing else.
+pub fn note_opened(sitting: Sitting) { @saved.set(Bookmark.of(sitting)) }
+
+// Saves a chase that has just been played. The bookmark goes first, so it's never behind the shelf.
+pub fn save(sitting: Sitting) {
+  note_opened(sitting)
+  keep(sitting)
+}
+
+fn keep(sitting: Sitting) {
+  // If the bookmark couldn't be saved either, its slot has said so.
+  if not shelf.keep(sitting) and not @saved.has_failed {
+    toasts.show("The browser has no room to keep this chase once you leave it.", kind: :warning)
+  }
+}
 
 // The chase in the link, or else the one that was being played, or else the very first.
 pub fn first_sitting() -> Sitting {
   linked_sitting()
-    else @saved.value.resume()
-    else start_of(listings[0].setup).resume()
+    else last_sitting()
+    else kept_or_new(listings[0].setup)
     else panic("every listed chase can be won")
+}
+
+fn kept_or_new(setup: Setup) -> Sitting? {
+  sitting = try start_of(setup).resume()
+  shelf.find(sitting) else sitting
+}
+
+// Whether the bookmark has play that the shelf lacks, as one from before there was a shelf does.
+fn is_ahead_of_shelf() -> Bool {
+  (@saved.value.has_had_hint or not @saved.value.orders.is_empty()) and not shelf.has(@saved.value)
+}
+
+fn last_sitting() -> Sitting? {
+  sitting = try @saved.value.resume()
+  if is_ahead_of_shelf() { sitting } else { shelf.pick_up(sitting) }
 }
 
 fn linked_sitting() -> Sitting? {
   setup = try Setup.from_code(try linked_code())
+  if @saved.value.code == setup.code() and last_sitting() is some(last) and last.is_under_way() {
+    return last
+  }
 
-  // Following a link to the chase that's being played doesn't lose its turns.
-  if @saved.value.code == setup.code() and @saved.value.resume() is some(sitting) { return sitting }
-  start_of(setup).resume()
+  kept_or_new(setup)
+}
+
+// Brings the shelf up to date with the bookmark, once the page has opened with `sitting`. It has to
+// be done before another chase takes the bookmark's place.
+pub fn shelve_bookmark(sitting: Sitting) {
+  if not is_ahead_of_shelf() { return }
+
+  // The largest place takes a moment to solve, so the page's own solution is tried first.
+  last = @saved.value.resume_in(sitting.setup.place, sitting.chase.solution)
+    else @saved.value.resume()
+    else return
+  keep(last)
 }
 
 // Finishes with the link, once the page has opened with `sitting`.
 pub fn acknowledge_link(sitting: Sitting) {
   code = linked_code() else return
   if Setup.from_code(code) == sitting.setup {
-    save(sitting)
+    note_opened(sitting)
   } else {
     toasts.show(
       "That link isn't to a chase that can be won, so here's another.",

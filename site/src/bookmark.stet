@@ -1,6 +1,8 @@
 // A chase in progress, in the form in which it's saved.
 import json { Json }
+import ./palace { Place }
 import ./rules/position { Move, Usher, is_legal }
+import ./rules/solver { Solution }
 import ./rules/strategy { only_one_reply_is_chosen }
 import ./rules/word { has_no_repeats, is_listed_once }
 import ./setup { Setup, code_reads_back, solve_place }
@@ -51,8 +53,21 @@ pub fn Bookmark.resume(self) -> Sitting? {
     if @records(saved) { result is not none }
   }
 
+  place = (try Setup.from_code(@code)).place
+  @resume_in(place, solve_place(place))
+}
+
+// The same, for a place that has been solved already. It's none for a chase of another place.
+pub fn Bookmark.resume_in(self, place: Place, solution: Frozen<Solution>) -> Sitting? {
+  require solution.floor.words == place.plan().words
+  claim if result is some(sitting) { @records(sitting) and sitting.setup.place == place }
+  claim every saved: Sitting {
+    if @records(saved) and saved.setup.place == place { result is not none }
+  }
+
   setup = try Setup.from_code(@code)
-  var sitting = try Sitting.open(@title, setup, solve_place(setup.place))
+  if setup.place != place { return none }
+  var sitting = try Sitting.open(@title, setup, solution)
   for at, order in @orders {
     invariant sitting.chase.turns.size == at and @begins_with(sitting) and not sitting.has_had_hint
 

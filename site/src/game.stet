@@ -8,6 +8,7 @@ import ./rules/chase { Outcome }
 import ./rules/exits { open_exits }
 import ./rules/floor { Room }
 import ./rules/position { Move, Usher }
+import ./shelf
 import ./sitting { Sitting }
 
 // How long the speaker waits to reply, so that the two halves of a turn can be told apart.
@@ -69,13 +70,19 @@ pub live mood: Mood = match @scene {
   :fled => :smug
 }
 
-task finish_arriving { arrival.acknowledge_link(@sitting) }
+task finish_arriving {
+  arrival.shelve_bookmark(@sitting)
+  arrival.acknowledge_link(@sitting)
+}
 
+// Choosing a chase isn't playing it, so this leaves the shelf as it is.
 pub fn begin(take next: Sitting) {
-  @sitting.switch_to(next)
+  @sitting = shelf.pick_up(next)
+  arrival.note_opened(@sitting)
+  @wiped = none
   @chases_chosen += 1
   @selected = :pike
-  settle()
+  come_to_rest()
 }
 
 // The move that a click on a room would make now.
@@ -149,15 +156,20 @@ pub fn ask_for_hint() {
   }
 }
 
-// Every change to the chase is saved, and ends the chance to take back Start over.
+// All play is saved, and ends the chance to take back Start over.
 fn save() {
   arrival.save(@sitting)
   @wiped = none
 }
 
-// Saves a chase that has been replaced or rewound, and cuts short what was being acted out or said.
+// Saves a chase that has been rewound or brought back.
 fn settle() {
   save()
+  come_to_rest()
+}
+
+// Cuts short what was being acted out or said.
+fn come_to_rest() {
   act_out_turn.stop()
   @scene = resting_scene(@chase.outcome())
   @pointed = none

@@ -35,6 +35,13 @@ pub fn Sitting.open(title: Str, setup: Setup, solution: Frozen<Solution>) -> Sit
   Sitting { title, setup, plan: setup.place.plan(), chase, has_had_hint: false }
 }
 
+// A chase that was lost is still under way, since the player can go back.
+pub fn Sitting.is_under_way(self) -> Bool {
+  claim result == (not @chase.position().is_caught() and (@chase.turns.size > 0 or @has_had_hint))
+
+  @chase.outcome() != :caught and (not @chase.turns.is_empty() or @has_had_hint)
+}
+
 // Plays a whole turn. It returns false, and changes nothing, if the move isn't allowed.
 pub fn Sitting.play(edit self, move: Move) -> Bool {
   spec before = old @chase

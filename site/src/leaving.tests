@@ -1,0 +1,193 @@
+// Page tests of leaving a chase, and picking it up again.
+import json
+import test_tabs { BrowserTab, css, open_blank_tab, open_tab, wait }
+import ./steps { choose, play, standing, text_of, words_of }
+
+with test_tabs
+
+fn position(tab: BrowserTab) -> Text { "{standing(tab)}, {text_of(tab, ".turns-left")}" }
+
+fn honors(tab: BrowserTab) -> Text {
+  wait(3s)
+  text_of(tab, ".earned .honor")
+}
+
+const two_stars = "Caught in time | In the fewest turns"
+const three_stars = "Caught in time | In the fewest turns | Without a hint"
+
+test "a glance at another chase costs no turn" {
+  set_time_limit(120s)
+
+  tab = open_tab("/")
+  choose(tab, "Cellars", "The Filibuster")
+  play(tab, "HUG RUG RUN")
+  record = text_of(tab, ".record li")
+  tab.click("Today's chase")
+  tab.reload()
+  choose(tab, "Cellars", "The Filibuster")
+  expect position(tab) == "RUN HIM PIG, 16 turns left"
+  expect tab.count(css(".record li")) == 3 and text_of(tab, ".record li") == record
+  tab.click("Undo")
+  expect standing(tab) == "RUG HIM BIG"
+}
+
+test "a hint outlasts leaving the chase, and a chase that was won begins afresh" {
+  tab = open_tab("/")
+  tab.click("Hint")
+  choose(tab, "Tea Room", "One More Cup")
+  choose(tab, "Cloakroom", "A Modest Refusal")
+  play(tab, "PAN BAN")
+  expect honors(tab) == two_stars and tab.is_visible("Without a hint")
+  if each(true, false) {
+    choose(tab, "Cloakroom", "A Modest Refusal")
+  } else {
+    tab.visit("/?chase=cloakroom-pin-big-ban")
+  }
+
+  expect position(tab) == "PIN BIG BAN, 4 turns left"
+  play(tab, "PAN BAN")
+  expect honors(tab) == three_stars
+}
+
+test "a chase that was lost is picked up at its defeat" {
+  tab = open_tab("/")
+  play(tab, "PEN BEG")
+  tab.click("Hint")
+  expect tab.is_visible("He can't be caught in time from here.")
+  play(tab, "BIG BEG")
+  choose(tab, "Tea Room", "One More Cup")
+  expect not tab.is_visible("He got away!")
+  choose(tab, "Cloakroom", "A Modest Refusal")
+  expect tab.is_visible("He got away!") and tab.is_visible("Go back to turn 2")
+  for _ in 0..4 { tab.click("Undo") }
+  play(tab, "PAN BAN")
+  expect honors(tab) == three_stars
+}
+
+test "Next chase, Today's chase and a link each carry on" {
+  set_time_limit(120s)
+
+  tab = open_tab("/?chase=cloakroom-bin-pig-pan")
+  play(tab, "BAN")
+  tab.click("Today's chase")
+  tab.click("Hint")
+  play(tab, words_of(tab, ".room:has(.hint-ring)"))
+  todays = position(tab)
+  tab.visit("/?chase=cloakroom-big-pin-ban")
+  tab.click("Mace to PAN")
+
+  choose(tab, "Cloakroom", "A Modest Refusal")
+  expect position(tab) == "PIN BIG BAN, 4 turns left"
+  play(tab, "PAN BAN")
+  wait(3s)
+  tab.click("Next chase")
+  expect position(tab) == "BAN PIG PEN, 4 turns left"
+  tab.click("Today's chase")
+  expect position(tab) == todays and tab.count(css(".record li")) == 1
+  tab.visit("/?chase=Cloakroom-BIG-pin-ban")
+  expect position(tab) == "BIG PAN BAN, 3 turns left"
+}
+
+test "a capture that's taken back is under way again" {
+  tab = open_tab("/")
+  play(tab, "PAN BAN")
+  tab.click("Undo")
+  choose(tab, "Tea Room", "One More Cup")
+  choose(tab, "Cloakroom", "A Modest Refusal")
+  expect position(tab) == "PAN BIG BAN, 3 turns left"
+}
+
+test "two tabs keep a chase each" {
+  set_time_limit(120s)
+
+  (first, second) = (open_tab("/"), open_tab("/"))
+  choose(first, "Cellars", "The Filibuster")
+  play(first, "HUG")
+  choose(second, "Tea Room", "One More Cup")
+  play(second, "HOT")
+  play(first, "RUG")
+  third = open_tab("/")
+  expect third.is_visible("The Filibuster") and standing(third) == "RUG HIM BIG"
+  choose(third, "Tea Room", "One More Cup")
+  expect position(third) == "SAP HOT HIP, 4 turns left"
+}
+
+test "of two tabs on one chase, the one that played last is kept, whatever the other chooses" {
+  (first, second) = (open_tab("/"), open_tab("/"))
+  play(first, "PEN BEG")
+  play(second, "PAN")
+  if each(false, true) { choose(first, "Tea Room", "One More Cup") }
+  choose(first, "Cloakroom", "A Modest Refusal")
+  expect position(first) == "PAN BIG BAN, 3 turns left"
+
+  // It's won in the second tab, so the first has nothing to carry on with.
+  play(second, "BAN")
+  choose(first, "Cloakroom", "A Modest Refusal")
+  expect position(first) == "PIN BIG BAN, 4 turns left"
+}
+
+test "a chase and stars from before chases were kept still open, however the page is reached" {
+  tab = open_blank_tab()
+  tab.store(:local, "reluctant-speaker.progress", `{"stars":{"cloakroom-pin-big-ban":2}}`)
+  tab.store(
+    :local,
+    "reluctant-speaker.bookmark",
+    `{"title":"Just Fetching My Hat","code":"cloakroom-bin-pig-pan","orders":[{"usher":"pike","word":"BAN"}],"has_had_hint":true}`,
+  )
+
+  (address, opening) = each(
+    ("/", "BAN PIG PEN"),
+    ("/?chase=cloakroom-bin-pig-pan", "BAN PIG PEN"),
+    ("/?chase=tearoom-sap-pot-hit", "SAP POT HIT"),
+    ("/?chase=cloakroom-pen-pen-tan", "BAN PIG PEN"),
+  )
+  tab.visit(address)
+  expect standing(tab) == opening and text_of(tab, ".tally") == "2 of 75 stars"
+  choose(tab, "Cloakroom", "A Modest Refusal")
+  tab.reload()
+  choose(tab, "Cloakroom", "Just Fetching My Hat")
+  play(tab, "PAN PEN")
+  expect honors(tab) == two_stars
+}
+
+fn kept_text(code: Str, usher: Str, word: Str, played: Int) -> Text {
+  json.fill(
+    `{"bookmark":{"title":"Mine","code":?,"orders":[{"usher":?,"word":?}]},"played":?}`,
+    code,
+    usher,
+    word,
+    played,
+  )
+}
+
+test "a kept chase that can't be played back is left out, and costs no other" {
+  tab = open_tab("/")
+  play(tab, "PEN")
+  code = "cloakroom-bin-pig-pan"
+  (text, expected) = each(
+    (kept_text(code, "pike", "BAN", Int.max_value()), "BAN PIG PEN"),
+    (kept_text(code, "pike", "TAG", 5), "BIN PIG PAN"),
+    (kept_text(code, "clerk", "BAN", 5), "BIN PIG PAN"),
+    (kept_text("cloakroom-pin-big-ban", "pike", "PAN", 5), "BIN PIG PAN"),
+    (Text("[1,"), "BIN PIG PAN"),
+  )
+  tab.store(:local, "reluctant-speaker.chase.{code}", text)
+  play(tab, "BEG")
+  choose(tab, "Cloakroom", "Just Fetching My Hat")
+  expect standing(tab) == expected
+
+  // With a bad bookmark too, the page falls back on the first chase, and picks that up.
+  tab.store(:local, "reluctant-speaker.bookmark", `{"title":"Mine","code":"attic"}`)
+  tab.reload()
+  expect position(tab) == "PEN BEG TAN, 2 turns left"
+}
+
+test "when nothing can be saved, the tab still picks up what it has played" {
+  tab = open_tab("/")
+  play(tab, "PEN")
+  tab.set_storage_full(true)
+  play(tab, "BEG")
+  if each(false, true) { choose(tab, "Tea Room", "One More Cup") }
+  choose(tab, "Cloakroom", "A Modest Refusal")
+  expect position(tab) == "PEN BEG TAN, 2 turns left"
+}
