@@ -159,6 +159,7 @@ test "no button in the masthead or on the order paper costs a turn of a chase th
   var buttons = List.filled_by(tab.count(css("nav button")), at => "nav > :nth-child({at + 1})")
   tab.click("All chases")
   for at in 0..tab.count(css(".offer")) { buttons.push("dialog li:nth-child({at + 1}) .offer") }
+  for at in 0..tab.count(css(".other")) { buttons.push("dialog li:nth-child({at + 1}) .other") }
   var stayed = 0
   for button in buttons {
     tab.store(:local, "reluctant-speaker.bookmark", saved)
@@ -173,8 +174,8 @@ test "no button in the masthead or on the order paper costs a turn of a chase th
     }
   }
 
-  // Three buttons choose no chase, and one chooses this one.
-  expect stayed == 4
+  // Three buttons choose no chase, and one chooses this one. Today's is on the order paper too.
+  expect stayed == if is_todays { 5 } else { 4 }
 }
 
 test "a reload resumes the chase that was last played in any tab" {

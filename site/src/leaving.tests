@@ -12,6 +12,15 @@ fn honors(tab: BrowserTab) -> Text {
   text_of(tab, ".earned .honor")
 }
 
+// What the order paper says is under way in a place.
+fn under_way(tab: BrowserTab, place: Str) -> Text {
+  tab.click("All chases")
+  tab.click(place)
+  marked = text_of(tab, "dialog li:has(.played) .about > *")
+  tab.press("escape")
+  marked
+}
+
 const two_stars = "Caught in time | In the fewest turns"
 const three_stars = "Caught in time | In the fewest turns | Without a hint"
 
@@ -24,6 +33,7 @@ test "a glance at another chase costs no turn" {
   record = text_of(tab, ".record li")
   tab.click("Today's chase")
   tab.reload()
+  expect under_way(tab, "Cellars") == "The Filibuster | Within 19 turns | Under way: 3 turns played"
   choose(tab, "Cellars", "The Filibuster")
   expect position(tab) == "RUN HIM PIG, 16 turns left"
   expect tab.count(css(".record li")) == 3 and text_of(tab, ".record li") == record
@@ -35,9 +45,12 @@ test "a hint outlasts leaving the chase, and a chase that was won begins afresh"
   tab = open_tab("/")
   tab.click("Hint")
   choose(tab, "Tea Room", "One More Cup")
+  expect under_way(tab, "Cloakroom")
+    == "A Modest Refusal | Within 4 turns | Under way: 0 turns played"
   choose(tab, "Cloakroom", "A Modest Refusal")
   play(tab, "PAN BAN")
-  expect honors(tab) == two_stars and tab.is_visible("Without a hint")
+  expect honors(tab) == two_stars and tab.is_visible("Not earned:")
+  expect under_way(tab, "Cloakroom") == ""
   if each(true, false) {
     choose(tab, "Cloakroom", "A Modest Refusal")
   } else {
@@ -86,6 +99,40 @@ test "Next chase, Today's chase and a link each carry on" {
   expect position(tab) == todays and tab.count(css(".record li")) == 1
   tab.visit("/?chase=Cloakroom-BIG-pin-ban")
   expect position(tab) == "BIG PAN BAN, 3 turns left"
+}
+
+test "a linked chase is listed below its place's five, and isn't taken for its mirror image" {
+  tab = open_tab("/?chase=cloakroom-big-pin-ban")
+  tab.click("Mace to PAN")
+  choose(tab, "Tea Room", "One More Cup")
+  expect under_way(tab, "Tea Room") == ""
+  expect under_way(tab, "Cloakroom")
+    == "A Private Member's Chase | From BIG, PIN, BAN | Under way: 1 turn played"
+  tab.click("All chases")
+  tab.click("Cloakroom")
+  expect tab.texts(css(".about b"))[4..] == ["The Wrong Umbrella", "A Private Member's Chase"]
+  tab.click(css(".other"))
+  expect position(tab) == "BIG PAN BAN, 3 turns left" and tab.count(css("dialog")) == 0
+}
+
+test "the latest played is listed first, and the open paper follows another tab's play" {
+  (first, second) = (open_tab("/?chase=cloakroom-pen-big-tan"), open_blank_tab())
+  play(first, "BEG")
+  second.visit("/?chase=cloakroom-big-pin-ban")
+  second.click("Mace to PAN")
+
+  // Opening a chase doesn't bring it to the top.
+  first.click("All chases")
+  first.click(css(".other small", text: "From PEN, BIG, TAN"))
+  first.reload()
+  second.click("All chases")
+  expect text_of(second, ".other small") == "From BIG, PIN, BAN | From PEN, BIG, TAN"
+  play(first, "BIG")
+  expect text_of(second, ".other small") == "From PEN, BIG, TAN | From BIG, PIN, BAN"
+  expect text_of(second, ".played") == "Under way: 2 turns played | Under way: 1 turn played"
+  first.click("Start over")
+  wait(600ms)
+  expect text_of(second, ".other small") == "From BIG, PIN, BAN"
 }
 
 test "a capture that's taken back is under way again" {
@@ -173,6 +220,7 @@ test "a kept chase that can't be played back is left out, and costs no other" {
   )
   tab.store(:local, "reluctant-speaker.chase.{code}", text)
   play(tab, "BEG")
+  expect under_way(tab, "Cloakroom").contains("Just Fetching") == (expected != "BIN PIG PAN")
   choose(tab, "Cloakroom", "Just Fetching My Hat")
   expect standing(tab) == expected
 

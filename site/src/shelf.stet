@@ -6,7 +6,7 @@ import ./kept { Kept }
 import ./setup { Setup }
 import ./sitting { Sitting }
 
-const prefix = "reluctant-speaker.chase."
+pub const prefix = "reluctant-speaker.chase."
 
 // What the browser wouldn't store, by its key. This tab can still pick it up.
 var unsaved = Map<Text, Text>()
@@ -34,7 +34,7 @@ fn remove(key: Str) {
 }
 
 // All that can be read, with the latest played first. They haven't been played back yet.
-fn read_all() -> List<Kept> {
+pub fn read_all() -> List<Kept> {
   keys = Set.of(Storage.keys(:local).filter(key => key.starts_with(prefix)) + @unsaved.keys())
   var all = List<Kept>()
   for key in keys {

@@ -6,10 +6,11 @@
   color: var(--muted-foreground);
 }
 
-ol { display: grid; gap: 0.4rem; margin: 0; padding: 0; list-style: none; }
+ol, ul { display: grid; gap: 0.4rem; margin: 0; padding: 0; list-style: none; }
 li { margin: 0; }
+h3 { margin: 0.9rem 0 0.4rem; font-size: 1.05rem; }
 
-.offer {
+.offer, .other {
   display: flex;
   align-items: center;
   gap: 0.8rem;
@@ -20,8 +21,8 @@ li { margin: 0; }
   text-align: left;
 }
 
-.offer:hover { background: var(--secondary); }
-.offer[aria-current="true"] { border-color: var(--brass); }
+.offer:hover, .other:hover { background: var(--secondary); }
+.offer[aria-current="true"], .other[aria-current="true"] { border-color: var(--brass); }
 
 .fugitive {
   padding: 0.25rem 0.55rem;
@@ -33,9 +34,10 @@ li { margin: 0; }
   background: var(--ink);
 }
 
-.about { display: grid; flex: 1; }
+.about { display: grid; flex: 1; overflow-wrap: anywhere; }
 .about b { font: 700 1.1rem var(--font-heading); }
 .about small { color: var(--muted-foreground); }
+.played { font-size: 0.85rem; font-weight: 600; color: var(--brass); }
 
 .stars { display: flex; gap: 2px; font-size: 1.1rem; color: var(--input); }
 .won { color: var(--brass); }

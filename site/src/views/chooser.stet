@@ -1,12 +1,14 @@
 // The order paper, from which a chase is chosen.
 import icons { Icon }
+import storage
 import widgets/dialog
 import widgets/tabs
 import /site/src/choices
 import /site/src/game
-import /site/src/order_paper { listings }
+import /site/src/order_paper { is_named, listings }
 import /site/src/palace { Place }
 import /site/src/progress
+import /site/src/shelf
 import /site/src/sitting { Sitting }
 import ./heading { DialogHeading }
 
@@ -18,6 +20,16 @@ pub view Chooser(on.close) {
   live offers = listings
     .filter(listing => listing.setup.place == @place)
     .filter_map(listing => Sitting.open(listing.title, listing.setup, @solution))
+
+  var shelved = shelf.read_all()
+  live other_tabs = storage.watch(shelf.prefix, on.outside_change: @shelved = shelf.read_all())
+  live under_way = @shelved.filter_map(kept => kept.pick_up(@place, @solution))
+  live others = @under_way.filter(sitting => not is_named(sitting.setup))
+
+  fn choose(sitting: Sitting) {
+    game.begin(sitting)
+    on.close()
+  }
 
   <dialog.Dialog class="chooser" aria-label="The order paper" on.close={on.close()}>
     <DialogHeading title="The order paper" on.close={on.close()}/>
@@ -37,14 +49,20 @@ pub view Chooser(on.close) {
           <li>
             <Offer
               offer={offer}
-              on.choose={
-                game.begin(offer)
-                on.close()
-              }
+              turns_played={@under_way.first_where(it => it.setup == offer.setup)?.chase.turns.size}
+              on.choose={choose(offer)}
             />
           </li>
         }
       </ol>
+      if not @others.is_empty() {
+        <h3>"Also under way"</h3>
+        <ul>
+          for other in @others key other.setup.code() {
+            <li><OtherChase sitting={other} on.choose={choose(other)}/></li>
+          }
+        </ul>
+      }
       <button
         class="surprise"
         on.click={
@@ -58,7 +76,8 @@ pub view Chooser(on.close) {
   </dialog.Dialog>
 }
 
-view Offer(offer: Sitting, on.choose) {
+// `turns_played` is none unless the chase is under way.
+view Offer(offer: Sitting, turns_played: Size?, on.choose) {
   stars = progress.best_stars(offer.setup)
 
   <button
@@ -70,6 +89,7 @@ view Offer(offer: Sitting, on.choose) {
     <span class="about">
       <b>{offer.title}</b>
       <small>"Within {offer.chase.limit.with_noun("turn", "turns")}"</small>
+      if turns_played is some(turns) { <Played turns={turns}/> }
     </span>
     <span class="stars" role="img" aria-label="{stars} of 3 stars">
       for star in 0..3 {
@@ -77,4 +97,22 @@ view Offer(offer: Sitting, on.choose) {
       }
     </span>
   </button>
+}
+
+// A daily, surprise or linked chase. Several can share a title, so their words tell them apart.
+view OtherChase(sitting: Sitting, on.choose) {
+  setup = sitting.setup
+
+  <button class="plain other" aria-current={setup == game.sitting.setup} on.click={on.choose()}>
+    <span class="fugitive" aria-hidden="true">{setup.speaker}</span>
+    <span class="about">
+      <b>{sitting.title}</b>
+      <small>"From {setup.pike}, {setup.mace}, {setup.speaker}"</small>
+      <Played turns={sitting.chase.turns.size}/>
+    </span>
+  </button>
+}
+
+view Played(turns: Size) {
+  <span class="played">"Under way: {turns.with_noun("turn", "turns")} played"</span>
 }
