@@ -1,10 +1,14 @@
-// A chase that's under way, in the form in which it's kept.
+// A chase that's under way, in the form in which it's kept, and the limit on how many are.
 import json { Json }
 import ./bookmark { Bookmark }
+import ./order_paper { is_named }
 import ./palace { Place }
 import ./rules/solver { Solution }
 import ./setup { Setup }
 import ./sitting { Sitting }
+
+// How many daily, surprise and linked chases are kept.
+pub const most_others = 10
 
 // `played` is higher for a chase that was played later. It's a count, since a clock can be set back.
 pub data Kept { bookmark: Bookmark, played: Int }
@@ -17,4 +21,16 @@ pub fn Kept.pick_up(self, place: Place, solution: Frozen<Solution>) -> Sitting? 
 
   sitting = try @bookmark.resume_in(place, solution)
   if sitting.is_under_way() { sitting } else { none }
+}
+
+// Given the chases that are under way, with the latest played first, it gives those to drop.
+pub fn pushed_out(under_way: [Setup]) -> List<Setup> {
+  var dropped = List<Setup>(), others = 0
+  for setup in under_way {
+    if is_named(setup) { continue }
+    if others >= most_others { dropped.push(setup) }
+    others += 1
+  }
+
+  dropped
 }

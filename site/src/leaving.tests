@@ -1,6 +1,7 @@
 // Page tests of leaving a chase, and picking it up again.
 import json
 import test_tabs { BrowserTab, css, open_blank_tab, open_tab, wait }
+import ./palace { Place }
 import ./steps { choose, play, standing, text_of, words_of }
 
 with test_tabs
@@ -238,4 +239,101 @@ test "when nothing can be saved, the tab still picks up what it has played" {
   if each(false, true) { choose(tab, "Tea Room", "One More Cup") }
   choose(tab, "Cloakroom", "A Modest Refusal")
   expect position(tab) == "PEN BEG TAN, 2 turns left"
+}
+
+// Eleven chases that have no names, in two places. In each, Pike can go to the second word.
+const private_chases: List<(Text, Text)> = [
+  ("cloakroom-pen-big-tan", "PEG"), ("cloakroom-pen-big-tag", "PEG"),
+  ("tearoom-sap-pot-hip", "TAP"), ("cloakroom-pen-big-bag", "PEG"),
+  ("cloakroom-pen-bin-tan", "PEG"), ("tearoom-sap-pot-hat", "TAP"),
+  ("cloakroom-pen-bin-tag", "PEG"), ("cloakroom-pen-bin-bag", "PEG"),
+  ("cloakroom-pen-pig-tan", "PEG"), ("cloakroom-pen-pig-tag", "PEG"),
+  ("cloakroom-pen-pig-bag", "PEG"),
+]
+
+// The codes of the unnamed chases that the order paper lists in those two places.
+fn listed(tab: BrowserTab) -> List<Text> {
+  var codes = List<Text>()
+  tab.click("All chases")
+  for place in [Place.cloakroom, Place.tearoom] {
+    tab.click(place.title)
+    for line in tab.texts(css(".other small")) {
+      codes.push(line.replace("From", place.name).replace(",", "").replace(" ", "-").lower_ascii())
+    }
+  }
+
+  tab.press("escape")
+  codes
+}
+
+fn as_listed(numbers: [Int]) -> List<Text> {
+  numbers.map(at => private_chases[at].0).sorted_by(code => code.starts_with("tearoom"))
+}
+
+test "the eleventh unnamed chase that's played pushes out the first, and opening one pushes out none" {
+  set_time_limit(180s)
+
+  tab = open_tab("/")
+  choose(tab, "Cellars", "The Filibuster")
+  play(tab, "HUG")
+  for (code, word) in private_chases {
+    tab.visit("/?chase={code}")
+    play(tab, word)
+  }
+
+  last_ten = as_listed([10, 9, 8, 7, 6, 5, 4, 3, 2, 1])
+  expect listed(tab) == last_ten
+  for _ in 0..3 {
+    tab.click("All chases")
+    tab.click("Tea Room")
+    tab.click("Surprise me in the Tea Room")
+  }
+
+  tab.visit("/?chase={private_chases[0].0}")
+  expect tab.count(css(".record li")) == 0 and listed(tab) == last_ten
+  expect under_way(tab, "Cellars") == "The Filibuster | Within 19 turns | Under way: 1 turn played"
+}
+
+// The first `count` of them are stored, and the first was played longest ago.
+fn open_with_kept(count: Int) -> BrowserTab {
+  tab = open_blank_tab()
+  for at, (code, word) in private_chases[..count] {
+    tab.store(:local, "reluctant-speaker.chase.{code}", kept_text(code, "pike", word, at))
+  }
+
+  tab.visit("/")
+  tab
+}
+
+test "with ten kept, only the one that was played longest ago makes way, and only for an unnamed chase" {
+  set_time_limit(120s)
+
+  tab = open_with_kept(10)
+  play(tab, "PEN")
+
+  // A chase that's won in one turn is never under way.
+  tab.visit("/?chase=cloakroom-pan-big-ban")
+  play(tab, "BAN")
+  tab.visit("/?chase={private_chases[0].0}")
+  play(tab, "PEN")
+  tab.click("Start over")
+  tab.click("Undo")
+  expect listed(tab) == as_listed([0, 9, 8, 7, 6, 5, 4, 3, 2, 1])
+  tab.visit("/?chase={private_chases[10].0}")
+  tab.click("Hint")
+  expect listed(tab) == as_listed([10, 0, 9, 8, 7, 6, 5, 4, 3, 2])
+}
+
+test "a chase that can't be played back, or can't be stored, pushes nothing out" {
+  set_time_limit(120s)
+
+  is_full = each(false, true)
+  tab = open_with_kept(if is_full { 10 } else { 9 })
+  code = "tearoom-sap-pot-hop"
+  tab.store(:local, "reluctant-speaker.chase.{code}", kept_text(code, "pike", "TON", 99))
+  tab.visit("/?chase={private_chases[10].0}")
+  tab.set_storage_full(is_full)
+  play(tab, "PEG")
+  tab.reload()
+  expect listed(tab) == as_listed([if is_full { 9 } else { 10 }, 8, 7, 6, 5, 4, 3, 2, 1, 0])
 }

@@ -2,8 +2,10 @@
 // save in another tab nor damage to another's text can cost it anything.
 import json
 import ./bookmark { Bookmark }
-import ./kept { Kept }
-import ./setup { Setup }
+import ./kept { Kept, most_others, pushed_out }
+import ./order_paper { is_named }
+import ./palace { Place }
+import ./setup { Setup, solve_place }
 import ./sitting { Sitting }
 
 pub const prefix = "reluctant-speaker.chase."
@@ -66,13 +68,41 @@ pub fn pick_up(take chosen: Sitting) -> Sitting {
 
 // Records a chase that has just been played. It returns false if the browser wouldn't store it.
 pub fn keep(sitting: Sitting) -> Bool {
+  key = key_of(sitting.setup)
   if not sitting.is_under_way() {
-    remove(key_of(sitting.setup))
+    remove(key)
     return true
   }
 
   // Only a count that was written by hand could be too high to add to.
   latest = read_all().first()?.played else 0
   played = latest.checked_add(1) else latest
-  write(key_of(sitting.setup), Kept { bookmark: Bookmark.of(sitting), played })
+  is_joining = find(sitting) is none or @unsaved.has(key)
+  if not write(key, Kept { bookmark: Bookmark.of(sitting), played }) { return false }
+  if is_joining and not is_named(sitting.setup) {
+    for setup in pushed_out([sitting.setup] + rivals_of(sitting)) { remove(key_of(setup)) }
+  }
+
+  true
+}
+
+// The other unnamed chases that are under way, with the latest played first. One that can't be
+// played back takes up no room. Finding that out means solving its place, so it's only done if
+// there might be too many.
+fn rivals_of(sitting: Sitting) -> List<Setup> {
+  var rivals = List<(Setup, Kept)>()
+  for kept in read_all() {
+    setup = Setup.from_code(kept.bookmark.code) else panic("it was read under its code")
+    if setup != sitting.setup and not is_named(setup) { rivals.push((setup, kept)) }
+  }
+
+  if rivals.size >= most_others {
+    for place in Place.all {
+      if not rivals.any(((setup, _)) => setup.place == place) { continue }
+      solution = if place == sitting.setup.place { sitting.chase.solution } else { solve_place(place) }
+      rivals.retain(((setup, kept)) => setup.place != place or kept.pick_up(place, solution) is not none)
+    }
+  }
+
+  rivals.map(((setup, _)) => setup)
 }
