@@ -1,6 +1,6 @@
 // Page tests that need a real browser's layout.
-import test_tabs { BrowserTab, css, open_blank_tab, open_tab, wait }
-import ./steps { play, standing, text_of }
+import test_tabs { BrowserTab, becomes_true, css, open_blank_tab, open_tab, wait }
+import ./steps { choose, play, standing, text_of, words_of }
 
 with test_tabs
 
@@ -196,6 +196,33 @@ test "the red carpet runs from end to end of the speaker's own corridors" {
 
   expect tab.count(css(".near")) == 3
   expect ends == ["170 288 224 382", "278 288 224 382", "116 382 332 382"]
+}
+
+fn shows_turn(tab: BrowserTab, turn: Int) -> Bool {
+  (record, line) =
+    (tab.bounding_box(css(".record")), tab.bounding_box(css(".record li:nth-child({turn})")))
+  line.y > record.y - 1.0 and line.y + line.height < record.y + record.height + 1.0
+}
+
+test "Tab reaches a Hansard that has turns, and the keys scroll a long one back to its first" {
+  set_time_limit(120s)
+
+  tab = open_tab("/?chase=cellars-hog-him-big")
+  tab.resize(1280, 720)
+  expect tab.attribute(css(".record"), "tabindex") is none
+  for _ in 0..12 {
+    tab.click("Hint")
+    play(tab, words_of(tab, ".room:has(.hint-ring)"))
+    expect tab.attribute(css(".record"), "tabindex") == "0"
+  }
+
+  tab.press_in("Hint", "tab")
+  expect tab.count(css(".record:focus-visible")) == 1
+  expect shows_turn(tab, 12) and not shows_turn(tab, 1)
+  tab.press("home")
+  expect becomes_true(5s, () => shows_turn(tab, 1))
+  choose(tab, "Cellars", "The Filibuster")
+  expect shows_turn(tab, 12)
 }
 
 test "clicking about at random never breaks the page" {

@@ -32,6 +32,9 @@ h3 {
   color-scheme: light;
 }
 
+/* The page's brass ring wouldn't show on the paper. */
+.record:focus-visible { outline: 2px solid var(--ink); outline-offset: 2px; }
+
 ol { margin: 0; padding: 0; counter-reset: turn; }
 
 li {

@@ -16,7 +16,15 @@ pub view Hansard() {
         ". He then changes a letter of his own, or stays put. Shut his exits, and land on his word."
       </p>
     }
-    <div class="record" role="log">
+
+    // The key starts a chase that's picked up at its latest turn, wherever the last was scrolled to.
+    <div
+      class="record"
+      role="log"
+      aria-label="Turns played"
+      tabindex={if game.chase.turns.is_empty() { none } else { some(0) }}
+      key={game.chases_chosen}
+    >
       <ol>
         for at in 0..game.chase.turns.size { <Entry at={at}/> }
       </ol>
