@@ -198,6 +198,20 @@ test "the red carpet runs from end to end of the speaker's own corridors" {
   expect ends == ["170 288 224 382", "278 288 224 382", "116 382 332 382"]
 }
 
+test "the order paper's tabs hold still, though one place has more under way than another" {
+  (width, height) = each((360, 740), (1280, 1000))
+  tab = open_tab("/?chase=cloakroom-pen-big-tan")
+  tab.resize(width, height)
+  tab.set_reduced_motion(true)
+  play(tab, "PEG")
+  tab.click("All chases")
+  expect tab.count(css(".other")) == 1 and is_in_sight(tab, "dialog", height)
+  expect not tab.overflows_horizontally(css("dialog"))
+  tabs = tab.bounding_box(css("[role=tablist]"))
+  tab.click("Tea Room")
+  expect tab.bounding_box(css("[role=tablist]")) == tabs
+}
+
 fn shows_turn(tab: BrowserTab, turn: Int) -> Bool {
   (record, line) =
     (tab.bounding_box(css(".record")), tab.bounding_box(css(".record li:nth-child({turn})")))

@@ -1,4 +1,10 @@
-.chooser { width: min(32rem, 100vw - 1rem); }
+/* Some places have more under way than others, so it hangs from a fixed top and its tabs hold still. */
+.chooser {
+  --top: max(1rem, 50dvh - 17.5rem);
+  width: min(32rem, 100vw - 1rem);
+  max-height: calc(100dvh - var(--top) - 1rem);
+  margin-top: var(--top);
+}
 
 .blurb {
   margin: 0 0 0.75rem;
