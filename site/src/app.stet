@@ -3,9 +3,12 @@ import site
 import widgets/shortcuts
 import widgets/toasts
 import widgets/tooltips
+import ./arrival
 import ./game
 import ./keys { Shortcut }
+import ./progress
 import ./scrolling { show_map }
+import ./shelf
 import ./views/chooser { Chooser }
 import ./views/help { Help }
 import ./views/masthead { Masthead }
@@ -14,6 +17,19 @@ import ./views/stage { Stage }
 
 // The site works in any folder of its host.
 const config = site.Config { base: "./" }
+
+// Only playing changes what's kept, apart from shelving a bookmark that's ahead of it. Choosing a
+// chase never does.
+claim never uses Storage.set except [shelf.keep, arrival.note_opened, progress.record_stars]
+
+claim never uses shelf.keep except [
+  game.play,
+  game.ask_for_hint,
+  game.undo,
+  game.go_back_to_last_chance,
+  game.start_over,
+  arrival.shelve_bookmark,
+]
 
 type Popup = chooser | help
 

@@ -14,7 +14,7 @@ pub data Bookmark { title: Text, code: Text, orders: List<Order> = [], has_had_h
 Bookmark is Json
 
 // Whether this has the sitting's title, start and hint, and an order for each of its turns.
-spec fn Bookmark.records(self, sitting: Sitting) -> Bool {
+pub spec fn Bookmark.records(self, sitting: Sitting) -> Bool {
   @orders.size == sitting.chase.turns.size
     and @begins_with(sitting)
     and @has_had_hint == sitting.has_had_hint
@@ -110,8 +110,17 @@ pub proof fn resumes_as_it_was_saved(saved: Sitting, bookmark: Bookmark) {
         and resumed.chase.turns == saved.chase.turns
     }
   } by {
-    replays_alike(bookmark, resumed, saved, saved.chase.turns.size)
+    settles_the_chase(bookmark, resumed, saved)
   }
+}
+
+// Two sittings with the same bookmark are the same chase, at the same point.
+pub proof fn settles_the_chase(bookmark: Bookmark, one: Sitting, other: Sitting) {
+  require bookmark.records(one) and bookmark.records(other)
+  claim one.chase.start == other.chase.start and one.chase.limit == other.chase.limit
+  claim one.chase.turns == other.chase.turns
+
+  replays_alike(bookmark, one, other, other.chase.turns.size)
 }
 
 spec fn can_follow(sitting: Sitting, order: Order) -> Bool {

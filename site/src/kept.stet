@@ -1,6 +1,6 @@
 // A chase that's under way, in the form in which it's kept, and the limit on how many are.
 import json { Json }
-import ./bookmark { Bookmark }
+import ./bookmark { Bookmark, settles_the_chase }
 import ./order_paper { is_named }
 import ./palace { Place }
 import ./rules/solver { Solution }
@@ -10,7 +10,8 @@ import ./sitting { Sitting }
 // How many daily, surprise and linked chases are kept.
 pub const most_others = 10
 
-// `played` is higher for a chase that was played later. It's a count, since a clock can be set back.
+// `played` is higher for a chase that was played later. It's a count, since a clock can be set
+// back.
 pub data Kept { bookmark: Bookmark, played: Int }
 Kept is Json { is_saved = true }
 
@@ -18,19 +19,49 @@ Kept is Json { is_saved = true }
 // plays back legally and is under way.
 pub fn Kept.pick_up(self, place: Place, solution: Frozen<Solution>) -> Sitting? {
   require solution.floor.words == place.plan().words
+  claim if result is some(sitting) {
+    @bookmark.records(sitting) and sitting.setup.place == place and sitting.is_under_way()
+  }
+
+  // A chase that was left under way is always picked up, and exactly as it was.
+  claim every left: Sitting {
+    if @bookmark.records(left) and left.setup.place == place and left.is_under_way() {
+      result is some(sitting)
+        and sitting.setup == left.setup
+        and sitting.chase.turns == left.chase.turns
+        and sitting.chase.turns_left() == left.chase.turns_left()
+        and sitting.has_had_hint == left.has_had_hint
+    }
+  }
 
   sitting = try @bookmark.resume_in(place, solution)
+  prove every left: Sitting {
+    if @bookmark.records(left) {
+      sitting.chase.start == left.chase.start
+        and sitting.chase.limit == left.chase.limit
+        and sitting.chase.turns == left.chase.turns
+    }
+  } by {
+    settles_the_chase(@bookmark, sitting, left)
+  }
+
   if sitting.is_under_way() { sitting } else { none }
+}
+
+pub proof fn reads_back_from_storage(kept: Kept) {
+  claim json.try_decode<Kept>(json.encode(kept)) == kept
 }
 
 // Given the chases that are under way, with the latest played first, it gives those to drop.
 pub fn pushed_out(under_way: [Setup]) -> List<Setup> {
-  var dropped = List<Setup>(), others = 0
-  for setup in under_way {
-    if is_named(setup) { continue }
-    if others >= most_others { dropped.push(setup) }
-    others += 1
-  }
+  // The 10 is written out again, so that a slip in `most_others` doesn't change the rule too.
+  spec others = under_way.filter(setup => not is_named(setup))
+  claim result == others[min(10, others.size)..]
 
-  dropped
+  // A named chase is never dropped, and no other is unless there are too many.
+  claim every setup in result { not is_named(setup) and under_way.has(setup) }
+  claim result.size == max(0, under_way.count(setup => not is_named(setup)) - 10)
+
+  unnamed = under_way.filter(setup => not is_named(setup))
+  unnamed[min(most_others, unnamed.size)..]
 }

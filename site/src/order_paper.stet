@@ -36,7 +36,11 @@ pub const listings: List<Listing> = [
   listing(:cellars, "HOG", "HIM", "BIG", "The Filibuster"),
 ]
 
-pub fn is_named(setup: Setup) -> Bool { listings.any(it => it.setup == setup) }
+pub fn is_named(setup: Setup) -> Bool {
+  claim result == any listed in listings { listed.setup == setup }
+
+  listings.any(it => it.setup == setup)
+}
 
 pub fn title_of(setup: Setup) -> Text {
   listings.first_where(it => it.setup == setup)?.title else "A Private Member's Chase"

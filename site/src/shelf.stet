@@ -68,6 +68,21 @@ pub fn pick_up(take chosen: Sitting) -> Sitting {
 
 // Records a chase that has just been played. It returns false if the browser wouldn't store it.
 pub fn keep(sitting: Sitting) -> Bool {
+  // It writes nothing but this chase, under its own key, and only removes another by the limit.
+  claim before write(written, kept) {
+    written == key_of(sitting.setup)
+      and if Setup.from_code(kept.bookmark.code) returns _ { kept.bookmark.records(sitting) }
+  }
+
+  claim before remove(removed) {
+    (removed == key_of(sitting.setup) and not sitting.is_under_way())
+      or any pushed_out(_) returned dropped {
+        any setup in dropped { removed == key_of(setup) }
+      }
+  }
+
+  claim never uses Storage.set except [write, remove]
+
   key = key_of(sitting.setup)
   if not sitting.is_under_way() {
     remove(key)
@@ -99,8 +114,15 @@ fn rivals_of(sitting: Sitting) -> List<Setup> {
   if rivals.size >= most_others {
     for place in Place.all {
       if not rivals.any(((setup, _)) => setup.place == place) { continue }
-      solution = if place == sitting.setup.place { sitting.chase.solution } else { solve_place(place) }
-      rivals.retain(((setup, kept)) => setup.place != place or kept.pick_up(place, solution) is not none)
+      solution = if place == sitting.setup.place {
+        sitting.chase.solution
+      } else {
+        solve_place(place)
+      }
+
+      rivals.retain(
+        ((setup, kept)) => setup.place != place or kept.pick_up(place, solution) is not none
+      )
     }
   }
 

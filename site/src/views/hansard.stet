@@ -17,7 +17,8 @@ pub view Hansard() {
       </p>
     }
 
-    // The key starts a chase that's picked up at its latest turn, wherever the last was scrolled to.
+    // The key starts a chase that's picked up at its latest turn, wherever the last was scrolled
+    // to.
     <div
       class="record"
       role="log"
