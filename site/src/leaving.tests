@@ -2,7 +2,7 @@
 import json
 import test_tabs { BrowserTab, css, open_blank_tab, open_tab, wait }
 import ./palace { Place }
-import ./steps { choose, play, standing, text_of, words_of }
+import ./steps { choose, click_word, play, standing, text_of, words_of }
 
 with test_tabs
 
@@ -239,6 +239,41 @@ test "when nothing can be saved, the tab still picks up what it has played" {
   if each(false, true) { choose(tab, "Tea Room", "One More Cup") }
   choose(tab, "Cloakroom", "A Modest Refusal")
   expect position(tab) == "PEN BEG TAN, 2 turns left"
+}
+
+test "the player is told if there's room for the bookmark, but none to keep its chase" {
+  is_full = each(false, true)
+  tab = open_tab("/")
+  tab.store(
+    :local,
+    "reluctant-speaker.bookmark",
+    `{"title":"Mine","code":"cloakroom-bin-pig-pan","orders":[{"usher":"pike","word":"BAN"}]}`,
+  )
+  tab.set_storage_full(is_full)
+  tab.reload()
+  expect standing(tab) == "BAN PIG PEN"
+  expect tab.is_visible("The browser has no room to keep this chase once you leave it.") == is_full
+}
+
+test "three tabs that move at the same moment each keep their own chase" {
+  set_time_limit(120s)
+
+  games = [
+    ("cloakroom-pin-big-ban", "PEN BEG"), ("cloakroom-bin-pig-pan", "BAN PAN"),
+    ("cloakroom-pen-big-tan", "PEG PEN"),
+  ]
+
+  tabs = games.map(((code, _)) => open_tab("/?chase={code}"))
+  for turn in 0..2 {
+    for at, tab in tabs { click_word(tab, games[at].1.words().list()[turn]) }
+    wait(600ms)
+  }
+
+  left = tabs.map(position)
+  for at, (code, _) in games {
+    tabs[0].visit("/?chase={code}")
+    expect position(tabs[0]) == left[at] and tabs[0].count(css(".record li")) == 2
+  }
 }
 
 // Eleven chases that have no names, in two places. In each, Pike can go to the second word.
