@@ -112,6 +112,7 @@ test "a linked chase is listed below its place's five, and isn't taken for its m
   tab.click("All chases")
   tab.click("Cloakroom")
   expect tab.texts(css(".about b"))[4..] == ["The Wrong Umbrella", "A Private Member's Chase"]
+  expect text_of(tab, ".surprise, dialog h3") == "Surprise me in the Cloakroom | Also under way"
   tab.click(css(".other"))
   expect position(tab) == "BIG PAN BAN, 3 turns left" and tab.count(css("dialog")) == 0
 }

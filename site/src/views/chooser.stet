@@ -55,14 +55,6 @@ pub view Chooser(on.close) {
           </li>
         }
       </ol>
-      if not @others.is_empty() {
-        <h3>"Also under way"</h3>
-        <ul>
-          for other in @others key other.setup.code() {
-            <li><OtherChase sitting={other} on.choose={choose(other)}/></li>
-          }
-        </ul>
-      }
       <button
         class="surprise"
         on.click={
@@ -72,6 +64,14 @@ pub view Chooser(on.close) {
       >
         <Icon name={icons.dices}/>"Surprise me in the {@place.title}"
       </button>
+      if not @others.is_empty() {
+        <h3>"Also under way"</h3>
+        <ul>
+          for other in @others key other.setup.code() {
+            <li><OtherChase sitting={other} on.choose={choose(other)}/></li>
+          }
+        </ul>
+      }
     </tabs.Panel>
   </dialog.Dialog>
 }
