@@ -32,8 +32,9 @@ h3 {
   color-scheme: light;
 }
 
-/* The page's brass ring wouldn't show on the paper. */
-.record:focus-visible { outline: 2px solid var(--ink); outline-offset: 2px; }
+/* The ring runs just inside the paper's edge, clear of the text. Brass wouldn't show there. */
+.record:focus-visible { outline: none; }
+.hansard:has(.record:focus-visible) { outline: 2px solid var(--ink); outline-offset: -4px; }
 
 ol { margin: 0; padding: 0; counter-reset: turn; }
 
