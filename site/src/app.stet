@@ -19,8 +19,13 @@ import ./views/stage { Stage }
 const config = site.Config { base: "./" }
 
 // Only playing changes what's kept, apart from shelving a bookmark that's ahead of it. Choosing a
-// chase never does.
-claim never uses Storage.set except [shelf.keep, arrival.note_opened, progress.record_stars]
+// chase changes no more than its title and its day.
+claim never uses Storage.set except [
+  shelf.keep,
+  shelf.retitle,
+  arrival.note_opened,
+  progress.record_stars,
+]
 
 claim never uses shelf.keep except [
   game.play,

@@ -12,8 +12,14 @@ live saved = storage.slot("reluctant-speaker.bookmark", start_of(listings[0].set
 
 fn start_of(setup: Setup) -> Bookmark { Bookmark { title: title_of(setup), code: setup.code() } }
 
-// Makes this the chase that a reload resumes. Opening a chase saves nothing else.
+// Makes this the chase that a reload resumes.
 pub fn note_opened(sitting: Sitting) { @saved.set(Bookmark.of(sitting)) }
+
+// Saves the choice of a chase. If it's under way, it's kept under its new title and day.
+pub fn note_chosen(sitting: Sitting) {
+  note_opened(sitting)
+  if not shelf.retitle(sitting) { warn_of_no_room() }
+}
 
 // Saves a chase that has just been played. The bookmark goes first, so it's never behind the shelf.
 pub fn save(sitting: Sitting) {
@@ -22,8 +28,12 @@ pub fn save(sitting: Sitting) {
 }
 
 fn keep(sitting: Sitting) {
+  if not shelf.keep(sitting) { warn_of_no_room() }
+}
+
+fn warn_of_no_room() {
   // If the bookmark couldn't be saved either, its slot has said so.
-  if not shelf.keep(sitting) and not @saved.has_failed {
+  if not @saved.has_failed {
     toasts.show("The browser has no room to keep this chase once you leave it.", kind: :warning)
   }
 }

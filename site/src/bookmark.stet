@@ -1,5 +1,6 @@
 // A chase in progress, in the form in which it's saved.
 import json { Json }
+import time { Date }
 import ./palace { Place }
 import ./rules/position { Move, Usher, is_legal }
 import ./rules/solver { Solution }
@@ -10,19 +11,28 @@ import ./sitting { Sitting, setup_settles_the_terms }
 
 pub data Order { usher: Usher, word: Text }
 
-pub data Bookmark { title: Text, code: Text, orders: List<Order> = [], has_had_hint: Bool = false }
+pub data Bookmark {
+  title: Text,
+  code: Text,
+  orders: List<Order> = [],
+  has_had_hint: Bool = false,
+  day: Date? = none,
+}
+
 Bookmark is Json
 
-// Whether this has the sitting's title, start and hint, and an order for each of its turns.
+// Whether this has the sitting's title, day, start and hint, and an order for each of its turns.
 pub spec fn Bookmark.records(self, sitting: Sitting) -> Bool {
   @orders.size == sitting.chase.turns.size
     and @begins_with(sitting)
     and @has_had_hint == sitting.has_had_hint
 }
 
-// Whether this has the sitting's title and start, and its first orders are the sitting's turns.
+// Whether this has the sitting's title, day and start, and its first orders are the sitting's
+// turns.
 spec fn Bookmark.begins_with(self, sitting: Sitting) -> Bool {
   @title == sitting.title
+    and @day == sitting.day
     and Setup.from_code(@code) == sitting.setup
     and sitting.chase.turns.size <= @orders.size
     and every at, turn in sitting.chase.turns {
@@ -42,6 +52,7 @@ pub fn Bookmark.of(sitting: Sitting) -> Bookmark {
       word: sitting.plan.words[turn.move.to],
     }),
     has_had_hint: sitting.has_had_hint,
+    day: sitting.day,
   }
 }
 
@@ -67,7 +78,7 @@ pub fn Bookmark.resume_in(self, place: Place, solution: Frozen<Solution>) -> Sit
 
   setup = try Setup.from_code(@code)
   if setup.place != place { return none }
-  var sitting = try Sitting.open(@title, setup, solution)
+  var sitting = try Sitting.open(@title, setup, solution, day: @day)
   for at, order in @orders {
     invariant sitting.chase.turns.size == at and @begins_with(sitting) and not sitting.has_had_hint
 
@@ -95,6 +106,7 @@ pub proof fn resumes_as_it_was_saved(saved: Sitting, bookmark: Bookmark) {
   claim if Setup.from_code(bookmark.code) returns _ and bookmark.resume() returns found {
     found is some(resumed)
       and resumed.title == saved.title
+      and resumed.day == saved.day
       and resumed.setup == saved.setup
       and resumed.chase.start == saved.chase.start
       and resumed.chase.limit == saved.chase.limit
@@ -174,6 +186,7 @@ test "a bookmark resumes only if all of its orders are legal" {
     code: "cloakroom-pin-big-ban",
     orders: [Order { usher: :mace, word: "BIN" }],
     has_had_hint: true,
+    day: Date.of(2027, 2, 28),
   }
 
   expect bookmark.resume() is some(sitting) and Bookmark.of(sitting) == bookmark

@@ -1,7 +1,8 @@
 // The ways to start another chase.
 import locale
 import time
-import ./ballot { draw_setup, place_of, seed_of }
+import ./ballot { draw_setup, place_of }
+import ./daily { open_day }
 import ./game
 import ./order_paper { Listing }
 import ./palace { Place }
@@ -22,18 +23,16 @@ pub fn begin_listing(listing: Listing) {
 }
 
 pub fn begin_surprise(place: Place) {
-  begin_drawn("The Luck of the Ballot", place, Random.below(1_000_000_000))
+  solution = solution_for(place)
+  setup = draw_setup(place, solution, Random.below(1_000_000_000))
+  game.begin(
+    Sitting.open("The Luck of the Ballot", setup, solution)
+      else panic("only chases that can be won are drawn")
+  )
 }
+
+pub fn begin_day(day: time.Date) { game.begin(open_day(day, solution_for(place_of(day)))) }
 
 pub fn begin_todays() {
-  today = locale.local_date(Clock.now()) else time.date(Clock.now())
-  begin_drawn("The Chase of {locale.date(today)}", place_of(today), seed_of(today))
-}
-
-fn begin_drawn(title: Str, place: Place, seed: Int) {
-  solution = solution_for(place)
-  setup = draw_setup(place, solution, seed)
-  game.begin(
-    Sitting.open(title, setup, solution) else panic("only chases that can be won are drawn")
-  )
+  begin_day(locale.local_date(Clock.now()) else time.date(Clock.now()))
 }

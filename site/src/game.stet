@@ -75,10 +75,10 @@ task finish_arriving {
   arrival.acknowledge_link(@sitting)
 }
 
-// Choosing a chase isn't playing it, so this leaves the shelf as it is.
+// Choosing a chase isn't playing it, so what's on the shelf only changes its title and its day.
 pub fn begin(take next: Sitting) {
   @sitting = shelf.pick_up(next)
-  arrival.note_opened(@sitting)
+  arrival.note_chosen(@sitting)
   @wiped = none
   @chases_chosen += 1
   @selected = :pike

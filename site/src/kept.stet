@@ -28,6 +28,8 @@ pub fn Kept.pick_up(self, place: Place, solution: Frozen<Solution>) -> Sitting? 
     if @bookmark.records(left) and left.setup.place == place and left.is_under_way() {
       result is some(sitting)
         and sitting.setup == left.setup
+        and sitting.title == left.title
+        and sitting.day == left.day
         and sitting.chase.turns == left.chase.turns
         and sitting.chase.turns_left() == left.chase.turns_left()
         and sitting.has_had_hint == left.has_had_hint

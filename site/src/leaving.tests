@@ -373,3 +373,19 @@ test "a chase that can't be played back, or can't be stored, pushes nothing out"
   tab.reload()
   expect listed(tab) == as_listed([if is_full { 9 } else { 10 }, 8, 7, 6, 5, 4, 3, 2, 1, 0])
 }
+
+test "a chase that's chosen is kept under its new title, with its turns and its place in the order" {
+  tab = open_blank_tab()
+  (todays, other) = ("library-pan-bid-pit", "library-pit-mat-lid")
+  tab.store(:local, "reluctant-speaker.chase.{todays}", kept_text(todays, "pike", "PAT", 1))
+  tab.store(:local, "reluctant-speaker.chase.{other}", kept_text(other, "pike", "BIT", 2))
+  tab.visit("/")
+  tab.click("Today's chase")
+  left = position(tab)
+  choose(tab, "Tea Room", "One More Cup")
+  tab.visit("/?chase={todays}")
+  expect tab.is_visible("The Chase of Mar 1, 2027") and position(tab) == left
+  expect left.starts_with("PAT BID")
+  tab.click("All chases")
+  expect text_of(tab, ".other b") == "Mine | The Chase of Mar 1, 2027"
+}

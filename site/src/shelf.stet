@@ -49,7 +49,7 @@ pub fn read_all() -> List<Kept> {
 // Whether what's kept for the bookmark's chase has its orders and its record of a hint.
 pub fn has(bookmark: Bookmark) -> Bool {
   kept = read(prefix + bookmark.code) else return false
-  Bookmark { ..kept.bookmark, title: bookmark.title } == bookmark
+  Bookmark { ..kept.bookmark, title: bookmark.title, day: bookmark.day } == bookmark
 }
 
 // What's kept for the chase that has the sitting's setup, if that's under way.
@@ -57,13 +57,49 @@ pub fn find(sitting: Sitting) -> Sitting? {
   (try read(key_of(sitting.setup))).pick_up(sitting.setup.place, sitting.chase.solution)
 }
 
-// The chase that has been chosen, as it was left, or else from its start. It has the title that it
-// was chosen by.
+// The chase that has been chosen, as it was left, or else from its start. It has the title and the
+// day that it was chosen by.
 pub fn pick_up(take chosen: Sitting) -> Sitting {
   chosen.start_over()
   var sitting = find(chosen) else return chosen
   sitting.switch_to(chosen)
   sitting
+}
+
+// Gives what's kept for a chase the title and the day that it has just been chosen by. It returns
+// false if the browser wouldn't store that.
+pub fn retitle(sitting: Sitting) -> Bool {
+  // Its turns, its hint and its place in the order of play stay as they were, and nothing is
+  // removed.
+  claim before write(written, retitled) {
+    written == key_of(sitting.setup) and any read(asked) returned found {
+      asked == written
+        and found is some(kept)
+        and retitled == Kept {
+          ..kept,
+          bookmark: Bookmark { ..kept.bookmark, title: sitting.title, day: sitting.day },
+        }
+    }
+  }
+
+  claim never uses Storage.set except [write]
+
+  key = key_of(sitting.setup)
+  kept = read(key) else return true
+  retitled = Kept {
+    ..kept,
+    bookmark: Bookmark { ..kept.bookmark, title: sitting.title, day: sitting.day },
+  }
+
+  if retitled == kept { return true }
+
+  // One that wasn't stored has pushed nothing out, so it has to wait until it's played.
+  if @unsaved.has(key) {
+    @unsaved[key] = json.encode(retitled)
+    return true
+  }
+
+  write(key, retitled)
 }
 
 // Records a chase that has just been played. It returns false if the browser wouldn't store it.

@@ -1,4 +1,5 @@
 // A chase together with what the page needs to show it.
+import time { Date }
 import ./plan { Plan }
 import ./rules/chase { Chase }
 import ./rules/position { Move, is_legal }
@@ -8,6 +9,8 @@ import ./setup { Setup, allows_two_spare_turns }
 
 pub type Sitting {
   pub readonly title: Text,
+  // The day that it was chosen by, if any. It goes wherever the title does.
+  pub readonly day: Date?,
   pub readonly setup: Setup,
   pub readonly plan: Plan,
   pub readonly chase: Chase,
@@ -20,10 +23,16 @@ pub type Sitting {
   claim allows_two_spare_turns(@chase)
 
 // `solution` is that of the setup's place. The result is none if the chase can't be offered.
-pub fn Sitting.open(title: Str, setup: Setup, solution: Frozen<Solution>) -> Sitting? {
+pub fn Sitting.open(
+  title: Str,
+  setup: Setup,
+  solution: Frozen<Solution>,
+  day: Date? = none,
+) -> Sitting? {
   require solution.floor.words == setup.place.plan().words
   claim if result is some(sitting) {
     sitting.title == title
+      and sitting.day == day
       and sitting.setup == setup
       and sitting.chase.turns.is_empty()
       and not sitting.has_had_hint
@@ -32,7 +41,7 @@ pub fn Sitting.open(title: Str, setup: Setup, solution: Frozen<Solution>) -> Sit
   claim (result is not none) == setup.can_be_won(setup.place.plan().words)
 
   chase = try setup.chase(solution)
-  Sitting { title, setup, plan: setup.place.plan(), chase, has_had_hint: false }
+  Sitting { title, day, setup, plan: setup.place.plan(), chase, has_had_hint: false }
 }
 
 // A chase that was lost is still under way, since the player can go back.
@@ -98,13 +107,14 @@ pub fn Sitting.start_over(edit self) {
 pub fn Sitting.switch_to(edit self, take next: Sitting) {
   spec before = old self
   claim if next.setup == before.setup and not before.chase.position().is_caught() {
-    identical(self, Sitting { ..before, title: next.title })
+    identical(self, Sitting { ..before, title: next.title, day: next.day })
   } else {
     identical(self, next)
   }
 
   if next.setup == @setup and @chase.outcome() != :caught {
     @title = next.title
+    @day = next.day
   } else {
     self = next
   }
