@@ -7,6 +7,7 @@ import ./arrival
 import ./game
 import ./keys { Shortcut }
 import ./progress
+import ./results
 import ./scrolling { show_map }
 import ./shelf
 import ./views/chooser { Chooser }
@@ -25,7 +26,11 @@ claim never uses Storage.set except [
   shelf.retitle,
   arrival.note_opened,
   progress.record_stars,
+  results.record,
 ]
+
+// Only a move gives a day a result. Picking up a capture, or bringing one back by Undo, doesn't.
+claim never uses results.record except [game.play]
 
 claim never uses shelf.keep except [
   game.play,

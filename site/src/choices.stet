@@ -1,6 +1,6 @@
 // The ways to start another chase.
-import locale
 import time
+import ./almanac
 import ./ballot { draw_setup, place_of }
 import ./daily { open_day }
 import ./game
@@ -33,6 +33,4 @@ pub fn begin_surprise(place: Place) {
 
 pub fn begin_day(day: time.Date) { game.begin(open_day(day, solution_for(place_of(day)))) }
 
-pub fn begin_todays() {
-  begin_day(locale.local_date(Clock.now()) else time.date(Clock.now()))
-}
+pub fn begin_todays() { begin_day(almanac.look_again()) }

@@ -1,7 +1,9 @@
-// Each day's own chase.
+// Each day's own chase, and which day a capture counts for.
 import locale
 import time { Date }
 import ./ballot { draw_setup, place_of, seed_of }
+import ./honors { stars_for }
+import ./journal { Capture, Result, first_day }
 import ./rules/solver { Solution }
 import ./setup { Setup, solve_place }
 import ./sitting { Sitting }
@@ -15,6 +17,43 @@ pub fn setup_of(day: Date, solution: Solution) -> Setup {
 pub fn open_day(day: Date, solution: Frozen<Solution>) -> Sitting {
   Sitting.open("The Chase of {locale.date(day)}", setup_of(day, solution), solution, day: day)
     else panic("only chases that can be won are drawn")
+}
+
+// The day that he has been caught for, if any. A day that was saved may have been tampered with, so
+// its chase is drawn again.
+pub fn day_caught(sitting: Sitting) -> Date? {
+  claim every day: Date {
+    (result == day)
+      == (sitting.day == day
+        and day.year >= 2027
+        and sitting.chase.position().is_caught()
+        and sitting.setup.place == place_of(day)
+        and sitting.setup == setup_of(day, sitting.chase.solution))
+  }
+
+  day = try sitting.day
+  if day < first_day or sitting.chase.outcome() != :caught or sitting.setup.place != place_of(day) {
+    return none
+  }
+
+  if sitting.setup == setup_of(day, sitting.chase.solution) { day } else { none }
+}
+
+// What the sitting earns for its day, if its capturing move was made on `today`.
+pub fn capture_in(sitting: Sitting, today: Date) -> Capture? {
+  claim result?.day == day_caught(sitting)
+  claim if result is some(capture) {
+    capture.earned.stars == stars_for(sitting.chase, sitting.has_had_hint)
+      and capture.earned.turns == sitting.chase.turns.size
+      and capture.earned.is_on_the_day == (capture.day == today)
+  }
+
+  day = try day_caught(sitting)
+  stars = stars_for(sitting.chase, sitting.has_had_hint)
+  Capture {
+    day,
+    earned: Result { stars, turns: sitting.chase.turns.size, is_on_the_day: day == today },
+  }
 }
 
 // Results and links go by the date alone, so a day's draw must never change.

@@ -4,6 +4,7 @@ import ./honors { stars_for }
 import ./orders { move_to, read_order }
 import ./patter { Mood, mood_with }
 import ./progress
+import ./results
 import ./rules/chase { Outcome }
 import ./rules/exits { open_exits }
 import ./rules/floor { Room }
@@ -116,7 +117,9 @@ pub fn play(move: Move) {
     progress.record_stars(@sitting.setup, stars_for(@chase, @sitting.has_had_hint))
   }
 
+  // Saving a chase that's won takes it off the shelf, which may make room for its result.
   save()
+  results.record(@sitting)
   act_out_turn()
 }
 

@@ -18,6 +18,7 @@ h1 { margin: 0; font-size: 1.75rem; white-space: nowrap; color: var(--brass); }
 }
 
 .tally :global(svg) { fill: currentColor; }
+.caught :global(svg) { color: var(--brass); }
 
 @media (52rem < width < 66rem) {
   .tagline { display: none; }
@@ -32,5 +33,5 @@ h1 { margin: 0; font-size: 1.75rem; white-space: nowrap; color: var(--brass); }
 }
 
 @media (max-width: 26rem) {
-  nav > :nth-child(-n + 2) :global(svg) { display: none; }
+  nav > :nth-child(-n + 2):not(.caught) :global(svg) { display: none; }
 }

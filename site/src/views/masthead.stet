@@ -5,6 +5,7 @@ import /site/src/game
 import /site/src/links
 import /site/src/order_paper { listings }
 import /site/src/progress
+import /site/src/results
 
 pub view Masthead(on.browse, on.help) {
   <header>
@@ -17,8 +18,18 @@ pub view Masthead(on.browse, on.help) {
     </p>
     <nav>
       <button on.click={on.browse()}><Icon name={icons.scroll_text}/>"All chases"</button>
-      <button on.click={choices.begin_todays()}>
-        <Icon name={icons.calendar_days}/>"Today's chase"
+      <button
+        class.caught={results.is_todays_caught}
+        aria-describedby="todays-mark"
+        on.click={choices.begin_todays()}
+      >
+        <Icon
+          name={if results.is_todays_caught { icons.circle_check } else { icons.calendar_days }}
+        />
+        "Today's chase"
+        <span id="todays-mark" hidden>
+          if results.is_todays_caught { "Caught" }
+        </span>
       </button>
       <IconButton
         label="Copy a link to this chase"
