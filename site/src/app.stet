@@ -10,6 +10,7 @@ import ./progress
 import ./results
 import ./scrolling { show_map }
 import ./shelf
+import ./views/calendar { Calendar }
 import ./views/chooser { Chooser }
 import ./views/help { Help }
 import ./views/masthead { Masthead }
@@ -41,7 +42,7 @@ claim never uses shelf.keep except [
   arrival.shelve_bookmark,
 ]
 
-type Popup = chooser | help
+type Popup = chooser | journal | help
 
 var popup: Popup? = none
 var listener = shortcuts.Listener()
@@ -68,13 +69,18 @@ fn run(shortcut: Shortcut) {
 
 view Page() {
   <div class="page dark" on.keydown={hear_key(event)}>
-    <Masthead on.browse={@popup = :chooser} on.help={@popup = :help}/>
+    <Masthead
+      on.browse={@popup = :chooser}
+      on.journal={@popup = :journal}
+      on.help={@popup = :help}
+    />
     <main>
       <Stage/>
       <Panel on.browse={@popup = :chooser}/>
     </main>
     match @popup {
       some(:chooser) => <Chooser on.close={@popup = none}/>
+      some(:journal) => <Calendar on.close={@popup = none}/>
       some(:help) => <Help on.close={@popup = none}/>
       none => {}
     }

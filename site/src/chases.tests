@@ -174,8 +174,8 @@ test "no button in the masthead or on the order paper costs a turn of a chase th
     }
   }
 
-  // Three buttons choose no chase, and one chooses this one. Today's is on the order paper too.
-  expect stayed == if is_todays { 5 } else { 4 }
+  // Four buttons choose no chase, and one chooses this one. Today's is on the order paper too.
+  expect stayed == if is_todays { 6 } else { 5 }
 }
 
 test "a reload resumes the chase that was last played in any tab" {

@@ -9,6 +9,14 @@ with test_tabs, Clock = FakeClock()
 
 // Each of these takes the fewest turns.
 const march_1 = "Pike to PAT, Mace to BIN, Mace to PIN, Pike to MAT, Pike to MAN, Pike to MEN"
+const february_25 = "Mace to BAD, Pike to PIT, Pike to LIT, Pike to LID, Pike to LED"
+
+const february_26 =
+  "Pike to BOY, Pike to BOG, Pike to FOG, Pike to FIG, Pike to FIR, Mace to DOG, Mace to FOG"
+
+const february_27 =
+  "Pike to BIG, Pike to RIG, Pike to RUG, Pike to HUG, Mace to RUM, Pike to HUM, Pike to HIM"
+
 const february_28 = "Mace to HOP, Pike to HAT, Pike to PAT, Pike to POT"
 
 fn send(tab: BrowserTab, orders: Str) {
@@ -25,6 +33,183 @@ fn open_at(moment: Str) -> BrowserTab {
 }
 
 fn is_marked(tab: BrowserTab) -> Bool { tab.is_visible(css("nav .caught svg")) }
+
+// Opens the Journal, and picks out a day such as "Feb 28".
+fn look_up(tab: BrowserTab, day: Str) {
+  tab.click("Journal")
+  button = css(".day[aria-label^='{day},']")
+  for _ in 0..2 {
+    if tab.count(button) == 0 { tab.click("Previous month") }
+  }
+
+  tab.click(button)
+}
+
+fn choose_day(tab: BrowserTab, day: Str) {
+  look_up(tab, day)
+  tab.click("Play {day}")
+}
+
+// What the Journal says of a day. The day's square has to show the same.
+fn entry(tab: BrowserTab, day: Str) -> Text {
+  look_up(tab, day)
+  said = text_of(tab, ".entry span:not(.sr-only)")
+  picked = "[aria-selected=true]"
+  expect tab.name_of(css("{picked} .day")) == "{text_of(tab, ".entry b")}. {said}"
+  expect tab.count(css("{picked} .won")) == (said[..1].to_int() else 0)
+  expect tab.is_visible(css("{picked} .on-the-day")) == said.contains("on the day")
+  expect tab.is_visible(css("{picked} .late")) == said.contains("late")
+  tab.press("escape")
+  said
+}
+
+// The streak, the longest streak and the days caught.
+fn totals(tab: BrowserTab) -> Text {
+  tab.click("Journal")
+  figures = text_of(tab, ".totals dd")
+  tab.press("escape")
+  figures
+}
+
+// A browser's tabs share its zone, and an open one notices a new zone at its next key. At 09:00 UTC
+// on March 1, it's still February 28 in Honolulu.
+fn move_to_zone(tab: BrowserTab, zone: Str) {
+  settings = open_blank_tab()
+  settings.set_time_zone(zone)
+  settings.visit("/")
+  settings.close()
+  tab.press("shift")
+}
+
+test "today's result outlasts Undo, Start over and a reload, and the calendar has its ends" {
+  set_time_limit(120s)
+
+  tab = open_tab("/")
+  expect totals(tab) == "0 | 0 | 0" and entry(tab, "Mar 1") == "Not caught."
+  tab.click("Today's chase")
+  send(tab, march_1)
+  tab.click("Undo")
+  tab.click("Start over")
+  tab.reload()
+  expect entry(tab, "Mar 1") == "3 stars in 6 turns, on the day." and totals(tab) == "1 | 1 | 1"
+  expect is_marked(tab) and text_of(tab, ".tally") == "0 of 75 stars"
+  tab.click("Journal")
+  expect text_of(tab, ".totals dt") == "Streak | Longest streak | Days caught"
+  expect text_of(tab, "#month, .entry b") == "March 2027 | Mar 1, 2027: the Library"
+  expect tab.is_disabled("Mar 2, 2027") and tab.count(css(".day:enabled")) == 1
+  expect tab.is_disabled("Next month")
+  for _ in 0..2 { tab.click("Previous month") }
+  expect text_of(tab, "#month") == "January 2027" and tab.count(css(".day:enabled")) == 31
+  expect tab.is_disabled("Previous month") and tab.is_enabled("Next month")
+
+  // January 1 is a Friday.
+  expect tab.texts(css("[role=row]"))[..3]
+    == ["Sun Mon Tue Wed Thu Fri Sat", "1 2", "3 4 5 6 7 8 9"]
+  expect tab.count(css("[role=row]:nth-child(2) > :nth-child(6) .day", text: "1")) == 1
+}
+
+test "a streak ends with a day that's missed, and a late capture doesn't mend it" {
+  set_time_limit(180s)
+
+  tab = open_at("2027-02-25T09:00:00Z")
+  for (start, line) in [("PET BAT LAD", february_25), ("BUY DOE BOG", february_26)] {
+    tab.click("Today's chase")
+    expect standing(tab) == start
+    send(tab, line)
+    wait(24h)
+  }
+
+  expect totals(tab) == "2 | 2 | 2"
+  wait(24h)
+  expect totals(tab) == "0 | 2 | 2"
+  choose_day(tab, "Feb 27")
+  expect standing(tab) == "BEG RUN HUG"
+  send(tab, february_27)
+  expect entry(tab, "Feb 27") == "3 stars in 7 turns, late." and totals(tab) == "0 | 2 | 3"
+  tab.click("Today's chase")
+  send(tab, february_28)
+  expect totals(tab) == "1 | 2 | 4"
+}
+
+test "a chase that's finished after midnight is late, and isn't the new day's" {
+  tab = open_at("2027-02-28T23:58:00Z")
+  tab.click("Today's chase")
+  send(tab, "Mace to HOP")
+  tab.click("Journal")
+  expect tab.is_disabled("Next month")
+  wait(3m)
+  expect tab.is_enabled("Next month")
+  tab.press("escape")
+  send(tab, "Pike to HAT, Pike to PAT, Pike to POT")
+  expect entry(tab, "Feb 28") == "3 stars in 4 turns, late." and totals(tab) == "0 | 0 | 1"
+  expect entry(tab, "Mar 1") == "Not caught." and not is_marked(tab)
+  if each(false, true) { choose_day(tab, "Mar 1") } else { tab.click("Today's chase") }
+  expect standing(tab) == "PAN BID PIT"
+}
+
+test "two dates that draw one chase share its turns, and only the last one chosen gets the result" {
+  set_time_limit(120s)
+
+  tab = open_tab("/")
+  choose_day(tab, "Jan 20")
+  send(tab, "Mace to HOP")
+  choose_day(tab, "Feb 28")
+  expect standing(tab) == "HIT HOP POT" and text_of(tab, ".terms h2") == "The Chase of Feb 28, 2027"
+  choose(tab, "Tea Room", "One More Cup")
+  tab.reload()
+  tab.visit("/?chase=tearoom-hit-hip-pop")
+  send(tab, "Pike to HAT, Pike to PAT, Pike to POT")
+  expect entry(tab, "Feb 28") == "3 stars in 4 turns, late."
+    and entry(tab, "Jan 20") == "Not caught."
+
+  // Once it's won, the other date begins it afresh.
+  choose_day(tab, "Jan 20")
+  expect standing(tab) == "HIT HIP POP" and totals(tab) == "0 | 0 | 1"
+}
+
+test "two tabs keep a result each, and a day that the clock goes back from waits until it comes" {
+  set_time_limit(120s)
+
+  (first, second) = (open_tab("/"), open_tab("/"))
+  choose_day(first, "Feb 28")
+  second.click("Today's chase")
+  send(first, february_28)
+  send(second, march_1)
+  third = open_tab("/")
+  expect totals(third) == "1 | 1 | 2" and entry(third, "Feb 28") == "3 stars in 4 turns, late."
+  third.click("Journal")
+  move_to_zone(third, "Pacific/Honolulu")
+  wait(1m)
+  expect text_of(third, "#month, .totals dd") == "0 | 0 | 1 | February 2027"
+  expect third.is_disabled("Next month")
+  third.press("escape")
+
+  // A tab that comes back into sight doesn't wait for the next minute.
+  move_to_zone(third, "UTC")
+  third.hide()
+  third.show()
+  expect totals(third) == "1 | 1 | 2" and entry(third, "Mar 1") == "3 stars in 6 turns, on the day."
+}
+
+test "the Journal is worked by the keys alone" {
+  tab = open_tab("/")
+  tab.press_in("Journal", "enter")
+  for (key, day) in [
+    ("right", "Mar 1"), ("left", "Feb 28"), ("up", "Feb 21"), ("pageup", "Jan 21"),
+    ("home", "Jan 1"), ("left", "Jan 1"), ("end", "Jan 31"), ("pagedown", "Feb 28"),
+    ("down", "Mar 1"), ("up", "Feb 22"), ("right", "Feb 23"),
+  ] {
+    tab.press(key)
+    expect tab.is_focused(css(".day[aria-label^='{day},']")) and tab.is_visible("Play {day}")
+  }
+
+  for key in ["shift+tab", "shift+tab", "enter", "enter"] { tab.press(key) }
+  expect tab.is_focused("Previous month") and text_of(tab, "#month") == "January 2027"
+  for key in ["tab", "tab", "left", "tab"] { tab.press(key) }
+  expect tab.is_focused("Play Jan 22")
+  for key in ["shift+tab", "left", "left", "enter"] { tab.press(key) }
+  expect tab.count(css("dialog")) == 0 and standing(tab) == "HIT HIP POP"
+}
 
 test "Today's chase is marked from its capture until midnight, in every tab" {
   (tab, other) = (open_at("2027-02-28T23:58:30Z"), open_tab("/"))

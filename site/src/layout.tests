@@ -1,6 +1,6 @@
 // Page tests that need a real browser's layout.
 import test_tabs { BrowserTab, becomes_true, css, open_blank_tab, open_tab, wait }
-import ./steps { choose, play, standing, text_of, words_of }
+import ./steps { choose, follow_hints, play, standing, text_of, words_of }
 
 with test_tabs
 
@@ -243,4 +243,27 @@ test "clicking about at random never breaks the page" {
   set_time_limit(120s)
 
   open_tab("/").run_random_steps(60)
+}
+
+test "the masthead and a month of six weeks fit, from a phone of 320 pixels up" {
+  set_time_limit(120s)
+
+  tab = open_on_touch_screen()
+  tab.set_reduced_motion(true)
+  tab.tap("Today's chase")
+  expect follow_hints(tab) == 6
+  for width in [320, 390, 440, 560, 840, 940, 1160] {
+    tab.resize(width, 568)
+    expect not tab.overflows_horizontally(css("html, .page > header"))
+    expect tab.bounding_box("Journal").y == tab.bounding_box("All chases").y
+  }
+
+  tab.resize(320, 568)
+  tab.tap("Journal")
+  expect tab.count(css(".day .won")) == 2 and not tab.overflows_horizontally(css("dialog, .day"))
+  arrow = tab.bounding_box("Previous month")
+  for _ in 0..2 { tab.tap("Previous month") }
+  expect tab.count(css("[role=row]")) == 7 and tab.bounding_box("Previous month") == arrow
+  box = tab.bounding_box(css("dialog"))
+  expect box.x >= 0.0 and box.x + box.width <= 320.0 and is_in_sight(tab, "dialog, .entry", 568)
 }

@@ -20,7 +20,8 @@ h1 { margin: 0; font-size: 1.75rem; white-space: nowrap; color: var(--brass); }
 .tally :global(svg) { fill: currentColor; }
 .caught :global(svg) { color: var(--brass); }
 
-@media (52rem < width < 66rem) {
+@media (52rem < width < 72rem) {
+  h1 { font-size: min(1.75rem, 3vw); }
   .tagline { display: none; }
 }
 
@@ -29,9 +30,18 @@ h1 { margin: 0; font-size: 1.75rem; white-space: nowrap; color: var(--brass); }
   .tagline { order: 1; flex-basis: 100%; margin: 0 0 0.5rem; font-size: 1rem; }
   h1 { font-size: 1.4rem; }
   nav { order: 2; flex-basis: 100%; gap: 0.35rem; }
-  nav > :nth-child(-n + 2) { flex: 1 1 auto; padding-inline: 0.5rem; }
+  nav > :nth-child(-n + 3) { flex: 1 1 auto; padding-inline: 0.5rem; }
 }
 
-@media (max-width: 26rem) {
-  nav > :nth-child(-n + 2):not(.caught) :global(svg) { display: none; }
+@media (max-width: 34rem), (52rem < width < 58rem) {
+  nav > :nth-child(-n + 3):not(.caught) :global(svg) { display: none; }
+}
+
+/* Five buttons don't fit in a row, so the two small ones go up beside the tagline. */
+@media (max-width: 27rem) {
+  header { column-gap: 0.35rem; }
+  nav { display: contents; }
+  .tagline { flex-basis: calc(100% - 6.25rem); flex-grow: 1; margin: 0; }
+  nav > * { order: 1; }
+  nav > :nth-child(-n + 3) { order: 2; font-size: min(1em, 4.3vw); }
 }

@@ -7,7 +7,7 @@ import /site/src/order_paper { listings }
 import /site/src/progress
 import /site/src/results
 
-pub view Masthead(on.browse, on.help) {
+pub view Masthead(on.browse, on.journal, on.help) {
   <header>
     <h1>"The Reluctant Speaker"</h1>
     <p class="tagline">"Corner him, one letter at a time."</p>
@@ -31,6 +31,7 @@ pub view Masthead(on.browse, on.help) {
           if results.is_todays_caught { "Caught" }
         </span>
       </button>
+      <button on.click={on.journal()}><Icon name={icons.book_open}/>"Journal"</button>
       <IconButton
         label="Copy a link to this chase"
         icon={icons.link}
