@@ -4,15 +4,27 @@ import ./almanac
 import ./ballot { draw_setup, place_of }
 import ./daily { open_day }
 import ./game
+import ./kept { Kept }
 import ./order_paper { Listing }
 import ./palace { Place }
 import ./rules/solver { Solution }
-import ./setup { solve_place }
+import ./setup { Setup, solve_place }
 import ./sitting { Sitting }
 
 // The largest place takes a moment to solve, so the present one's solution is used again.
 pub fn solution_for(place: Place) -> Frozen<Solution> {
   if place == game.sitting.setup.place { game.chase.solution } else { solve_place(place) }
+}
+
+// Those that play back legally. A place is only solved if it has any.
+pub fn pick_up_all(shelved: [Kept]) -> List<Sitting> {
+  Place.all.flat_map(place => {
+    own = shelved.filter(kept => Setup.from_code(kept.bookmark.code)?.place == place)
+    if own.is_empty() { List<Sitting>() } else {
+      solution = solution_for(place)
+      own.filter_map(kept => kept.pick_up(place, solution))
+    }
+  })
 }
 
 pub fn begin_listing(listing: Listing) {

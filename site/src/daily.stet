@@ -19,6 +19,16 @@ pub fn open_day(day: Date, solution: Frozen<Solution>) -> Sitting {
     else panic("only chases that can be won are drawn")
 }
 
+// Those of the days whose chases are among `sittings`, whichever day those were last chosen by.
+pub fn days_among(days: [Date], sittings: [Sitting]) -> List<Date> {
+  days.filter(day => {
+    sittings.first_where(it => it.setup.place == place_of(day)) is some(first) and {
+      setup = setup_of(day, first.chase.solution)
+      sittings.any(it => it.setup == setup)
+    }
+  })
+}
+
 // The day that he has been caught for, if any. A day that was saved may have been tampered with, so
 // its chase is drawn again.
 pub fn day_caught(sitting: Sitting) -> Date? {

@@ -3,7 +3,7 @@
 import clock { FakeClock }
 import test_tabs { BrowserTab, css, open_blank_tab, open_tab, wait }
 import time
-import ./steps { choose, standing, text_of }
+import ./steps { choose, play, standing, text_of, words_of }
 
 with test_tabs, Clock = FakeClock()
 
@@ -59,6 +59,7 @@ fn entry(tab: BrowserTab, day: Str) -> Text {
   expect tab.count(css("{picked} .won")) == (said[..1].to_int() else 0)
   expect tab.is_visible(css("{picked} .on-the-day")) == said.contains("on the day")
   expect tab.is_visible(css("{picked} .late")) == said.contains("late")
+  expect tab.is_visible(css("{picked} .under-way")) == said.contains("Under way")
   tab.press("escape")
   said
 }
@@ -155,6 +156,7 @@ test "two dates that draw one chase share its turns, and only the last one chose
   send(tab, "Mace to HOP")
   choose_day(tab, "Feb 28")
   expect standing(tab) == "HIT HOP POT" and text_of(tab, ".terms h2") == "The Chase of Feb 28, 2027"
+  expect entry(tab, "Jan 20") == "Under way." and entry(tab, "Feb 28") == "Under way."
   choose(tab, "Tea Room", "One More Cup")
   tab.reload()
   tab.visit("/?chase=tearoom-hit-hip-pop")
@@ -165,6 +167,37 @@ test "two dates that draw one chase share its turns, and only the last one chose
   // Once it's won, the other date begins it afresh.
   choose_day(tab, "Jan 20")
   expect standing(tab) == "HIT HIP POP" and totals(tab) == "0 | 0 | 1"
+}
+
+test "the Journal marks the ten days that are kept, and dropping a chase drops no result" {
+  set_time_limit(240s)
+
+  tab = open_tab("/")
+  tab.click("Today's chase")
+  send(tab, march_1)
+  for day in 1..=11 {
+    choose_day(tab, "Feb {day}")
+    play(tab, words_of(tab, ".reachable")[..3])
+  }
+
+  expect entry(tab, "Mar 1") == "3 stars in 6 turns, on the day."
+  look_up(tab, "Feb 1")
+  expect tab.texts(css(".day:has(.under-way)")) == List.filled_by(10, at => "{at + 2}")
+}
+
+test "an open Journal follows another tab's play, and leaves out a chase that can't be played back" {
+  (tab, other) = (open_tab("/"), open_tab("/"))
+  tab.click("Journal")
+  other.click("Today's chase")
+  expect tab.is_visible("Not caught.")
+  send(other, march_1)
+  expect tab.is_visible("3 stars in 6 turns, on the day.")
+  other.click("Undo")
+  wait(1s)
+  expect tab.is_visible("3 stars in 6 turns, on the day. Under way again.")
+  key = "reluctant-speaker.chase.library-pan-bid-pit"
+  tab.store(:local, key, (tab.stored(:local, key) else panic("it's kept")).replace("MAN", "LID"))
+  expect tab.is_visible("3 stars in 6 turns, on the day.")
 }
 
 test "two tabs keep a result each, and a day that the clock goes back from waits until it comes" {

@@ -21,7 +21,7 @@ h3 { margin: 0; font-size: 1.15rem; }
 
 .day {
   display: grid;
-  grid-template: 1fr 1fr / 1fr auto;
+  grid-template: 1fr 1fr / 1fr auto auto;
   align-items: center;
   gap: 0;
   width: 100%;
@@ -41,7 +41,8 @@ h3 { margin: 0; font-size: 1.15rem; }
 [aria-selected="true"] > .day:enabled { border-color: var(--brass); box-shadow: inset 0 0 0 1px var(--brass); }
 [aria-current="date"] .date { font-weight: 700; text-decoration: underline 2px; text-underline-offset: 2px; }
 
-.stars { display: flex; grid-area: 2 / 1 / 3 / 3; justify-content: center; color: var(--input); }
+.stars { display: flex; grid-area: 2 / 1 / 3 / 4; justify-content: center; color: var(--input); }
+.under-way :global(svg), .marks :last-child :global(svg) { fill: currentColor; }
 .won { color: var(--brass); }
 .won :global(svg) { fill: currentColor; }
 

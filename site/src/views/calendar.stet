@@ -1,13 +1,16 @@
 // The Journal: a month of days with their results, from which a day's chase is chosen.
 import icons { Icon }
 import locale
+import storage
 import time { Date }
 import widgets/dialog
 import /site/src/almanac
 import /site/src/ballot { place_of }
 import /site/src/choices
+import /site/src/daily { days_among }
 import /site/src/journal { Result, first_day }
 import /site/src/results
+import /site/src/shelf
 import ./heading { DialogHeading }
 
 pub view Calendar(on.close) {
@@ -18,9 +21,15 @@ pub view Calendar(on.close) {
 
   // The day that's picked out. The clock can go back while the Journal is open.
   live picked = max(first_day, min(@wanted, almanac.today))
-  live weeks = weeks_of(@picked.year_month(), locale.first_weekday())
-  live has_earlier = @picked.year_month() != first_day.year_month()
-  live has_later = @picked.year_month().last_day() < almanac.today
+  live month = @picked.year_month()
+  live weeks = weeks_of(@month, locale.first_weekday())
+  live has_earlier = @month != first_day.year_month()
+  live has_later = @month.last_day() < almanac.today
+
+  var shelved = shelf.read_all()
+  live other_tabs = storage.watch(shelf.prefix, on.outside_change: @shelved = shelf.read_all())
+  live sittings = choices.pick_up_all(@shelved)
+  live under_way = days_among(@month.first_day().through(min(@month.last_day(), almanac.today)), @sittings)
 
   fn pick(day: Date) {
     @wanted = min(day, almanac.today)
@@ -87,6 +96,7 @@ pub view Calendar(on.close) {
                 <Day
                   key={day}
                   day={day}
+                  is_under_way={@under_way.has(day)}
                   is_picked={day == @picked}
                   autofocus={day == @picked and @is_in_days}
                   on.pick={pick(day)}
@@ -101,12 +111,13 @@ pub view Calendar(on.close) {
     <p class="marks" aria-hidden="true">
       <span><Icon name={icons.check}/>"On the day"</span>
       <span><Icon name={icons.clock}/>"Late"</span>
+      <span><Icon name={icons.play}/>"Under way"</span>
     </p>
     if @picked <= almanac.today {
       <div class="entry">
         <p>
           <b>{heading_of(@picked)}</b>
-          <span>{describe(results.journal.result_of(@picked, almanac.today))}</span>
+          <span>{describe(results.journal.result_of(@picked, almanac.today), @under_way.has(@picked))}</span>
         </p>
         <button class="primary" on.click={choose(@picked)}>
           "Play" <span class="sr-only">" {locale.date(@picked, :month_and_day)}"</span>
@@ -117,14 +128,14 @@ pub view Calendar(on.close) {
 }
 
 // Only the day that's picked out is in the tab order, and the arrow keys reach the rest.
-view Day(day: Date, is_picked: Bool, on.pick, on.choose, ...button) {
+view Day(day: Date, is_under_way: Bool, is_picked: Bool, on.pick, on.choose, ...button) {
   best = results.journal.result_of(day, almanac.today)
   has_come = day <= almanac.today
 
   <button
     class="plain day"
     class.caught={best is not none}
-    aria-label={if has_come { "{heading_of(day)}. {describe(best)}" } else { locale.date(day) }}
+    aria-label={if has_come { "{heading_of(day)}. {describe(best, is_under_way)}" } else { locale.date(day) }}
     aria-current={if day == almanac.today { some("date") } else { none }}
     tabindex={if is_picked { 0 } else { -1 }}
     disabled={not has_come}
@@ -133,6 +144,7 @@ view Day(day: Date, is_picked: Bool, on.pick, on.choose, ...button) {
     ...
   >
     <span class="date">{day.day}</span>
+    if is_under_way { <span class="under-way"><Icon name={icons.play}/></span> }
     if best is some(earned) {
       if earned.is_on_the_day {
         <span class="on-the-day"><Icon name={icons.check}/></span>
@@ -150,10 +162,11 @@ view Day(day: Date, is_picked: Bool, on.pick, on.choose, ...button) {
 
 fn heading_of(day: Date) -> Text { "{locale.date(day)}: the {place_of(day).title}" }
 
-fn describe(best: Result?) -> Text {
-  earned = best else return "Not caught."
+fn describe(best: Result?, is_under_way: Bool) -> Text {
+  earned = best else return if is_under_way { "Under way." } else { "Not caught." }
+  again = if is_under_way { " Under way again." } else { "" }
   timing = if earned.is_on_the_day { "on the day" } else { "late" }
-  "{earned.stars.with_noun("star", "stars")} in {earned.turns.with_noun("turn", "turns")}, {timing}."
+  "{earned.stars.with_noun("star", "stars")} in {earned.turns.with_noun("turn", "turns")}, {timing}.{again}"
 }
 
 fn day_for_key(key: Str, from: Date) -> Date? {
