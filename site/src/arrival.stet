@@ -1,10 +1,13 @@
 // Which chase the page opens with, and the bookmark that lets it carry on after a reload.
 import storage
 import widgets/toasts
+import ./almanac
+import ./ballot { place_of }
 import ./bookmark { Bookmark }
-import ./links { forget_link, linked_code }
+import ./daily { open_day, read_day }
+import ./links { forget_link, linked_code, linked_day }
 import ./order_paper { listings, title_of }
-import ./setup { Setup }
+import ./setup { Setup, solve_place }
 import ./shelf
 import ./sitting { Sitting }
 
@@ -40,7 +43,8 @@ fn warn_of_no_room() {
 
 // The chase in the link, or else the one that was being played, or else the very first.
 pub fn first_sitting() -> Sitting {
-  linked_sitting()
+  days_sitting()
+    else linked_sitting()
     else last_sitting()
     else kept_or_new(listings[0].setup)
     else panic("every listed chase can be won")
@@ -61,13 +65,24 @@ fn last_sitting() -> Sitting? {
   if is_ahead_of_shelf() { sitting } else { shelf.pick_up(sitting) }
 }
 
+// The chase that was being played, if it's this one and it's under way.
+fn left_under_way(setup: Setup) -> Sitting? {
+  if @saved.value.code != setup.code() { return none }
+  last = try last_sitting()
+  if last.is_under_way() { last } else { none }
+}
+
 fn linked_sitting() -> Sitting? {
   setup = try Setup.from_code(try linked_code())
-  if @saved.value.code == setup.code() and last_sitting() is some(last) and last.is_under_way() {
-    return last
-  }
+  left_under_way(setup) else kept_or_new(setup)
+}
 
-  kept_or_new(setup)
+fn days_sitting() -> Sitting? {
+  day = read_day(try linked_day(), almanac.today) catch _ { return none }
+  chosen = open_day(day, solve_place(place_of(day)))
+  var sitting = left_under_way(chosen.setup) else return shelf.pick_up(chosen)
+  sitting.switch_to(chosen)
+  sitting
 }
 
 // Brings the shelf up to date with the bookmark, once the page has opened with `sitting`. It has to
@@ -84,6 +99,23 @@ pub fn shelve_bookmark(sitting: Sitting) {
 
 // Finishes with the link, once the page has opened with `sitting`.
 pub fn acknowledge_link(sitting: Sitting) {
+  if linked_day() is none and linked_code() is none { return }
+  if not acknowledge_day(sitting) { acknowledge_code(sitting) }
+  forget_link()
+}
+
+// Returns whether the page opened with a day's link.
+fn acknowledge_day(sitting: Sitting) -> Bool {
+  _ = read_day(linked_day() else return false, almanac.today) catch bad {
+    toasts.show("The day in that link {bad.problem}.", kind: :warning, duration: 10s)
+    return false
+  }
+
+  note_chosen(sitting)
+  true
+}
+
+fn acknowledge_code(sitting: Sitting) {
   code = linked_code() else return
   if Setup.from_code(code) == sitting.setup {
     note_opened(sitting)
@@ -94,6 +126,4 @@ pub fn acknowledge_link(sitting: Sitting) {
       duration: 10s,
     )
   }
-
-  forget_link()
 }

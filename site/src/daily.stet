@@ -8,6 +8,23 @@ import ./rules/solver { Solution }
 import ./setup { Setup, solve_place }
 import ./sitting { Sitting }
 
+pub table BadDay | problem: Str {
+  not_a_date | "isn't a date"
+  too_early | "is before 2027, when the Journal begins"
+  too_late | "is after today"
+}
+
+// Reads the day in a link.
+pub fn read_day(text: Str, today: Date) -> Date fails BadDay {
+  claim succeeds == (Date.parse(text) is some(day) and day.year >= 2027 and day <= today)
+  claim if succeeds { Date.parse(text) == result }
+
+  day = Date.parse(text) else fail BadDay.not_a_date
+  if day < first_day { fail BadDay.too_early }
+  if day > today { fail BadDay.too_late }
+  day
+}
+
 // `solution` is that of the day's place.
 pub fn setup_of(day: Date, solution: Solution) -> Setup {
   draw_setup(place_of(day), solution, seed_of(day))

@@ -310,3 +310,74 @@ test "if the browser won't store a result, the page says so, and has it until a 
   tab.reload()
   expect is_marked(tab) != is_full
 }
+
+test "a day link opens that day's chase, which keeps its day once the link has gone" {
+  tab = open_tab("/index.html?day=2027-02-25")
+  expect tab.address() == "/index.html" and tab.count(css(".toast")) == 0
+  tab.reload()
+  expect text_of(tab, ".terms h2, .turns-left") == "The Chase of Feb 25, 2027 | 7 turns left"
+  expect standing(tab) == "PET BAT LAD"
+  tab.click("Copy a link to this chase")
+  expect tab.copied() is some(link) and link.ends_with("/index.html?chase=library-pet-bat-lad")
+  send(tab, february_25)
+  expect entry(tab, "Feb 25") == "3 stars in 5 turns, late."
+  tab.visit("/?day=2027-02-25")
+  expect standing(tab) == "PET BAT LAD"
+}
+
+test "a link to a day that can't be chosen says why, and opens as if there were none" {
+  set_time_limit(120s)
+
+  tab = open_tab("/")
+  for (day, problem) in [
+    ("2027-03-02", "is after today"),
+    ("2026-12-31", "is before 2027, when the Journal begins"),
+    ("2027-02-30", "isn't a date"),
+    ("", "isn't a date"),
+  ] {
+    tab.visit("/?day={day}")
+    expect tab.is_visible("The day in that link {problem}.") and tab.address() == "/"
+    expect text_of(tab, ".terms h2") == "A Modest Refusal"
+  }
+
+  for (query, title) in [
+    ("day=2027-01-01", "The Chase of Jan 1, 2027"),
+    ("day=2027-03-01", "The Chase of Mar 1, 2027"),
+    ("day=never", "The Chase of Mar 1, 2027"),
+    ("day=never&chase=tearoom-sap-pot-hit", "One More Cup"),
+    ("chase=tearoom-sap-pot-hit&day=2027-02-28", "The Chase of Feb 28, 2027"),
+  ] {
+    tab.visit("/?{query}")
+    expect tab.count(css(".toast")) == if query.contains("never") { 1 } else { 0 }
+    tab.reload()
+    expect text_of(tab, ".terms h2") == title
+  }
+}
+
+type Left = on_the_page | on_the_shelf | in_an_old_bookmark
+
+test "a day link picks its chase up as it was left, and gives it that day" {
+  set_time_limit(120s)
+
+  left = each(Left.all)
+  tab = open_blank_tab()
+  if left == :in_an_old_bookmark {
+    tab.store(
+      :local,
+      "reluctant-speaker.bookmark",
+      `{"title":"Mine","code":"tearoom-hit-hip-pop","orders":[{"usher":"mace","word":"HOP"}],"has_had_hint":true}`,
+    )
+  } else {
+    tab.visit("/?day=2027-01-20")
+    tab.click("Hint")
+    send(tab, "Mace to HOP")
+    if left == :on_the_shelf { choose(tab, "Tea Room", "One More Cup") }
+  }
+
+  tab.visit("/?day=2027-02-28")
+  expect standing(tab) == "HIT HOP POT"
+  choose(tab, "Tea Room", "One More Cup")
+  tab.visit("/?chase=tearoom-hit-hip-pop")
+  send(tab, "Pike to HAT, Pike to PAT, Pike to POT")
+  expect entry(tab, "Feb 28") == "2 stars in 4 turns, late." and totals(tab) == "0 | 0 | 1"
+}

@@ -1,10 +1,11 @@
-// A link to a chase, which has the chase's code in its query.
+// A link to a chase or to a day, which has the chase's code or the date in its query.
 import browser
 import router
 import widgets/toasts
 import ./setup { Setup }
 
 pub fn linked_code() -> Text? { router.query("chase") }
+pub fn linked_day() -> Text? { router.query("day") }
 
 // The site may be served from any folder.
 fn path_of(url: Str) -> Text { url.cut('#').0.cut('?').0 }
