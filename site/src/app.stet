@@ -9,6 +9,7 @@ import ./keys { Shortcut }
 import ./progress
 import ./results
 import ./scrolling { show_map }
+import ./sharing { BrowserCopier, Copier }
 import ./shelf
 import ./views/calendar { Calendar }
 import ./views/chooser { Chooser }
@@ -16,6 +17,8 @@ import ./views/help { Help }
 import ./views/masthead { Masthead }
 import ./views/panel { Panel }
 import ./views/stage { Stage }
+
+with Copier = BrowserCopier {}
 
 // The site works in any folder of its host.
 const config = site.Config { base: "./" }
@@ -48,7 +51,7 @@ var popup: Popup? = none
 var listener = shortcuts.Listener()
 
 fn hear_key(event: KeyEvent) {
-  // The only field takes nothing but letters, so the shortcuts work there too.
+  // The only field to type in takes nothing but letters, so the shortcuts work there too.
   match @listener.press(KeyEvent { ..event, in_text_field: false }, keys.commands) {
     some(shortcut) => run(shortcut)
     none => if keys.starts_a_word(event) { Window.focus("word") }

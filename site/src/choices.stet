@@ -20,7 +20,9 @@ pub fn solution_for(place: Place) -> Frozen<Solution> {
 pub fn pick_up_all(shelved: [Kept]) -> List<Sitting> {
   Place.all.flat_map(place => {
     own = shelved.filter(kept => Setup.from_code(kept.bookmark.code)?.place == place)
-    if own.is_empty() { List<Sitting>() } else {
+    if own.is_empty() {
+      List<Sitting>()
+    } else {
       solution = solution_for(place)
       own.filter_map(kept => kept.pick_up(place, solution))
     }

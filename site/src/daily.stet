@@ -9,9 +9,9 @@ import ./setup { Setup, solve_place }
 import ./sitting { Sitting }
 
 pub table BadDay | problem: Str {
-  not_a_date | "isn't a date"
-  too_early | "is before 2027, when the Journal begins"
-  too_late | "is after today"
+  not_a_date     | "isn't a date"
+  too_early      | "is before 2027, when the Journal begins"
+  too_late       | "is after today"
 }
 
 // Reads the day in a link.

@@ -3,6 +3,7 @@
 import clock { FakeClock }
 import test_tabs { BrowserTab, css, open_blank_tab, open_tab, wait }
 import time
+import ./sharing { Copier }
 import ./steps { choose, play, standing, text_of, words_of }
 
 with test_tabs, Clock = FakeClock()
@@ -380,4 +381,74 @@ test "a day link picks its chase up as it was left, and gives it that day" {
   tab.visit("/?chase=tearoom-hit-hip-pop")
   send(tab, "Pike to HAT, Pike to PAT, Pike to POT")
   expect entry(tab, "Feb 28") == "2 stars in 4 turns, late." and totals(tab) == "0 | 0 | 1"
+}
+
+fn copy_result(tab: BrowserTab) -> List<Text> {
+  wait(3s)
+  tab.click("Copy my result")
+  (tab.copied() else panic("nothing was copied")).lines().map(line => Text(line))
+}
+
+test "a day keeps its best capture, and what's copied is the one that has just been made" {
+  set_time_limit(180s)
+
+  with_a_slip = "Mace to HOP, Pike to HAT, Pike to SAT, Pike to PAT, Pike to POT"
+  tab = open_at("2027-02-28T09:00:00Z")
+  tab.click("Today's chase")
+  tab.click("Copy a link to this chase")
+  lines: List<Text> = [
+    "The Reluctant Speaker, Feb 28, 2027",
+    "Caught in 5 turns (it can be done in 4) ★★☆",
+    "🟩🟩🟨🟩🟩",
+    "{(tab.copied() else "").cut('?').0}?day=2027-02-28",
+  ]
+
+  send(tab, with_a_slip)
+  expect copy_result(tab) == lines and lines[3].starts_with("http")
+  expect text_of(tab, ".streak") == "Streak: 1 day" and tab.count(css("textarea")) == 0
+  expect entry(tab, "Feb 28") == "2 stars in 5 turns, on the day."
+  tab.click("Today's chase")
+  tab.click("Hint")
+  send(tab, february_28)
+  expect entry(tab, "Feb 28") == "2 stars in 4 turns, on the day."
+  expect copy_result(tab)[1..3] == ["Caught in 4 turns (it can be done in 4) ★★☆", "🟩🟩🟩🟩"]
+  wait(24h)
+  for line in [february_28, with_a_slip] {
+    choose_day(tab, "Feb 28")
+    send(tab, line)
+    expect entry(tab, "Feb 28") == "3 stars in 4 turns, on the day."
+  }
+
+  tab.reload()
+  expect copy_result(tab) == lines
+}
+
+test "a day's chase that's won from a link to the chase has no day, and no result to copy" {
+  tab = open_tab("/?chase=tearoom-hit-hip-pop")
+  send(tab, february_28)
+  wait(3s)
+  expect tab.is_visible("Dragged to the Chair!") and not tab.is_visible("Copy my result")
+  expect totals(tab) == "0 | 0 | 0"
+}
+
+data RefusingCopier {}
+
+RefusingCopier is Copier {
+  fn write(self, _text: Str) -> Copier.write { :refused }
+}
+
+test "a result that the browser won't copy is shown, even on a small phone"
+    with Copier = RefusingCopier {} {
+  tab = open_tab("/?day=2027-02-28")
+  tab.resize(320, 568)
+  tab.set_reduced_motion(true)
+  send(tab, february_28)
+  wait(3s)
+  tab.click("Copy my result")
+  expect tab.value(css("textarea")).starts_with(
+    "The Reluctant Speaker, Feb 28, 2027\nCaught in 4 turns (it can be done in 4) ★★★\n🟩🟩🟩🟩\nhttp"
+  )
+  box = tab.bounding_box(css("textarea"))
+  expect tab.is_focused(css("textarea")) and box.y >= 0.0 and box.y + box.height < 569.0
+  expect not tab.overflows_horizontally(css("html, .verdict"))
 }

@@ -1,6 +1,7 @@
 // A link to a chase or to a day, which has the chase's code or the date in its query.
 import browser
 import router
+import time { Date }
 import widgets/toasts
 import ./setup { Setup }
 
@@ -22,10 +23,14 @@ pub fn forget_link() {
   router.replace(without_link(router.url) else panic("a page's own path is on its site"))
 }
 
+fn page_address() -> Text { "{window.origin}{path_of(router.url)}" }
+
+pub fn link_to_day(day: Date) -> Text { "{page_address()}?day={day}" }
+
 pub action copy_link(setup: Setup) {
   skip if running
 
-  link = "{window.origin}{path_of(router.url)}?chase={setup.code()}"
+  link = "{page_address()}?chase={setup.code()}"
   if await Clipboard.write(link) {
     toasts.show("A link to this chase has been copied.", kind: :success)
   } else {

@@ -29,7 +29,8 @@ pub view Calendar(on.close) {
   var shelved = shelf.read_all()
   live other_tabs = storage.watch(shelf.prefix, on.outside_change: @shelved = shelf.read_all())
   live sittings = choices.pick_up_all(@shelved)
-  live under_way = days_among(@month.first_day().through(min(@month.last_day(), almanac.today)), @sittings)
+  live under_way =
+    days_among(@month.first_day().through(min(@month.last_day(), almanac.today)), @sittings)
 
   fn pick(day: Date) {
     @wanted = min(day, almanac.today)
@@ -117,7 +118,9 @@ pub view Calendar(on.close) {
       <div class="entry">
         <p>
           <b>{heading_of(@picked)}</b>
-          <span>{describe(results.journal.result_of(@picked, almanac.today), @under_way.has(@picked))}</span>
+          <span>
+            {describe(results.journal.result_of(@picked, almanac.today), @under_way.has(@picked))}
+          </span>
         </p>
         <button class="primary" on.click={choose(@picked)}>
           "Play" <span class="sr-only">" {locale.date(@picked, :month_and_day)}"</span>
@@ -135,7 +138,9 @@ view Day(day: Date, is_under_way: Bool, is_picked: Bool, on.pick, on.choose, ...
   <button
     class="plain day"
     class.caught={best is not none}
-    aria-label={if has_come { "{heading_of(day)}. {describe(best, is_under_way)}" } else { locale.date(day) }}
+    aria-label={
+      if has_come { "{heading_of(day)}. {describe(best, is_under_way)}" } else { locale.date(day) }
+    }
     aria-current={if day == almanac.today { some("date") } else { none }}
     tabindex={if is_picked { 0 } else { -1 }}
     disabled={not has_come}

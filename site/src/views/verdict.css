@@ -43,5 +43,9 @@ li:not(.earned) .honor { text-decoration: line-through; }
 .earned:nth-child(2) :global(svg) { animation-delay: 0.4s; }
 .earned:nth-child(3) :global(svg) { animation-delay: 0.6s; }
 
+.sharing { display: flex; align-items: center; justify-content: space-between; gap: 0.5rem; }
+.streak b { color: var(--brass); }
+label { margin: 0; font-size: 0.85rem; }
+
 @keyframes rise { from { translate: 0 10px; opacity: 0; } }
 @keyframes shine { from { scale: 0; rotate: -90deg; } 70% { scale: 1.25; } }

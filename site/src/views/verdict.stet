@@ -1,9 +1,14 @@
 // What the panel says once the chase is over.
 import icons { Icon }
+import time { Date }
+import widgets/toasts
 import /site/src/choices
+import /site/src/daily { day_caught }
 import /site/src/game
 import /site/src/honors { Honor, is_earned }
 import /site/src/order_paper { listing_after }
+import /site/src/results
+import /site/src/sharing { Copier, result_text }
 
 pub view Triumph(on.browse) {
   <section id="verdict" class="verdict" role="status">
@@ -21,6 +26,7 @@ pub view Triumph(on.browse) {
         </li>
       }
     </ul>
+    if day_caught(game.sitting) is some(day) { <DaysResult day={day}/> }
     match listing_after(game.sitting.setup) {
       some(next) => <button class="primary" autofocus on.click={choices.begin_listing(next)}>
         "Next chase"<Icon name={icons.arrow_right}/>
@@ -30,6 +36,33 @@ pub view Triumph(on.browse) {
       </button>
     }
   </section>
+}
+
+view DaysResult(day: Date) {
+  var is_refused = false
+  live text = result_text(game.sitting, day)
+
+  action copy_result() {
+    skip if running
+
+    @is_refused = await Copier.write(@text) != :copied
+    if @is_refused {
+      Window.scroll_into_view("verdict")
+    } else {
+      toasts.show("Your result has been copied.", kind: :success)
+    }
+  }
+
+  <div class="sharing">
+    <p class="streak">"Streak: " <b>{results.streak.with_noun("day", "days")}</b></p>
+    <button on.click={copy_result()}><Icon name={icons.clipboard_copy}/>"Copy my result"</button>
+  </div>
+  if @is_refused {
+    <label>
+      "The browser wouldn't copy it, so here it is."
+      <textarea readonly autofocus rows="4" value={@text}></textarea>
+    </label>
+  }
 }
 
 pub view Defeat() {
