@@ -4,7 +4,7 @@ import clock { FakeClock }
 import test_tabs { BrowserTab, css, open_blank_tab, open_tab, wait }
 import time
 import ./sharing { Copier }
-import ./steps { choose, play, standing, text_of, words_of }
+import ./steps { choose, follow_hints, play, standing, text_of, words_of }
 
 with test_tabs, Clock = FakeClock()
 
@@ -451,4 +451,81 @@ test "a result that the browser won't copy is shown, even on a small phone"
   box = tab.bounding_box(css("textarea"))
   expect tab.is_focused(css("textarea")) and box.y >= 0.0 and box.y + box.height < 569.0
   expect not tab.overflows_horizontally(css("html, .verdict"))
+}
+
+test "two tabs that catch one day at the same moment each keep their capture" {
+  set_time_limit(120s)
+
+  (first, second) = (open_tab("/?day=2027-03-01"), open_tab("/?day=2027-03-01"))
+  second.click("Hint")
+  for order in march_1.split(',') {
+    for tab in [first, second] { tab.click(order.trim()) }
+    wait(600ms)
+  }
+
+  expect first.stored_keys(:local).count(key => key.contains(".result.")) == 2
+  second.reload()
+  expect entry(second, "Mar 1") == "3 stars in 6 turns, on the day."
+}
+
+test "a damaged result costs no other day, and gives none a result" {
+  set_time_limit(120s)
+
+  tab = open_blank_tab()
+  saved = `{"day":"2027-02-28","earned":{"stars":2,"turns":5,"is_on_the_day":true}}`
+  for (key, text) in [
+    ("2027-02-28.2.5.on-the-day", Text(saved)),
+    ("2027-02-28.3.4.late", Text("[1,")),
+    ("2027-02-27.2.5.on-the-day", saved.replace("02-28", "02-26")),
+    ("2027-02-25.4.5.on-the-day", saved.replace("02-28", "02-25").replace(":2,", ":4,")),
+    ("2027-02-24.2.0.on-the-day", saved.replace("02-28", "02-24").replace(":5,", ":0,")),
+    ("2027-02-30.2.5.on-the-day", saved.replace("02-28", "02-30")),
+  ] {
+    tab.store(:local, "reluctant-speaker.result.{key}", text)
+  }
+
+  tab.visit("/?day=2027-02-28")
+  expect totals(tab) == "1 | 1 | 1" and entry(tab, "Feb 28") == "2 stars in 5 turns, on the day."
+  send(tab, february_28)
+  tab.reload()
+  expect totals(tab) == "1 | 1 | 1" and entry(tab, "Feb 28") == "3 stars in 4 turns, on the day."
+}
+
+test "only a capturing move that's made on the day counts as on the day" {
+  set_time_limit(120s)
+
+  tab = open_tab("/?day=2027-03-01")
+  move_to_zone(tab, "Pacific/Honolulu")
+  send(tab, march_1)
+  expect totals(tab) == "0 | 0 | 0"
+
+  // Midnight comes to Honolulu. Bringing the capture back isn't a move.
+  wait(1h)
+  tab.click("Start over")
+  tab.click("Undo")
+  tab.reload()
+  expect entry(tab, "Mar 1") == "3 stars in 6 turns, late." and totals(tab) == "0 | 0 | 1"
+  tab.click("Undo")
+  send(tab, "Pike to MEN")
+  expect entry(tab, "Mar 1") == "3 stars in 6 turns, on the day." and totals(tab) == "1 | 1 | 1"
+}
+
+test "a day that draws a named chase is still that chase, and loses its day if it's chosen by name" {
+  is_by_name = each(false, true)
+  tab = open_at("2034-03-28T09:00:00Z")
+  tab.click("Today's chase")
+  tab.click("Hint")
+  if is_by_name { choose(tab, "Tea Room", "The Long Adjournment") }
+  expect follow_hints(tab) == 8
+  expect is_marked(tab) != is_by_name and text_of(tab, ".tally") == "2 of 75 stars"
+}
+
+test "with a clock that's before 2027, there's a chase for today but no day in the Journal" {
+  tab = open_at("2026-12-31T09:00:00Z")
+  tab.click("Today's chase")
+  expect follow_hints(tab) > 0 and not is_marked(tab)
+  tab.click("Journal")
+  expect text_of(tab, ".totals dd, #month") == "0 | 0 | 0 | January 2027"
+  expect tab.count(css(".day:enabled, .entry")) == 0
+  expect tab.is_disabled("Previous month") and tab.is_disabled("Next month")
 }
