@@ -54,7 +54,7 @@ pub fn Journal.of(captures: [Capture]) -> Journal {
   }
 
   claim every number: Int {
-    result.is_on_the_day(number) == any capture in captures {
+    result.was_on_the_day(number) == any capture in captures {
       capture.day.day_number() == number and capture.earned.is_on_the_day
     }
   }
@@ -83,23 +83,20 @@ pub fn Journal.days_caught(self, today: Date) -> Size {
   @results.count((number, _) => number <= today.day_number())
 }
 
-fn Journal.is_on_the_day(self, number: Int) -> Bool {
-  @results.get(number) is some(best) and best.is_on_the_day
+spec fn Journal.was_on_the_day(self, number: Int) -> Bool {
+  Int.min_value() <= number <= Int.max_value()
+    and @results.get(number) is some(best)
+    and best.is_on_the_day
 }
 
 // Whether the `length` days that end with `last` were each caught on the day.
 spec fn Journal.has_run(self, last: Int, length: Int) -> Bool {
-  every number in last - length + 1..=last { @is_on_the_day(number) }
+  every number in last - length + 1..=last { @was_on_the_day(number) }
 }
 
 pub fn Journal.streak(self, today: Date) -> Int {
-  spec last = if @results.has(today.day_number()) {
-    today.day_number()
-  } else {
-    today.day_number() - 1
-  }
-
-  claim result >= 0 and @has_run(last, result) and not @is_on_the_day(last - result)
+  spec last = today.day_number() - (if @results.has(today.day_number()) { 0 } else { 1 })
+  claim result >= 0 and @has_run(last, result) and not @was_on_the_day(last - result)
 
   now: Int = today.day_number()
   @run_ending(if @results.has(now) { now } else { now - 1 })
@@ -111,21 +108,55 @@ pub fn Journal.longest_streak(self, today: Date) -> Int {
     if last <= today.day_number() { not @has_run(last, result + 1) }
   }
 
+  now: Int = today.day_number()
   var longest = 0
+  prove @has_run(now, 0)
   for last, _ in @results {
+    invariant longest >= 0 and any end: Int { end <= now and @has_run(end, longest) }
+    invariant every end, _ in @results {
+      if not _rest.has(end) and @can_end_a_run(end, now) { not @has_run(end, longest + 1) }
+    }
+
     // Only the last day of a run is counted back from, so no run is walked twice.
-    if last == today.day_number() or (last < today.day_number() and not @is_on_the_day(last + 1)) {
+    if last == now or (last < now and not @is_on_the_day(last + 1)) {
       longest = max(longest, @run_ending(last))
     }
+  }
+
+  prove every last: Int {
+    if last <= now { not @has_run(last, longest + 1) }
+  } by {
+    every_run_ends(self, last, now, longest + 1)
   }
 
   longest
 }
 
+fn Journal.is_on_the_day(self, number: Int) -> Bool {
+  @results.get(number) is some(best) and best.is_on_the_day
+}
+
 fn Journal.run_ending(self, last: Int) -> Int {
-  claim result >= 0 and @has_run(last, result) and not @is_on_the_day(last - result)
+  claim result >= 0 and @has_run(last, result) and not @was_on_the_day(last - result)
 
   var length = 0
   while @is_on_the_day(last - length) { length += 1 }
   length
+}
+
+spec fn Journal.can_end_a_run(self, last: Int, today: Int) -> Bool {
+  last == today or (last < today and not @was_on_the_day(last + 1))
+}
+
+// A run can be followed to its end, so if none that ends is this long, none is.
+proof fn every_run_ends(journal: Journal, last: Int, today: Int, length: Int) {
+  require last <= today and length >= 1
+  require every end, _ in journal.results {
+    if journal.can_end_a_run(end, today) { not journal.has_run(end, length) }
+  }
+
+  decreases today - last
+  claim not journal.has_run(last, length)
+
+  if not journal.can_end_a_run(last, today) { every_run_ends(journal, last + 1, today, length) }
 }
