@@ -25,6 +25,10 @@ fn key_of(capture: Capture) -> Text {
   "{prefix}{capture.day}.{capture.earned.stars}.{capture.earned.turns}.{timing}"
 }
 
+pub proof fn no_two_captures_share_a_key(one: Capture, other: Capture) {
+  claim if key_of(one) == key_of(other) { one == other }
+}
+
 // It leaves out a text that can't be read, or that doesn't match its key.
 fn read_all() -> List<Capture> {
   var captures = List<Capture>()
