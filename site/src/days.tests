@@ -529,3 +529,19 @@ test "with a clock that's before 2027, there's a chase for today but no day in t
   expect tab.count(css(".day:enabled, .entry")) == 0
   expect tab.is_disabled("Previous month") and tab.is_disabled("Next month")
 }
+
+test "when nothing can be saved, the tab still knows the day that a chase was last chosen by" {
+  set_time_limit(120s)
+
+  was_stored = each(true, false)
+  tab = open_tab("/?day=2027-01-20")
+  tab.set_storage_full(not was_stored)
+  send(tab, "Mace to HOP")
+  tab.set_storage_full(true)
+  choose_day(tab, "Feb 28")
+  choose(tab, "Tea Room", "One More Cup")
+  tab.click("All chases")
+  tab.click(css(".other b", text: "The Chase of Feb 28, 2027"))
+  send(tab, "Pike to HAT, Pike to PAT, Pike to POT")
+  expect entry(tab, "Feb 28") == "3 stars in 4 turns, late." and totals(tab) == "0 | 0 | 1"
+}
