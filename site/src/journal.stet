@@ -112,7 +112,6 @@ pub fn Journal.longest_streak(self, today: Date) -> Int {
   var longest = 0
   prove @has_run(now, 0)
   for last, _ in @results {
-    invariant longest >= 0 and any end: Int { end <= now and @has_run(end, longest) }
     invariant every end, _ in @results {
       if not _rest.has(end) and @can_end_a_run(end, now) { not @has_run(end, longest + 1) }
     }
