@@ -510,6 +510,24 @@ test "only a capturing move that's made on the day counts as on the day" {
   expect entry(tab, "Mar 1") == "3 stars in 6 turns, on the day." and totals(tab) == "1 | 1 | 1"
 }
 
+test "today's chase that was caught early costs no streak, and isn't marked until it's caught again" {
+  set_time_limit(120s)
+
+  tab = open_at("2027-02-28T09:00:00Z")
+  tab.click("Today's chase")
+  send(tab, february_28)
+  wait(24h)
+  tab.click("Today's chase")
+  move_to_zone(tab, "Pacific/Honolulu")
+  send(tab, march_1)
+  wait(1h)
+  expect entry(tab, "Mar 1") == "3 stars in 6 turns, late." and totals(tab) == "1 | 1 | 2"
+  expect text_of(tab, ".streak") == "Streak: 1 day" and not is_marked(tab)
+  tab.click("Today's chase")
+  send(tab, march_1)
+  expect totals(tab) == "2 | 2 | 2" and is_marked(tab)
+}
+
 test "a day that draws a named chase is still that chase, and loses its day if it's chosen by name" {
   is_by_name = each(false, true)
   tab = open_at("2034-03-28T09:00:00Z")

@@ -95,11 +95,14 @@ spec fn Journal.has_run(self, last: Int, length: Int) -> Bool {
 }
 
 pub fn Journal.streak(self, today: Date) -> Int {
-  spec last = today.day_number() - (if @results.has(today.day_number()) { 0 } else { 1 })
+  spec last = today.day_number() - (if @was_on_the_day(today.day_number()) { 0 } else { 1 })
   claim result >= 0 and @has_run(last, result) and not @was_on_the_day(last - result)
 
+  // Whatever has become of today's chase, it never costs yesterday's run.
+  claim not @has_run(today.day_number() - 1, result + 1)
+
   now: Int = today.day_number()
-  @run_ending(if @results.has(now) { now } else { now - 1 })
+  @run_ending(if @is_on_the_day(now) { now } else { now - 1 })
 }
 
 pub fn Journal.longest_streak(self, today: Date) -> Int {

@@ -31,7 +31,7 @@ test "results, streaks and days caught match a plain model" (
     ((offset, stars, turns, is_on_the_day)) => capture_at(offset, stars, turns, is_on_the_day)
   )
   (journal, today, letters) = (Journal.of(captures), date_at(now), diary(captures, now))
-  runs = (letters.strip_suffix(" ") else letters).replace("L", " ")
+  runs = (if letters.ends_with("D") { letters[..] } else { letters[..now] }).replace("L", " ")
     .split(' ')
     .list()
     .map(run => Int(run.size))
@@ -55,7 +55,7 @@ test "a streak lasts through the next day, and a late capture doesn't mend it" {
     )
   )
   days = List.filled_by(9, offset => date_at(offset + 3))
-  expect days.map(today => journal.streak(today)) == [0, 1, 2, 3, 4, 0, 1, 1, 0]
+  expect days.map(today => journal.streak(today)) == [0, 1, 2, 3, 4, 4, 1, 1, 0]
   expect days.map(today => journal.longest_streak(today)) == [0, 1, 2, 3, 4, 4, 4, 4, 4]
   expect days.map(today => journal.days_caught(today)) == [0, 1, 2, 3, 4, 5, 6, 6, 6]
 }
