@@ -7,7 +7,7 @@ import ./rules/solver { Solution }
 import ./rules/strategy { only_one_reply_is_chosen }
 import ./rules/word { has_no_repeats, is_listed_once }
 import ./setup { Setup, code_reads_back, solve_place }
-import ./sitting { Sitting, setup_settles_the_terms }
+import ./sitting { Dare, Sitting, setup_settles_the_terms }
 
 pub data Order { usher: Usher, word: Text }
 
@@ -17,23 +17,26 @@ pub data Bookmark {
   orders: List<Order> = [],
   has_had_hint: Bool = false,
   day: Date? = none,
+  dare: Dare? = none,
 }
 
 Bookmark is Json
 
-// Whether this has the sitting's title, day, start and hint, and an order for each of its turns.
+// Whether this has the sitting's title, day, start, dare and hint, and an order for each of its
+// turns.
 pub spec fn Bookmark.records(self, sitting: Sitting) -> Bool {
   @orders.size == sitting.chase.turns.size
     and @begins_with(sitting)
     and @has_had_hint == sitting.has_had_hint
 }
 
-// Whether this has the sitting's title, day and start, and its first orders are the sitting's
-// turns.
+// Whether this has the sitting's title, day, start and dare, and its first orders are the
+// sitting's turns.
 spec fn Bookmark.begins_with(self, sitting: Sitting) -> Bool {
   @title == sitting.title
     and @day == sitting.day
     and Setup.from_code(@code) == sitting.setup
+    and @dare == sitting.dare
     and sitting.chase.turns.size <= @orders.size
     and every at, turn in sitting.chase.turns {
       @orders[at].usher == turn.move.usher and @orders[at].word == sitting.plan.words[turn.move.to]
@@ -53,6 +56,7 @@ pub fn Bookmark.of(sitting: Sitting) -> Bookmark {
     }),
     has_had_hint: sitting.has_had_hint,
     day: sitting.day,
+    dare: sitting.dare,
   }
 }
 
@@ -79,6 +83,7 @@ pub fn Bookmark.resume_in(self, place: Place, solution: Frozen<Solution>) -> Sit
   setup = try Setup.from_code(@code)
   if setup.place != place { return none }
   var sitting = try Sitting.open(@title, setup, solution, day: @day)
+  if @dare is some(turns) and not sitting.set_limit(turns) { return none }
   for at, order in @orders {
     invariant sitting.chase.turns.size == at and @begins_with(sitting) and not sitting.has_had_hint
 
@@ -193,4 +198,21 @@ test "a bookmark resumes only if all of its orders are legal" {
   for word in ["PAN", "PIN", "ZZZ"] {
     expect Bookmark { ..bookmark, orders: [Order { usher: :mace, word }] }.resume() is none
   }
+}
+
+test "a bookmark resumes with its dare's limit, if that's enough to win in and has room for its orders" {
+  fresh = Bookmark { title: "A test", code: "cloakroom-pin-big-ban" }
+  expect fresh.resume()?.chase.limit == 4 and Bookmark { ..fresh, dare: 1 }.resume() is none
+
+  orders: List<Order> =
+    ["BEG", "BIG", "BEG", "BIG", "BEG"].map(word => Order { usher: :mace, word })
+  for (dare, turns_left) in [(5, 0), (30, 25)] {
+    bookmark = Bookmark { ..fresh, orders: copy orders, dare }
+    expect bookmark.resume() is some(sitting)
+      and sitting.chase.turns_left() == turns_left
+      and Bookmark.of(sitting) == bookmark
+  }
+
+  expect Bookmark { ..fresh, orders, dare: 4 }.resume() is none
+  expect Bookmark { ..fresh, orders }.resume() is none
 }

@@ -30,6 +30,7 @@ pub fn Kept.pick_up(self, place: Place, solution: Frozen<Solution>) -> Sitting? 
         and sitting.setup == left.setup
         and sitting.title == left.title
         and sitting.day == left.day
+        and sitting.dare == left.dare
         and sitting.chase.turns == left.chase.turns
         and sitting.chase.turns_left() == left.chase.turns_left()
         and sitting.has_had_hint == left.has_had_hint

@@ -6,7 +6,7 @@ import ./rules/position { Position, can_catch }
 import ./rules/solver { Solution, solve }
 import ./rules/word { Word, has_no_repeats, is_in_capitals }
 
-// A chase allows this many turns more than a perfect one takes.
+// Unless it's a dare, a chase allows this many turns more than a perfect one takes.
 pub const spare_turns = 2
 
 // The 2 is written out again, so that a slip in `spare_turns` doesn't change the rule too.

@@ -46,7 +46,7 @@ pub fn read_all() -> List<Kept> {
   all.sorted_by(kept => kept.played).reversed()
 }
 
-// Whether what's kept for the bookmark's chase has its orders and its record of a hint.
+// Whether what's kept for the bookmark's chase has its limit, its orders and its record of a hint.
 pub fn has(bookmark: Bookmark) -> Bool {
   kept = read(prefix + bookmark.code) else return false
   Bookmark { ..kept.bookmark, title: bookmark.title, day: bookmark.day } == bookmark

@@ -1,17 +1,24 @@
 // A chase together with what the page needs to show it.
 import time { Date }
 import ./plan { Plan }
-import ./rules/chase { Chase }
-import ./rules/position { Move, is_legal }
+import ./rules/chase { Chase, offer }
+import ./rules/position { Move, can_catch, is_legal }
 import ./rules/solver { Solution }
 import ./rules/word { is_listed_once }
 import ./setup { Setup, allows_two_spare_turns }
+
+pub const longest_dare = 30
+
+// The turns that a dare allows.
+pub type Dare = Int where 1 <= it <= longest_dare
 
 pub type Sitting {
   pub readonly title: Text,
   // The day that it was chosen by, if any. It goes wherever the title does.
   pub readonly day: Date?,
   pub readonly setup: Setup,
+  // It's none for a chase that has the usual limit.
+  pub readonly dare: Dare?,
   pub readonly plan: Plan,
   pub readonly chase: Chase,
   pub readonly has_had_hint: Bool,
@@ -20,7 +27,7 @@ pub type Sitting {
   claim @plan == @setup.place.plan() and @plan.words == @chase.solution.floor.words
   // Links, bookmarks and stars go by the setup, so it has to be where this chase started.
   claim @setup.describes(@plan.words, @chase.start)
-  claim allows_two_spare_turns(@chase)
+  claim if @dare is some(turns) { @chase.limit == turns } else { allows_two_spare_turns(@chase) }
 
 // `solution` is that of the setup's place. The result is none if the chase can't be offered.
 pub fn Sitting.open(
@@ -34,6 +41,7 @@ pub fn Sitting.open(
     sitting.title == title
       and sitting.day == day
       and sitting.setup == setup
+      and sitting.dare is none
       and sitting.chase.turns.is_empty()
       and not sitting.has_had_hint
   }
@@ -41,7 +49,7 @@ pub fn Sitting.open(
   claim (result is not none) == setup.can_be_won(setup.place.plan().words)
 
   chase = try setup.chase(solution)
-  Sitting { title, day, setup, plan: setup.place.plan(), chase, has_had_hint: false }
+  Sitting { title, day, setup, dare: none, plan: setup.place.plan(), chase, has_had_hint: false }
 }
 
 // A chase that was lost is still under way, since the player can go back.
@@ -49,6 +57,28 @@ pub fn Sitting.is_under_way(self) -> Bool {
   claim result == (not @chase.position().is_caught() and (@chase.turns.size > 0 or @has_had_hint))
 
   @chase.outcome() != :caught and (not @chase.turns.is_empty() or @has_had_hint)
+}
+
+// Gives a chase that hasn't begun a dare's limit. It returns false, and changes nothing, if the
+// chase has a turn or a hint, or can't be won in so few turns.
+pub fn Sitting.set_limit(edit self, turns: Dare) -> Bool {
+  spec before = old self
+  claim result
+    == (before.chase.turns.is_empty()
+      and not before.has_had_hint
+      and can_catch(@plan.words, before.chase.start, turns))
+  claim if result {
+    identical(self, Sitting { ..before, dare: turns, chase: @chase })
+      and @chase.start == before.chase.start
+      and @chase.turns.is_empty()
+  } else {
+    identical(self, before)
+  }
+
+  if not @chase.turns.is_empty() or @has_had_hint { return false }
+  @chase = offer(@chase.solution, @chase.start, turns) else return false
+  @dare = turns
+  true
 }
 
 // Plays a whole turn. It returns false, and changes nothing, if the move isn't allowed.
@@ -120,9 +150,9 @@ pub fn Sitting.switch_to(edit self, take next: Sitting) {
   }
 }
 
-// A setup leaves nothing open, so two sittings that share one are on the same terms.
+// A setup leaves nothing open but a dare, so two sittings that share both are on the same terms.
 pub proof fn setup_settles_the_terms(one: Sitting, other: Sitting) {
-  require one.setup == other.setup
+  require one.setup == other.setup and one.dare == other.dare
   claim one.chase.solution.floor.words == other.chase.solution.floor.words
   claim one.chase.start == other.chase.start and one.chase.limit == other.chase.limit
 
@@ -132,6 +162,8 @@ pub proof fn setup_settles_the_terms(one: Sitting, other: Sitting) {
   is_listed_once(words, one.chase.start.mace, other.chase.start.mace)
   is_listed_once(words, one.chase.start.speaker, other.chase.start.speaker)
   prove one.chase.start == other.chase.start
-  prove one.chase.limit == one.chase.par() + 2 and other.chase.limit == other.chase.par() + 2
-  prove one.chase.par() == other.chase.par()
+  if one.dare is none {
+    prove one.chase.limit == one.chase.par() + 2 and other.chase.limit == other.chase.par() + 2
+    prove one.chase.par() == other.chase.par()
+  }
 }
