@@ -5,7 +5,8 @@ import ./almanac
 import ./ballot { place_of }
 import ./bookmark { Bookmark }
 import ./daily { open_day, read_day }
-import ./links { forget_link, linked_code, linked_day }
+import ./dare { take_dare }
+import ./links { forget_link, linked_code, linked_day, linked_turns }
 import ./order_paper { listings, title_of }
 import ./setup { Setup, solve_place }
 import ./shelf
@@ -74,7 +75,15 @@ fn left_under_way(setup: Setup) -> Sitting? {
 
 fn linked_sitting() -> Sitting? {
   setup = try Setup.from_code(try linked_code())
-  left_under_way(setup) else kept_or_new(setup)
+  var sitting = try (left_under_way(setup) else kept_or_new(setup))
+  _ = follow_dare(edit sitting)
+  sitting
+}
+
+// Takes the dare in the link, if there is one. It returns the reason if that can't be done.
+fn follow_dare(edit sitting: Sitting) -> Text? {
+  take_dare(edit sitting, try linked_turns()) catch bad { return bad.explain() }
+  none
 }
 
 fn days_sitting() -> Sitting? {
@@ -119,6 +128,12 @@ fn acknowledge_code(sitting: Sitting) {
   code = linked_code() else return
   if Setup.from_code(code) == sitting.setup {
     note_opened(sitting)
+
+    // A dare that was taken can be taken again, and one that wasn't fails for the same reason.
+    var again = copy sitting
+    if follow_dare(edit again) is some(reason) {
+      toasts.show(reason, kind: :warning, duration: 10s)
+    }
   } else {
     toasts.show(
       "That link isn't to a chase that can be won, so here's another.",

@@ -4,7 +4,7 @@ import clock { FakeClock }
 import test_tabs { BrowserTab, css, open_blank_tab, open_tab, wait }
 import time
 import ./sharing { Copier }
-import ./steps { choose, follow_hints, play, standing, text_of, words_of }
+import ./steps { choose, follow_hints, play, send, standing, text_of, words_of }
 
 with test_tabs, Clock = FakeClock()
 
@@ -19,13 +19,6 @@ const february_27 =
   "Pike to BIG, Pike to RIG, Pike to RUG, Pike to HUG, Mace to RUM, Pike to HUM, Pike to HIM"
 
 const february_28 = "Mace to HOP, Pike to HAT, Pike to PAT, Pike to POT"
-
-fn send(tab: BrowserTab, orders: Str) {
-  for order in orders.split(',') {
-    tab.click(order.trim())
-    wait(600ms)
-  }
-}
 
 // It has to come before any other tab is opened.
 fn open_at(moment: Str) -> BrowserTab {

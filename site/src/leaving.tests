@@ -2,28 +2,12 @@
 import json
 import test_tabs { BrowserTab, css, open_blank_tab, open_tab, wait }
 import ./palace { Place }
-import ./steps { choose, click_word, play, standing, text_of, words_of }
+import ./steps {
+  choose, click_word, honors, play, position, standing, text_of, three_stars, two_stars, under_way,
+  words_of,
+}
 
 with test_tabs
-
-fn position(tab: BrowserTab) -> Text { "{standing(tab)}, {text_of(tab, ".turns-left")}" }
-
-fn honors(tab: BrowserTab) -> Text {
-  wait(3s)
-  text_of(tab, ".earned .honor")
-}
-
-// What the order paper says is under way in a place.
-fn under_way(tab: BrowserTab, place: Str) -> Text {
-  tab.click("All chases")
-  tab.click(place)
-  marked = text_of(tab, "dialog li:has(.played) .about > *")
-  tab.press("escape")
-  marked
-}
-
-const two_stars = "Caught in time | In the fewest turns"
-const three_stars = "Caught in time | In the fewest turns | Without a hint"
 
 test "a glance at another chase costs no turn" {
   set_time_limit(120s)

@@ -1,4 +1,5 @@
-// A link to a chase or to a day, which has the chase's code or the date in its query.
+// A link to a chase or to a day, which has the chase's code or the date in its query. A dare's
+// has a number of turns too.
 import browser
 import router
 import time { Date }
@@ -6,6 +7,7 @@ import widgets/toasts
 import ./setup { Setup }
 
 pub fn linked_code() -> Text? { router.query("chase") }
+pub fn linked_turns() -> Text? { router.query("turns") }
 pub fn linked_day() -> Text? { router.query("day") }
 
 // The site may be served from any folder.

@@ -18,7 +18,9 @@ var unsaved = List<Capture>()
 
 pub live journal = Journal.of(@stored + @unsaved)
 pub live streak = @journal.streak(almanac.today)
-pub live is_todays_caught = @journal.result_of(almanac.today, almanac.today)?.is_on_the_day else false
+
+pub live is_todays_caught =
+  @journal.result_of(almanac.today, almanac.today)?.is_on_the_day else false
 
 fn key_of(capture: Capture) -> Text {
   timing = if capture.earned.is_on_the_day { "on-the-day" } else { "late" }

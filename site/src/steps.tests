@@ -11,6 +11,14 @@ pub fn play(tab: BrowserTab, words: Str) {
   }
 }
 
+// Gives each order, such as "Pike to PAN", by the usher's card.
+pub fn send(tab: BrowserTab, orders: Str) {
+  for order in orders.split(',') {
+    tab.click(order.trim())
+    wait(600ms)
+  }
+}
+
 pub fn words_of(tab: BrowserTab, rooms: Str) -> Text { tab.texts(css("{rooms} text")).join(" ") }
 
 // Pike's word, Mace's and the speaker's, as the map shows them.
@@ -38,3 +46,22 @@ pub fn follow_hints(tab: BrowserTab) -> Int {
 
   turns
 }
+
+pub fn position(tab: BrowserTab) -> Text { "{standing(tab)}, {text_of(tab, ".turns-left")}" }
+
+pub fn honors(tab: BrowserTab) -> Text {
+  wait(3s)
+  text_of(tab, ".earned .honor")
+}
+
+// What the order paper says is under way in a place.
+pub fn under_way(tab: BrowserTab, place: Str) -> Text {
+  tab.click("All chases")
+  tab.click(place)
+  marked = text_of(tab, "dialog li:has(.played) .about > *")
+  tab.press("escape")
+  marked
+}
+
+pub const two_stars = "Caught in time | In the fewest turns"
+pub const three_stars = "Caught in time | In the fewest turns | Without a hint"

@@ -46,10 +46,12 @@ pub view Chooser(on.close) {
       <p class="blurb">"{@solution.floor.words.size} words. {@place.blurb}"</p>
       <ol>
         for offer in @offers key offer.title {
+          left = @under_way.first_where(it => it.setup == offer.setup)
           <li>
             <Offer
               offer={offer}
-              turns_played={@under_way.first_where(it => it.setup == offer.setup)?.chase.turns.size}
+              limit={left?.chase.limit else offer.chase.limit}
+              turns_played={left?.chase.turns.size}
               on.choose={choose(offer)}
             />
           </li>
@@ -77,7 +79,7 @@ pub view Chooser(on.close) {
 }
 
 // `turns_played` is none unless the chase is under way.
-view Offer(offer: Sitting, turns_played: Size?, on.choose) {
+view Offer(offer: Sitting, limit: Size, turns_played: Size?, on.choose) {
   stars = progress.best_stars(offer.setup)
 
   <button
@@ -88,7 +90,7 @@ view Offer(offer: Sitting, turns_played: Size?, on.choose) {
     <span class="fugitive">{offer.setup.speaker}</span>
     <span class="about">
       <b>{offer.title}</b>
-      <small>"Within {offer.chase.limit.with_noun("turn", "turns")}"</small>
+      <small>"Within {limit.with_noun("turn", "turns")}"</small>
       if turns_played is some(turns) { <Played turns={turns}/> }
     </span>
     <span class="stars" role="img" aria-label="{stars} of 3 stars">

@@ -32,6 +32,9 @@ aside {
   transition: background 0.3s;
 }
 
+/* A long dare's pips would be slivers in one row. */
+.pips:has(> :nth-child(21)) { display: grid; grid-template-columns: repeat(15, 1fr); }
+
 .pips .spare { border-style: dashed; opacity: 0.75; }
 .pips .pike, .pips .mace { border-color: var(--usher-bright); background: var(--usher-bright); }
 

@@ -1,0 +1,211 @@
+// Page tests of dares. It's 09:00 on March 1, 2027.
+import test_tabs { BrowserTab, css, open_blank_tab, open_tab, wait }
+import ./steps {
+  choose, honors, play, position, send, standing, text_of, three_stars, two_stars, under_way,
+}
+
+with test_tabs
+
+const one_more_cup = "/?chase=tearoom-sap-pot-hit"
+
+// What the toasts say, without the crosses that close them.
+fn warnings(tab: BrowserTab) -> Text { text_of(tab, ".toast").replace(" ×", "") }
+
+test "a dare for the fewest turns is too late after one slip, and is won by going back" {
+  tab = open_tab("/?chase=cloakroom-pin-big-ban&turns=2")
+  expect text_of(tab, ".promise") == "Catch him within 2 turns. It can be done in 2."
+  expect tab.address() == "/" and warnings(tab) == "" and tab.count(css(".pips span")) == 2
+  send(tab, "Pike to PEN")
+  tab.click("Hint")
+  expect text_of(tab, ".turns-left") == "1 turn left"
+  expect tab.is_visible("He can't be caught in time from here.")
+  send(tab, "Mace to BEG")
+  expect tab.is_visible("He got away!") and tab.count(css(".reachable, .choice")) == 0
+  tab.click("Go back to turn 1")
+  send(tab, "Pike to PAN, Pike to BAN")
+  expect honors(tab) == three_stars
+}
+
+test "a dare's limit lasts through a reload, leaving and Start over, until the chase is chosen afresh" {
+  set_time_limit(120s)
+
+  tab = open_tab("{one_more_cup}&turns=4")
+  send(tab, "Mace to HOT")
+  tab.reload()
+  expect position(tab) == "SAP HOT HIP, 3 turns left"
+  choose(tab, "Cloakroom", "A Modest Refusal")
+  expect position(tab) == "PIN BIG BAN, 4 turns left"
+  expect under_way(tab, "Tea Room") == "One More Cup | Within 4 turns | Under way: 1 turn played"
+  choose(tab, "Tea Room", "One More Cup")
+  expect position(tab) == "SAP HOT HIP, 3 turns left"
+  tab.click("Start over")
+  tab.click("Undo")
+  expect position(tab) == "SAP HOT HIP, 3 turns left"
+  tab.click("Start over")
+  tab.reload()
+  expect position(tab) == "SAP POT HIT, 4 turns left"
+  tab.click("All chases")
+  expect text_of(tab, ".offer[aria-current=true] small") == "Within 5 turns"
+  tab.click(css(".offer b", text: "One More Cup"))
+  expect position(tab) == "SAP POT HIT, 5 turns left"
+}
+
+test "a link without a number carries on with a dare that's under way, and otherwise has the usual limit" {
+  set_time_limit(120s)
+
+  (words, expected) = each(
+    ("", "PIN BIG BAN, 4 turns left"),
+    ("PAN", "PAN BIG BAN, 8 turns left"),
+    ("PAN BAN", "PIN BIG BAN, 4 turns left"),
+  )
+  tab = open_tab("/?chase=cloakroom-pin-big-ban&turns=9")
+  play(tab, words)
+  tab.visit("/?chase=cloakroom-pin-big-ban")
+  expect position(tab) == expected and warnings(tab) == ""
+}
+
+test "a number that can't be used is explained, and the chase opens as if there were none" {
+  set_time_limit(120s)
+
+  tab = open_blank_tab()
+  for written in ["31", "4.5", "few", "", "0", "-4", "%204", "99999999999999999999"] {
+    tab.visit("{one_more_cup}&turns={written}")
+    expect warnings(tab) == "The number of turns in that link isn't a whole number from 1 to 30."
+    expect position(tab) == "SAP POT HIT, 5 turns left" and tab.address() == "/"
+  }
+
+  tab.visit("{one_more_cup}&turns=2")
+  expect warnings(tab) == "That link allows too few turns: this chase takes at least 3."
+  expect position(tab) == "SAP POT HIT, 5 turns left" and tab.is_visible("One More Cup")
+}
+
+test "the number only goes with a link to a chase that's opened" {
+  set_time_limit(120s)
+
+  tab = open_blank_tab()
+  for (query, expected, warning) in [
+    ("turns=9", "PIN BIG BAN, 4 turns left", ""),
+    (
+      "chase=nonsense&turns=9",
+      "PIN BIG BAN, 4 turns left",
+      "That link isn't to a chase that can be won, so here's another.",
+    ),
+    ("day=2027-02-28&turns=5", "HIT HIP POP, 6 turns left", ""),
+    ("day=2027-02-28&turns=few", "HIT HIP POP, 6 turns left", ""),
+    ("day=2027-02-28&chase=tearoom-hit-hip-pop&turns=5", "HIT HIP POP, 6 turns left", ""),
+    (
+      "day=never&chase=tearoom-sap-pot-hit&turns=9",
+      "SAP POT HIT, 9 turns left",
+      "The day in that link isn't a date.",
+    ),
+    ("chase=cloakroom-pan-big-ban&turns=1", "PAN BIG BAN, 1 turn left", ""),
+  ] {
+    tab.visit("/?{query}")
+    expect position(tab) == expected and warnings(tab) == warning
+  }
+}
+
+type Left = on_the_page | on_the_shelf | with_only_a_hint | in_an_old_bookmark
+
+test "a dare leaves a chase that's under way as it was, and can be taken after Start over" {
+  set_time_limit(180s)
+
+  left = each(Left.all)
+  tab = open_tab("/")
+  match left {
+    :on_the_page | :on_the_shelf => play(tab, "PEN")
+    :with_only_a_hint => tab.click("Hint")
+    :in_an_old_bookmark => tab.store(
+      :local,
+      "reluctant-speaker.bookmark",
+      `{"title":"Mine","code":"cloakroom-pin-big-ban","orders":[{"usher":"pike","word":"PEN"}]}`,
+    )
+  }
+
+  if left == :on_the_shelf { choose(tab, "Tea Room", "One More Cup") }
+  expected = if left == :with_only_a_hint {
+    "PIN BIG BAN, 4 turns left"
+  } else {
+    "PEN BIG TAN, 3 turns left"
+  }
+
+  for turns in [2, 30] {
+    tab.visit("/?chase=cloakroom-pin-big-ban&turns={turns}")
+    expect position(tab) == expected
+    expect warnings(tab)
+      == "This chase is already under way, and keeps its limit of 4 turns. To take the dare, press Start over and open the link again."
+  }
+
+  tab.visit("/?chase=cloakroom-pin-big-ban&turns=4")
+  expect position(tab) == expected and warnings(tab) == ""
+  tab.click("Start over")
+  tab.visit("/?chase=cloakroom-pin-big-ban&turns=2")
+  expect position(tab) == "PIN BIG BAN, 2 turns left" and warnings(tab) == ""
+}
+
+test "a dare that's under way keeps its limit when it's chosen by its day, and counts for that day" {
+  tab = open_tab("/?chase=tearoom-hit-hip-pop&turns=9")
+  send(tab, "Mace to HOP")
+  tab.visit("/?day=2027-02-28")
+  expect position(tab) == "HIT HOP POT, 8 turns left"
+  send(tab, "Pike to HAT, Pike to PAT, Pike to POT")
+  expect tab.stored_keys(:local).has("reluctant-speaker.result.2027-02-28.3.4.late")
+  tab.visit("/?day=2027-02-28")
+  expect position(tab) == "HIT HIP POP, 6 turns left"
+}
+
+test "of two tabs that play one chase with different limits, the last to play is kept with its own" {
+  set_time_limit(120s)
+
+  (usual, dared) = (open_tab(one_more_cup), open_tab("{one_more_cup}&turns=9"))
+  (first, last, limit) = if each(false, true) { (usual, dared, 9) } else { (dared, usual, 5) }
+  for tab in [first, last] { tab.click("Mace to HOT") }
+  wait(600ms)
+  expect position(usual) == "SAP HOT HIP, 4 turns left"
+  expect position(dared) == "SAP HOT HIP, 8 turns left"
+  expect under_way(first, "Tea Room").contains("Within {limit} turns")
+  choose(first, "Tea Room", "One More Cup")
+  expect position(first) == "SAP HOT HIP, {limit - 1} turns left"
+}
+
+test "a kept chase whose limit has been tampered with is left out" {
+  set_time_limit(120s)
+
+  tab = open_blank_tab()
+  for (dare, expected) in [
+    ("3", "SAP HOT HIP, 2 turns left"), ("2", "SAP POT HIT, 5 turns left"),
+    ("31", "SAP POT HIT, 5 turns left"), ("0", "SAP POT HIT, 5 turns left"),
+  ] {
+    bookmark = `{"title":"Mine","code":"tearoom-sap-pot-hit","orders":[{"usher":"mace","word":"HOT"}],"dare":`
+      + dare
+      + "}"
+    tab.store(:local, "reluctant-speaker.bookmark", bookmark)
+    tab.store(
+      :local,
+      "reluctant-speaker.chase.tearoom-sap-pot-hit",
+      `{"played":1,"bookmark":` + bookmark + "}",
+    )
+    tab.visit(one_more_cup)
+    expect position(tab) == expected
+  }
+}
+
+test "thirty turns fit a phone of 320 pixels, and a slow capture earns two stars" {
+  tab = open_blank_tab()
+  tab.resize(320, 568)
+  tab.visit("/?chase=cloakroom-pin-big-ban&turns=30")
+  expect text_of(tab, ".promise, .turns-left")
+    == "Catch him within 30 turns. It can be done in 2. | 30 turns left"
+  expect not tab.overflows_horizontally(css("html, .terms, .clock, .pips"))
+  for box in tab.bounding_boxes(css(".promise, .pips span, .turns-left")) {
+    expect box.x >= 0.0 and box.x + box.width <= 320.0 and box.width >= 8.0
+  }
+
+  send(
+    tab,
+    "Pike to PEN, Mace to BEG, Mace to BIG, Mace to BEG, Pike to PAN, Pike to TAN, Pike to TAG",
+  )
+  expect honors(tab) == "Caught in time | Without a hint"
+  expect tab.is_visible("You caught him on TAG in 7 turns.")
+  expect not tab.overflows_horizontally(css("html, .verdict"))
+}
