@@ -1,5 +1,9 @@
 // The number of turns in a link, and when a chase can be played within it.
+import ./palace { Place }
+import ./rules/chase { is_apart }
 import ./rules/position { can_catch }
+import ./rules/solver { all_positions }
+import ./setup { solve_place, spare_turns }
 import ./sitting { Dare, Sitting, longest_dare }
 
 pub type BadDare = not_a_number | too_few(needed: Size) | under_way(limit: Size)
@@ -37,5 +41,14 @@ pub fn take_dare(edit sitting: Sitting, written: Str) fails BadDare {
   if turns < sitting.chase.par() { fail BadDare.too_few(sitting.chase.par()) }
   if turns != sitting.chase.limit and not sitting.set_limit(turns) {
     fail BadDare.under_way(sitting.chase.limit)
+  }
+}
+
+test "a capture on the last turn of any usual limit fits in a dare" {
+  solution = solve_place(each(Place.all))
+  for start in all_positions(solution.floor.words) {
+    if is_apart(solution.floor.words, start) {
+      expect solution.delay(start) is some(par) and par + spare_turns <= longest_dare
+    }
   }
 }

@@ -1,7 +1,9 @@
 // Page tests of dares. It's 09:00 on March 1, 2027.
 import test_tabs { BrowserTab, css, open_blank_tab, open_tab, wait }
+import ./sharing { Copier }
 import ./steps {
-  choose, honors, play, position, send, standing, text_of, three_stars, two_stars, under_way,
+  RefusingCopier, choose, honors, play, position, send, standing, text_of, three_stars, two_stars,
+  under_way,
 }
 
 with test_tabs
@@ -10,6 +12,75 @@ const one_more_cup = "/?chase=tearoom-sap-pot-hit"
 
 // What the toasts say, without the crosses that close them.
 fn warnings(tab: BrowserTab) -> Text { text_of(tab, ".toast").replace(" ×", "") }
+
+// Presses a button that copies a link to this page, and gives the link from its path on.
+fn copy_link(tab: BrowserTab, button: Str) -> Text {
+  tab.click(button)
+  link = tab.copied() else panic("nothing was copied")
+  expect link.starts_with("http")
+  "/{link.cut_last('/').1 else panic("{link} has no path")}"
+}
+
+test "a friend is dared to match a capture, and earns the chase's stars by it" {
+  set_time_limit(120s)
+
+  line = "Mace to HOT, Pike to SIP, Pike to HIP"
+  tab = open_tab("/")
+  choose(tab, "Tea Room", "One More Cup")
+  send(tab, line)
+  wait(3s)
+  link = copy_link(tab, "Dare a friend")
+  expect link == "/?chase=tearoom-sap-pot-hit&turns=3" and tab.count(css("textarea")) == 0
+  expect tab.is_visible("A link to your dare has been copied.")
+
+  friend = open_tab(link, browser: "friend")
+  expect text_of(friend, ".terms h2, .promise")
+    == "One More Cup | Catch him within 3 turns. It can be done in 3."
+  expect standing(friend) == "SAP POT HIT"
+  expect copy_link(friend, "Copy a link to this chase") == one_more_cup
+  send(friend, line)
+  expect honors(friend) == three_stars and text_of(friend, ".tally") == "3 of 75 stars"
+  choose(friend, "Tea Room", "One More Cup")
+  expect position(friend) == "SAP POT HIT, 5 turns left"
+}
+
+test "a dare from a day's capture has the turns that it took, and gives the friend no day" {
+  set_time_limit(120s)
+
+  line = "Mace to HOP, Pike to HAT, Pike to SAT, Pike to PAT, Pike to POT"
+  tab = open_tab("/")
+  tab.click("Journal")
+  tab.press("left")
+  tab.click("Play Feb 28")
+  send(tab, line)
+  wait(3s)
+  link = copy_link(tab, "Dare a friend")
+  expect link == "/?chase=tearoom-hit-hip-pop&turns=5"
+
+  friend = open_tab(link, browser: "friend")
+  expect text_of(friend, ".promise") == "Catch him within 5 turns. It can be done in 4."
+  send(friend, line)
+  expect honors(friend) == "Caught in time | Without a hint"
+  expect text_of(friend, ".turns-left") == "0 turns left"
+  friend.click("Journal")
+  expect text_of(friend, ".totals dd") == "0 | 0 | 0"
+}
+
+test "a dare that the browser won't copy is shown in place of the result, even on a small phone"
+    with Copier = RefusingCopier {} {
+  tab = open_tab("/?day=2027-02-28")
+  tab.resize(320, 568)
+  tab.set_reduced_motion(true)
+  send(tab, "Mace to HOP, Pike to HAT, Pike to PAT, Pike to POT")
+  wait(3s)
+  tab.click("Copy my result")
+  tab.click("Dare a friend")
+  link = tab.value(css("textarea"))
+  expect link.starts_with("http") and link.ends_with("/?chase=tearoom-hit-hip-pop&turns=4")
+  box = tab.bounding_box(css(".verdict"))
+  expect tab.is_focused(css("textarea")) and box.y > -1.0 and box.y + box.height < 569.0
+  expect not tab.overflows_horizontally(css("html, .verdict")) and warnings(tab) == ""
+}
 
 test "a dare for the fewest turns is too late after one slip, and is won by going back" {
   tab = open_tab("/?chase=cloakroom-pin-big-ban&turns=2")
@@ -21,6 +92,7 @@ test "a dare for the fewest turns is too late after one slip, and is won by goin
   expect tab.is_visible("He can't be caught in time from here.")
   send(tab, "Mace to BEG")
   expect tab.is_visible("He got away!") and tab.count(css(".reachable, .choice")) == 0
+  expect not tab.is_visible("Dare a friend")
   tab.click("Go back to turn 1")
   send(tab, "Pike to PAN, Pike to BAN")
   expect honors(tab) == three_stars
@@ -208,4 +280,5 @@ test "thirty turns fit a phone of 320 pixels, and a slow capture earns two stars
   expect honors(tab) == "Caught in time | Without a hint"
   expect tab.is_visible("You caught him on TAG in 7 turns.")
   expect not tab.overflows_horizontally(css("html, .verdict"))
+  expect copy_link(tab, "Dare a friend") == "/?chase=cloakroom-pin-big-ban&turns=7"
 }

@@ -4,7 +4,7 @@ import clock { FakeClock }
 import test_tabs { BrowserTab, css, open_blank_tab, open_tab, wait }
 import time
 import ./sharing { Copier }
-import ./steps { choose, follow_hints, play, send, standing, text_of, words_of }
+import ./steps { RefusingCopier, choose, follow_hints, play, send, standing, text_of, words_of }
 
 with test_tabs, Clock = FakeClock()
 
@@ -422,12 +422,6 @@ test "a day's chase that's won from a link to the chase has no day, and no resul
   wait(3s)
   expect tab.is_visible("Dragged to the Chair!") and not tab.is_visible("Copy my result")
   expect totals(tab) == "0 | 0 | 0"
-}
-
-data RefusingCopier {}
-
-RefusingCopier is Copier {
-  fn write(self, _text: Str) -> Copier.write { :refused }
 }
 
 test "a result that the browser won't copy is shown, even on a small phone"

@@ -29,10 +29,14 @@ fn page_address() -> Text { "{window.origin}{path_of(router.url)}" }
 
 pub fn link_to_day(day: Date) -> Text { "{page_address()}?day={day}" }
 
+fn link_to_chase(setup: Setup) -> Text { "{page_address()}?chase={setup.code()}" }
+
+pub fn link_to_dare(setup: Setup, turns: Size) -> Text { "{link_to_chase(setup)}&turns={turns}" }
+
 pub action copy_link(setup: Setup) {
   skip if running
 
-  link = "{page_address()}?chase={setup.code()}"
+  link = link_to_chase(setup)
   if await Clipboard.write(link) {
     toasts.show("A link to this chase has been copied.", kind: :success)
   } else {

@@ -1,5 +1,6 @@
 // Steps and readings that the page tests share.
 import test_tabs { BrowserTab, css, wait }
+import ./sharing { Copier }
 
 pub fn click_word(tab: BrowserTab, word: Str) { tab.click(css(".room[data-word={word}]")) }
 
@@ -65,3 +66,9 @@ pub fn under_way(tab: BrowserTab, place: Str) -> Text {
 
 pub const two_stars = "Caught in time | In the fewest turns"
 pub const three_stars = "Caught in time | In the fewest turns | Without a hint"
+
+pub data RefusingCopier {}
+
+pub RefusingCopier is Copier {
+  fn write(self, _text: Str) -> Copier.write { :refused }
+}

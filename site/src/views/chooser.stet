@@ -46,7 +46,7 @@ pub view Chooser(on.close) {
       <p class="blurb">"{@solution.floor.words.size} words. {@place.blurb}"</p>
       <ol>
         for offer in @offers key offer.title {
-          left = @under_way.first_where(it => it.setup == offer.setup)
+          left: read Sitting? = @under_way.first_where(it => it.setup == offer.setup)
           <li>
             <Offer
               offer={offer}

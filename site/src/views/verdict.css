@@ -45,6 +45,8 @@ li:not(.earned) .honor { text-decoration: line-through; }
 
 .sharing { display: flex; align-items: center; justify-content: space-between; gap: 0.5rem; }
 .streak b { color: var(--brass); }
+.onward { display: flex; flex-wrap: wrap; gap: 0.5rem; }
+.onward button { flex: 1 1 auto; }
 label { margin: 0; font-size: 0.85rem; }
 
 @keyframes rise { from { translate: 0 10px; opacity: 0; } }

@@ -1,16 +1,31 @@
 // What the panel says once the chase is over.
 import icons { Icon }
-import time { Date }
 import widgets/toasts
 import /site/src/choices
 import /site/src/daily { day_caught }
 import /site/src/game
 import /site/src/honors { Honor, is_earned }
+import /site/src/links { link_to_dare }
 import /site/src/order_paper { listing_after }
 import /site/src/results
 import /site/src/sharing { Copier, result_text }
 
 pub view Triumph(on.browse) {
+  // What the browser has just refused to copy.
+  var uncopied: Text? = none
+
+  action share(text: Text, confirmation: Text) {
+    skip if running
+
+    if await Copier.write(text) == :copied {
+      @uncopied = none
+      toasts.show(confirmation, kind: :success)
+    } else {
+      @uncopied = text
+      Window.scroll_into_view("verdict")
+    }
+  }
+
   <section id="verdict" class="verdict" role="status">
     <h3>"Dragged to the Chair!"</h3>
     <p>
@@ -26,43 +41,39 @@ pub view Triumph(on.browse) {
         </li>
       }
     </ul>
-    if day_caught(game.sitting) is some(day) { <DaysResult day={day}/> }
-    match listing_after(game.sitting.setup) {
-      some(next) => <button class="primary" autofocus on.click={choices.begin_listing(next)}>
-        "Next chase"<Icon name={icons.arrow_right}/>
-      </button>
-      none => <button class="primary" autofocus on.click={on.browse()}>
-        "Choose another chase"
-      </button>
+    if day_caught(game.sitting) is some(day) {
+      <div class="sharing">
+        <p class="streak">"Streak: " <b>{results.streak.with_noun("day", "days")}</b></p>
+        <button on.click={share(result_text(game.sitting, day), "Your result has been copied.")}>
+          <Icon name={icons.clipboard_copy}/>"Copy my result"
+        </button>
+      </div>
     }
+    if @uncopied is some(text) {
+      <label key={text}>
+        "The browser wouldn't copy it, so here it is."
+        <textarea readonly autofocus rows="4" value={text}></textarea>
+      </label>
+    }
+    <div class="onward">
+      <button
+        on.click={share(
+          link_to_dare(game.sitting.setup, game.chase.turns.size),
+          "A link to your dare has been copied.",
+        )}
+      >
+        "Dare a friend"
+      </button>
+      match listing_after(game.sitting.setup) {
+        some(next) => <button class="primary" autofocus on.click={choices.begin_listing(next)}>
+          "Next chase"<Icon name={icons.arrow_right}/>
+        </button>
+        none => <button class="primary" autofocus on.click={on.browse()}>
+          "Choose another chase"
+        </button>
+      }
+    </div>
   </section>
-}
-
-view DaysResult(day: Date) {
-  var is_refused = false
-  live text = result_text(game.sitting, day)
-
-  action copy_result() {
-    skip if running
-
-    @is_refused = await Copier.write(@text) != :copied
-    if @is_refused {
-      Window.scroll_into_view("verdict")
-    } else {
-      toasts.show("Your result has been copied.", kind: :success)
-    }
-  }
-
-  <div class="sharing">
-    <p class="streak">"Streak: " <b>{results.streak.with_noun("day", "days")}</b></p>
-    <button on.click={copy_result()}><Icon name={icons.clipboard_copy}/>"Copy my result"</button>
-  </div>
-  if @is_refused {
-    <label>
-      "The browser wouldn't copy it, so here it is."
-      <textarea readonly autofocus rows="4" value={@text}></textarea>
-    </label>
-  }
 }
 
 pub view Defeat() {
