@@ -14,13 +14,16 @@ data Game {
   tab: BrowserTab,
   referee: Referee,
   stands: List<Stand>,
+  dare: Int?,
   is_mace_selected: Bool = false,
   has_had_hint: Bool = false,
 }
 
-fn Game.new(place: Place, take referee: Referee, start: Stand) -> Game {
+fn Game.new(place: Place, take referee: Referee, start: Stand, dare: Int? = none) -> Game {
   words = [start.pike, start.mace, start.speaker].map(room => referee.words[room]).join("-")
-  game = Game { tab: open_tab("/?chase={place.name}-{words}"), referee, stands: [start] }
+  number = if dare is some(turns) { "&turns={turns}" } else { "" }
+  tab = open_tab("/?chase={place.name}-{words}{number}")
+  game = Game { tab, referee, stands: [start], dare }
   game.check()
   game
 }
@@ -29,7 +32,9 @@ fn Game.now(self) -> Stand { @stands[@played()] }
 
 fn Game.played(self) -> Int { @stands.size - 1 }
 
-fn Game.limit(self) -> Int { @referee.par(@stands[0]) + 2 }
+fn Game.par(self) -> Int { @referee.par(@stands[0]) }
+
+fn Game.limit(self) -> Int { @dare else (@par() + 2) }
 
 fn Game.is_won(self) -> Bool { @referee.par(@now()) == 0 }
 
@@ -59,7 +64,7 @@ fn Game.check(self) {
   now = @now()
   expect standing(@tab) == @named([now.pike, now.mace, now.speaker])
   expect text_of(@tab, ".promise, .turns-left")
-    == "Catch him within {@limit()} turns. It can be done in {@limit() - 2}. | {counted(@limit() - @played(), "turn")} left"
+    == "Catch him within {counted(@limit(), "turn")}. It can be done in {@par()}. | {counted(@limit() - @played(), "turn")} left"
   if not @is_won() { @check_exits(now, "open") }
   @check_moves()
   @check_hansard()
@@ -122,7 +127,7 @@ fn Game.check_verdict(self) {
       "You caught him on {@referee.words[@now().speaker]} in {counted(@played(), "turn")}."
     )
     lines.push("Caught in time")
-    if @played() == @limit() - 2 { lines.push("In the fewest turns") }
+    if @played() == @par() { lines.push("In the fewest turns") }
     if not @has_had_hint { lines.push("Without a hint") }
   } else if @is_over() {
     lines.push("He got away!")
@@ -184,12 +189,12 @@ fn Game.reload(edit self) {
   @check()
 }
 
-fn hardest_game(place: Place) -> Game {
+fn hardest_game(place: Place, dare: Int? = none) -> Game {
   referee = Referee(place)
   setup =
     listings.last_where(it => it.setup.place == place)?.setup else panic("each place has chases")
   rooms = [setup.pike, setup.mace, setup.speaker].filter_map(word => referee.words.find(word))
-  Game(place, referee, Stand { pike: rooms[0], mace: rooms[1], speaker: rooms[2] })
+  Game(place, referee, Stand { pike: rooms[0], mace: rooms[1], speaker: rooms[2] }, dare: dare)
 }
 
 test "each place's hardest chase is lost by bad play, and then won from the last chance" {
@@ -205,6 +210,20 @@ test "each place's hardest chase is lost by bad play, and then won from the last
   game.rewind("Go back to turn {game.last_chance() + 1}", game.last_chance())
   while not game.is_over() { game.play_best() }
   expect game.tab.is_visible("Dragged to the Chair!")
+  game.reload()
+}
+
+test "the longest dare in the largest place is lost on turn 30, and then won on that very turn" {
+  set_time_limit(240s)
+
+  var game = hardest_game(:cellars, dare: 30)
+  while not game.is_over() { game.play_worst() }
+  expect game.played() == 30 and game.tab.is_visible("He got away!")
+  game.reload()
+
+  game.rewind("Go back to turn {game.last_chance() + 1}", game.last_chance())
+  while not game.is_over() { game.play_best() }
+  expect game.played() == 30 and game.tab.is_visible("Dragged to the Chair!")
   game.reload()
 }
 
@@ -275,5 +294,18 @@ test "from a random start, and after random steps, the page agrees with the refe
   referee = Referee(place)
   start = rng.choice(referee.starts()) else panic("every place has starts")
   var game = Game(place, referee, start)
+  for step in rng.sample(step_mix, step_mix.size) { game.take_step(step, edit rng) }
+}
+
+test "with a dare that's tighter or looser than the usual limit, the page agrees with the referee" {
+  set_time_limit(120s)
+
+  (place, spare) =
+    each((Place.cloakroom, 0), (Place.tearoom, 1), (Place.library, 0), (Place.terrace, 5))
+  var rng = random.stream(3, Int(place))
+  referee = Referee(place)
+  start = rng.choice(referee.starts()) else panic("every place has starts")
+  dare = referee.par(start) + spare
+  var game = Game(place, referee, start, dare: dare)
   for step in rng.sample(step_mix, step_mix.size) { game.take_step(step, edit rng) }
 }
