@@ -2,7 +2,7 @@
 import json { Json }
 import time { Date }
 import ./palace { Place }
-import ./rules/position { Move, Usher, is_legal }
+import ./rules/position { Move, Usher, can_catch, is_legal }
 import ./rules/solver { Solution }
 import ./rules/strategy { only_one_reply_is_chosen }
 import ./rules/word { has_no_repeats, is_listed_once }
@@ -83,6 +83,14 @@ pub fn Bookmark.resume_in(self, place: Place, solution: Frozen<Solution>) -> Sit
   setup = try Setup.from_code(@code)
   if setup.place != place { return none }
   var sitting = try Sitting.open(@title, setup, solution, day: @day)
+  prove every saved: Sitting {
+    if @records(saved) {
+      can_catch(sitting.plan.words, sitting.chase.start, saved.chase.limit)
+    }
+  } by {
+    setup_settles_the_terms(sitting, saved)
+  }
+
   if @dare is some(turns) and not sitting.set_limit(turns) { return none }
   for at, order in @orders {
     invariant sitting.chase.turns.size == at and @begins_with(sitting) and not sitting.has_had_hint

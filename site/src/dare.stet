@@ -1,10 +1,10 @@
 // The number of turns in a link, and when a chase can be played within it.
 import ./palace { Place }
-import ./rules/chase { is_apart }
+import ./rules/chase { is_apart, no_capture_beats_par }
 import ./rules/position { can_catch }
 import ./rules/solver { all_positions }
 import ./setup { solve_place, spare_turns }
-import ./sitting { Dare, Sitting, longest_dare }
+import ./sitting { Dare, Sitting, longest_dare, setup_settles_the_terms }
 
 pub type BadDare = not_a_number | too_few(needed: Size) | under_way(limit: Size)
 
@@ -42,6 +42,17 @@ pub fn take_dare(edit sitting: Sitting, written: Str) fails BadDare {
   if turns != sitting.chase.limit and not sitting.set_limit(turns) {
     fail BadDare.under_way(sitting.chase.limit)
   }
+}
+
+// Nobody is sent a dare that they can't take, whatever limit the capture was made with.
+pub proof fn a_capture_can_be_matched(won: Sitting, friends: Sitting) {
+  require won.chase.outcome() == :caught and won.setup == friends.setup
+  claim "{won.chase.turns.size}".parse_digits(10) == won.chase.turns.size
+  claim won.chase.turns.size >= 1
+  claim can_catch(friends.plan.words, friends.chase.start, won.chase.turns.size)
+
+  no_capture_beats_par(won.chase)
+  setup_settles_the_terms(won, friends)
 }
 
 test "a capture on the last turn of any usual limit fits in a dare" {

@@ -150,11 +150,12 @@ pub fn Sitting.switch_to(edit self, take next: Sitting) {
   }
 }
 
-// A setup leaves nothing open but a dare, so two sittings that share both are on the same terms.
+// A setup leaves nothing open but a dare, so two sittings that share one have the same start.
 pub proof fn setup_settles_the_terms(one: Sitting, other: Sitting) {
-  require one.setup == other.setup and one.dare == other.dare
+  require one.setup == other.setup
   claim one.chase.solution.floor.words == other.chase.solution.floor.words
-  claim one.chase.start == other.chase.start and one.chase.limit == other.chase.limit
+  claim one.chase.start == other.chase.start
+  claim if one.dare == other.dare { one.chase.limit == other.chase.limit }
 
   spec words = one.plan.words
   prove other.plan.words == words
@@ -162,7 +163,7 @@ pub proof fn setup_settles_the_terms(one: Sitting, other: Sitting) {
   is_listed_once(words, one.chase.start.mace, other.chase.start.mace)
   is_listed_once(words, one.chase.start.speaker, other.chase.start.speaker)
   prove one.chase.start == other.chase.start
-  if one.dare is none {
+  if one.dare is none and other.dare is none {
     prove one.chase.limit == one.chase.par() + 2 and other.chase.limit == other.chase.par() + 2
     prove one.chase.par() == other.chase.par()
   }
