@@ -163,8 +163,6 @@ proof fn can_follow_next_order(bookmark: Bookmark, replayed: Sitting, saved: Sit
   spec turn = saved.chase.turns[at]
   setup_settles_the_terms(replayed, saved)
   replays_alike(bookmark, replayed, saved, at)
-  prove replayed.chase.position() == turn.before
-  prove has_no_repeats(replayed.chase.floor().words)
   prove replayed.chase.floor().words[turn.move.to] == bookmark.orders[at].word
   if replayed.chase.floor().room_of(bookmark.orders[at].word) is some(to) {
     is_listed_once(saved.plan.words, to, turn.move.to)

@@ -162,9 +162,7 @@ pub proof fn setup_settles_the_terms(one: Sitting, other: Sitting) {
   is_listed_once(words, one.chase.start.pike, other.chase.start.pike)
   is_listed_once(words, one.chase.start.mace, other.chase.start.mace)
   is_listed_once(words, one.chase.start.speaker, other.chase.start.speaker)
-  prove one.chase.start == other.chase.start
   if one.dare is none and other.dare is none {
     prove one.chase.limit == one.chase.par() + 2 and other.chase.limit == other.chase.par() + 2
-    prove one.chase.par() == other.chase.par()
   }
 }

@@ -174,8 +174,10 @@ pub fn Chase.is_slip(self, at: Size) -> Bool {
   turn = @turns[at]
   spec words = @solution.floor.words
 
-  // A position is as good as its best move, and a move is as good as the position that it leads to.
+  // A position is as good as its best move.
   proof is_as_good_as_its_best_move(words, turn.before)
+
+  // A move is as good as the position that it leads to.
   proof reply_settles_the_move(words, turn)
   needed = @solution.delay(turn.before) else return false
   not is_within(@solution.delay(turn.end()), needed - 1)
