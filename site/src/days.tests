@@ -4,7 +4,10 @@ import clock { FakeClock }
 import test_tabs { BrowserTab, css, open_blank_tab, open_tab, wait }
 import time
 import ./sharing { Copier }
-import ./steps { RefusingCopier, choose, follow_hints, play, send, standing, text_of, words_of }
+import ./steps {
+  RefusingCopier, choose, follow_hints, honors, play, send, standing, text_of, three_stars,
+  words_of,
+}
 
 with test_tabs, Clock = FakeClock()
 
@@ -549,4 +552,46 @@ test "when nothing can be saved, the tab still knows the day that a chase was la
   tab.click(css(".other b", text: "The Chase of Feb 28, 2027"))
   send(tab, "Pike to HAT, Pike to PAT, Pike to POT")
   expect entry(tab, "Feb 28") == "3 stars in 4 turns, late." and totals(tab) == "0 | 0 | 1"
+}
+
+const march_1_link = "/?chase=library-pan-bid-pit"
+
+fn terms(tab: BrowserTab) -> Text { text_of(tab, ".terms h2, .promise strong") }
+
+test "a dare on today's chase that's taken after Start over still counts for the day" {
+  set_time_limit(120s)
+
+  tab = open_at("2027-02-28T09:00:00Z")
+  tab.click("Today's chase")
+  send(tab, february_28)
+  wait(24h)
+  tab.click("Today's chase")
+  send(tab, "Pike to PAT")
+  tab.visit("{march_1_link}&turns=6")
+  expect text_of(tab, ".toast").starts_with("This chase is already under way")
+  tab.click("Start over")
+  tab.visit("{march_1_link}&turns=6")
+  expect terms(tab) == "The Chase of Mar 1, 2027 | 6 turns"
+  send(tab, march_1)
+  expect entry(tab, "Mar 1") == "3 stars in 6 turns, on the day." and totals(tab) == "2 | 2 | 2"
+}
+
+test "a link to today's chase leaves it its day before the first move, but not once it's won" {
+  set_time_limit(120s)
+
+  tab = open_tab("/")
+  tab.click("Today's chase")
+  tab.visit(march_1_link)
+  expect terms(tab) == "The Chase of Mar 1, 2027 | 8 turns"
+  tab.reload()
+  expect terms(tab) == "The Chase of Mar 1, 2027 | 8 turns"
+  send(tab, march_1)
+  expect totals(tab) == "1 | 1 | 1"
+  tab.visit(march_1_link)
+  expect terms(tab) == "A Private Member's Chase | 8 turns" and standing(tab) == "PAN BID PIT"
+
+  friend = open_tab(march_1_link, browser: "friend")
+  expect terms(friend) == "A Private Member's Chase | 8 turns"
+  send(friend, march_1)
+  expect honors(friend) == three_stars and totals(friend) == "0 | 0 | 0"
 }
