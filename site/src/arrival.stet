@@ -74,6 +74,17 @@ fn left_under_way(setup: Setup) -> Sitting? {
 }
 
 fn linked_sitting() -> Sitting? {
+  // A link to the chase that a reload would resume costs it neither its title nor its day, unless
+  // he has been caught in it.
+  claim every last_sitting() returned resumed {
+    if resumed is some(last)
+        and result is some(linked)
+        and linked.setup == last.setup
+        and not last.chase.position().is_caught() {
+      linked.title == last.title and linked.day == last.day
+    }
+  }
+
   setup = try Setup.from_code(try linked_code())
   var sitting = try (left_under_way(setup) else kept_or_new(setup))
   _ = follow_dare(edit sitting)

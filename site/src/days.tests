@@ -595,3 +595,54 @@ test "a link to today's chase leaves it its day before the first move, but not o
   send(friend, march_1)
   expect honors(friend) == three_stars and totals(friend) == "0 | 0 | 0"
 }
+
+type Progress = untouched | hinted | moved | undone | started_over | lost | capture_undone
+
+// Brings the chase on the page that far, from its start.
+fn make_progress(tab: BrowserTab, progress: Progress) {
+  match progress {
+    :untouched => {}
+    :hinted => tab.click("Hint")
+    :moved | :undone | :started_over => play(tab, words_of(tab, ".reachable")[..3])
+    :lost => while tab.is_enabled("Hint") {
+      play(tab, words_of(tab, ".reachable:not(.speaker)")[..3])
+    }
+    :capture_undone => _ = follow_hints(tab)
+  }
+
+  if progress is :undone | :capture_undone { tab.click("Undo") }
+  if progress == :started_over { tab.click("Start over") }
+}
+
+test "however far an unwon chase has got, no link to it changes its title or the day that it counts for" {
+  set_time_limit(120s)
+
+  (progress, has_a_day) = (each(Progress.all), each(true, false))
+  tab = open_tab("/")
+  if has_a_day {
+    choose_day(tab, "Feb 28")
+  } else {
+    tab.click("All chases")
+    tab.click("Surprise me in the Cloakroom")
+  }
+
+  (title, code) = (text_of(tab, ".terms h2"), standing(tab).replace(" ", "-"))
+  make_progress(tab, progress)
+  for number in ["", "&turns=few", "&turns=1", "&turns=9"] {
+    tab.visit("/?chase={if has_a_day { "tearoom" } else { "cloakroom" }}-{code}{number}")
+    expect text_of(tab, ".terms h2") == title
+  }
+
+  if tab.is_enabled("Start over") { tab.click("Start over") }
+  expect follow_hints(tab) > 0
+  expect tab.stored_keys(:local).filter(key => key.contains(".result.")).join(" ")
+    == if has_a_day { "reluctant-speaker.result.2027-02-28.2.4.late" } else { "" }
+}
+
+test "a day's chase that isn't under way has no day from a link, once a reload would resume another" {
+  tab = open_tab("/")
+  tab.click("Today's chase")
+  choose(tab, "Tea Room", "One More Cup")
+  tab.visit(march_1_link)
+  expect terms(tab) == "A Private Member's Chase | 8 turns"
+}
