@@ -66,11 +66,10 @@ fn last_sitting() -> Sitting? {
   if is_ahead_of_shelf() { sitting } else { shelf.pick_up(sitting) }
 }
 
-// The chase that was being played, if it's this one and it's under way.
-fn left_under_way(setup: Setup) -> Sitting? {
+// What a link makes of the chase that a reload would resume, if it's this one and it wasn't won.
+fn reopen_last(setup: Setup) -> Sitting? {
   if @saved.value.code != setup.code() { return none }
-  last = try last_sitting()
-  if last.is_under_way() { last } else { none }
+  (try last_sitting()).reopened()
 }
 
 fn linked_sitting() -> Sitting? {
@@ -86,7 +85,7 @@ fn linked_sitting() -> Sitting? {
   }
 
   setup = try Setup.from_code(try linked_code())
-  var sitting = try (left_under_way(setup) else kept_or_new(setup))
+  var sitting = try (reopen_last(setup) else kept_or_new(setup))
   _ = follow_dare(edit sitting)
   sitting
 }
@@ -100,7 +99,7 @@ fn follow_dare(edit sitting: Sitting) -> Text? {
 fn days_sitting() -> Sitting? {
   day = read_day(try linked_day(), almanac.today) catch _ { return none }
   chosen = open_day(day, solve_place(place_of(day)))
-  var sitting = left_under_way(chosen.setup) else return shelf.pick_up(chosen)
+  var sitting = reopen_last(chosen.setup) else return shelf.pick_up(chosen)
   sitting.switch_to(chosen)
   sitting
 }

@@ -150,6 +150,21 @@ pub fn Sitting.switch_to(edit self, take next: Sitting) {
   }
 }
 
+// The chase as a link to it finds it. It's none once he has been caught. Otherwise it keeps its title
+// and its day, and if it isn't under way, it has the usual limit.
+pub fn Sitting.reopened(self) -> Sitting? {
+  claim (result is none) == @chase.position().is_caught()
+  claim if result is some(sitting) {
+    sitting.setup == @setup
+      and sitting.title == @title
+      and sitting.day == @day
+      and if @is_under_way() { identical(sitting, self) } else { sitting.dare is none and not sitting.is_under_way() }
+  }
+
+  if @chase.outcome() == :caught { return none }
+  if @is_under_way() { self } else { Sitting.open(@title, @setup, @chase.solution, day: @day) }
+}
+
 // A setup leaves nothing open but a dare, so two sittings that share one have the same start.
 pub proof fn setup_settles_the_terms(one: Sitting, other: Sitting) {
   require one.setup == other.setup
