@@ -45,6 +45,10 @@ claim never uses shelf.keep except [
   arrival.shelve_bookmark,
 ]
 
+// No play is saved over another tab's that this one hasn't caught up with.
+claim before arrival.save(_) { shelf.played_elsewhere(_) returned none }
+claim never uses shelf.keep except [arrival.save, arrival.shelve_bookmark]
+
 type Popup = chooser | journal | help
 
 var popup: Popup? = none

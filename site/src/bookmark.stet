@@ -60,6 +60,12 @@ pub fn Bookmark.of(sitting: Sitting) -> Bookmark {
   }
 }
 
+// Whether the two have the same start, limit, orders and record of a hint, whatever their titles
+// and days.
+pub fn Bookmark.has_same_play(self, other: Bookmark) -> Bool {
+  Bookmark { ..self, title: other.title, day: other.day } == other
+}
+
 // The chase is offered afresh and its orders are played again, so a bookmark that has been tampered
 // with can't break a rule. It gives none instead.
 pub fn Bookmark.resume(self) -> Sitting? {

@@ -226,18 +226,27 @@ test "a dare that's under way keeps its limit when it's chosen by its day, and c
   expect position(tab) == "HIT HIP POP, 6 turns left"
 }
 
-test "of two tabs that play one chase with different limits, the last to play is kept with its own" {
+test "of two tabs that have one chase with different limits, the first to play is kept with its own" {
   set_time_limit(120s)
 
   (usual, dared) = (open_tab(one_more_cup), open_tab("{one_more_cup}&turns=9"))
-  (first, last, limit) = if each(false, true) { (usual, dared, 9) } else { (dared, usual, 5) }
+  (first, last, limit) = if each(false, true) { (usual, dared, 5) } else { (dared, usual, 9) }
   for tab in [first, last] { tab.click("Mace to HOT") }
   wait(600ms)
-  expect position(usual) == "SAP HOT HIP, 4 turns left"
-  expect position(dared) == "SAP HOT HIP, 8 turns left"
-  expect under_way(first, "Tea Room").contains("Within {limit} turns")
-  choose(first, "Tea Room", "One More Cup")
-  expect position(first) == "SAP HOT HIP, {limit - 1} turns left"
+  for tab in [first, last] {
+    expect position(tab) == "SAP HOT HIP, {limit - 1} turns left"
+  }
+
+  expect under_way(last, "Tea Room").contains("Within {limit} turns")
+  choose(last, "Tea Room", "One More Cup")
+  expect position(last) == "SAP HOT HIP, {limit - 1} turns left"
+
+  // The other tab plays the very same turn, within another limit.
+  last.click("Start over")
+  last.visit("{one_more_cup}&turns=4")
+  send(last, "Mace to HOT")
+  first.click("Undo")
+  expect position(first) == "SAP HOT HIP, 3 turns left"
 }
 
 test "a kept chase whose limit has been tampered with is left out" {

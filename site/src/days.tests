@@ -446,13 +446,11 @@ test "a result that the browser won't copy is shown, even on a small phone"
 test "two tabs that catch one day at the same moment each keep their capture" {
   set_time_limit(120s)
 
-  (first, second) = (open_tab("/?day=2027-03-01"), open_tab("/?day=2027-03-01"))
+  first = open_tab("/?day=2027-03-01")
+  send(first, march_1.cut_last(',').0)
+  second = open_tab("/?day=2027-03-01")
   second.click("Hint")
-  for order in march_1.split(',') {
-    for tab in [first, second] { tab.click(order.trim()) }
-    wait(600ms)
-  }
-
+  for tab in [second, first] { tab.click("Pike to MEN") }
   expect first.stored_keys(:local).count(key => key.contains(".result.")) == 2
   second.reload()
   expect entry(second, "Mar 1") == "3 stars in 6 turns, on the day."

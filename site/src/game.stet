@@ -20,8 +20,8 @@ const hauling_time = 1.7s
 // A turn is decided all at once, and then acted out. This is how far the acting has got.
 pub type Scene = waiting | replying | seizing | hauling | seated | fled
 
-// What the page has to say about the last order, or the last request for a hint.
-pub type Notice = refused(reason: Text) | hint(Move) | too_late
+// What the page has to say about the last thing that the player asked for.
+pub type Notice = refused(reason: Text) | hint(Move) | too_late | caught_up
 
 pub var sitting = arrival.first_sitting()
 pub var scene = resting_scene(@sitting.chase.outcome())
@@ -111,7 +111,7 @@ pub fn send_to(word: Str) {
 }
 
 pub fn play(move: Move) {
-  if not @can_move or not @sitting.play(move) { return }
+  if not @can_move or catch_up() or not @sitting.play(move) { return }
   select(move.usher)
   if @chase.outcome() == :caught {
     progress.record_stars(@sitting.setup, stars_for(@chase, @sitting.has_had_hint))
@@ -146,7 +146,7 @@ action act_out_turn() {
 }
 
 pub fn ask_for_hint() {
-  if not @can_move { return }
+  if not @can_move or catch_up() { return }
   match @sitting.ask_for_hint() {
     some(move) => {
       save()
@@ -157,6 +157,16 @@ pub fn ask_for_hint() {
     }
     none => @notice = Notice.too_late
   }
+}
+
+// All play begins with this. If another tab has played the chase since this one did, it takes up
+// what was left there and returns true, and the press that led here does no more.
+fn catch_up() -> Bool {
+  @sitting = shelf.played_elsewhere(@sitting) else return false
+  @wiped = none
+  come_to_rest()
+  @notice = Notice.caught_up
+  true
 }
 
 // All play is saved, and ends the chance to take back Start over.
@@ -186,6 +196,7 @@ fn rewind(kept: Size) {
 }
 
 pub fn undo() {
+  if catch_up() { return }
   if @wiped is some(wiped) {
     @sitting = wiped
     settle()
@@ -194,9 +205,13 @@ pub fn undo() {
   }
 }
 
-pub fn go_back_to_last_chance() { rewind(@chase.last_chance()) }
+pub fn go_back_to_last_chance() {
+  if catch_up() { return }
+  rewind(@chase.last_chance())
+}
 
 pub fn start_over() {
+  if catch_up() { return }
   before = @sitting
   @sitting.start_over()
   settle()

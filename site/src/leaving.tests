@@ -145,9 +145,13 @@ test "two tabs keep a chase each" {
   expect position(third) == "SAP HOT HIP, 4 turns left"
 }
 
-test "of two tabs on one chase, the one that played last is kept, whatever the other chooses" {
+test "of two tabs on one chase, choosing it in either gives what's kept" {
   (first, second) = (open_tab("/"), open_tab("/"))
   play(first, "PEN BEG")
+
+  // The first press only catches up.
+  play(second, "PAN")
+  second.click("Start over")
   play(second, "PAN")
   if each(false, true) { choose(first, "Tea Room", "One More Cup") }
   choose(first, "Cloakroom", "A Modest Refusal")

@@ -10,22 +10,49 @@ import ./sitting { Sitting }
 
 pub const prefix = "reluctant-speaker.chase."
 
-// What the browser wouldn't store, by its key. This tab can still pick it up.
-var unsaved = Map<Text, Text>()
+// A chase that the browser wouldn't store, and what it had stored of that chase at the time.
+data Unsaved { kept: Kept, stored: Kept? }
+
+// By their keys. This tab can still pick them up.
+var unsaved = Map<Text, Unsaved>()
 
 fn key_of(setup: Setup) -> Text { prefix + setup.code() }
 
 // It's none for a text that can't be read, or that's under another chase's key.
-fn read(key: Str) -> Kept? {
-  kept = try json.try_decode<Kept>(try (@unsaved.get(key) else Storage.get(:local, key)))
+fn read_stored(key: Str) -> Kept? {
+  kept = try json.try_decode<Kept>(try Storage.get(:local, key))
   if key_of(try Setup.from_code(kept.bookmark.code)) == key { kept } else { none }
+}
+
+fn read(key: Str) -> Kept? {
+  if @unsaved.get(key) is some(unsaved) and not is_overtaken(key) {
+    unsaved.kept
+  } else {
+    read_stored(key)
+  }
+}
+
+// Whether another tab has stored other play of a chase, since this one failed to store its own.
+fn is_overtaken(key: Str) -> Bool {
+  then = (@unsaved.get(key) else return false).stored
+  now = read_stored(key) else return false
+  not (then is some(before) and now.bookmark.has_same_play(before.bookmark))
+}
+
+// Once this tab takes up another's play, its own mustn't come back when that's won or started over.
+fn forget_if_overtaken(key: Str) {
+  if is_overtaken(key) { _ = @unsaved.swap_remove(key) }
 }
 
 // Returns false if the browser wouldn't store it.
 fn write(key: Str, kept: Kept) -> Bool {
-  text = json.encode(kept)
-  is_stored = Storage.set(:local, key, text)
-  if is_stored { _ = @unsaved.swap_remove(key) } else { @unsaved[key] = text }
+  is_stored = Storage.set(:local, key, json.encode(kept))
+  if is_stored {
+    _ = @unsaved.swap_remove(key)
+  } else {
+    @unsaved[key] = Unsaved { kept, stored: read_stored(key) }
+  }
+
   is_stored
 }
 
@@ -49,12 +76,33 @@ pub fn read_all() -> List<Kept> {
 // Whether what's kept for the bookmark's chase has its limit, its orders and its record of a hint.
 pub fn has(bookmark: Bookmark) -> Bool {
   kept = read(prefix + bookmark.code) else return false
-  Bookmark { ..kept.bookmark, title: bookmark.title, day: bookmark.day } == bookmark
+  kept.bookmark.has_same_play(bookmark)
 }
 
 // What's kept for the chase that has the sitting's setup, if that's under way.
 pub fn find(sitting: Sitting) -> Sitting? {
   (try read(key_of(sitting.setup))).pick_up(sitting.setup.place, sitting.chase.solution)
+}
+
+// The sitting's chase as another tab has left it under way, if that has other turns, another limit
+// or another record of a hint. It has the sitting's own title and day.
+pub fn played_elsewhere(sitting: Sitting) -> Sitting? {
+  claim any find(asked) returned found {
+    identical(asked, sitting)
+      and (result is not none)
+        == (found is some(kept)
+          and (kept.chase.turns != sitting.chase.turns
+            or kept.chase.limit != sitting.chase.limit
+            or kept.has_had_hint != sitting.has_had_hint))
+  }
+
+  claim if result is some(taken) { taken.title == sitting.title and taken.day == sitting.day }
+
+  forget_if_overtaken(key_of(sitting.setup))
+  var kept = try find(sitting)
+  if kept.has_same_play(sitting) { return none }
+  kept.switch_to(sitting)
+  kept
 }
 
 // The chase that has been chosen, as it was left, or else from its start. It has the title and the
@@ -85,6 +133,7 @@ pub fn retitle(sitting: Sitting) -> Bool {
   claim never uses Storage.set except [write]
 
   key = key_of(sitting.setup)
+  forget_if_overtaken(key)
   kept = read(key) else return true
   retitled = Kept {
     ..kept,
@@ -94,8 +143,8 @@ pub fn retitle(sitting: Sitting) -> Bool {
   if retitled == kept { return true }
 
   // One that wasn't stored has pushed nothing out, so it has to wait until it's played.
-  if @unsaved.has(key) {
-    @unsaved[key] = json.encode(retitled)
+  if edit @unsaved.get(key) is some(unsaved) {
+    unsaved.kept = retitled
     return true
   }
 

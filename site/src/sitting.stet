@@ -59,6 +59,13 @@ pub fn Sitting.is_under_way(self) -> Bool {
   @chase.outcome() != :caught and (not @chase.turns.is_empty() or @has_had_hint)
 }
 
+// Whether two sittings of one chase have the same turns, limit and record of a hint.
+pub fn Sitting.has_same_play(self, other: Sitting) -> Bool {
+  @chase.turns == other.chase.turns
+    and @chase.limit == other.chase.limit
+    and @has_had_hint == other.has_had_hint
+}
+
 // Gives a chase that hasn't begun a dare's limit. It returns false, and changes nothing, if the
 // chase has a turn or a hint, or can't be won in so few turns.
 pub fn Sitting.set_limit(edit self, turns: Dare) -> Bool {
@@ -150,15 +157,19 @@ pub fn Sitting.switch_to(edit self, take next: Sitting) {
   }
 }
 
-// The chase as a link to it finds it. It's none once he has been caught. Otherwise it keeps its title
-// and its day, and if it isn't under way, it has the usual limit.
+// The chase as a link to it finds it. It's none once he has been caught. Otherwise it keeps its
+// title and its day, and if it isn't under way, it has the usual limit.
 pub fn Sitting.reopened(self) -> Sitting? {
   claim (result is none) == @chase.position().is_caught()
   claim if result is some(sitting) {
     sitting.setup == @setup
       and sitting.title == @title
       and sitting.day == @day
-      and if @is_under_way() { identical(sitting, self) } else { sitting.dare is none and not sitting.is_under_way() }
+      and if @is_under_way() {
+        identical(sitting, self)
+      } else {
+        sitting.dare is none and not sitting.is_under_way()
+      }
   }
 
   if @chase.outcome() == :caught { return none }

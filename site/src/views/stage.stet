@@ -62,6 +62,7 @@ view NoticeText(notice: game.Notice) {
   match notice {
     :refused(reason) => <span class="refusal">{reason}</span>
     :hint(move) => "The Clerk whispers: send {move.usher.title} to {game.plan.words[move.to]}."
+    :caught_up => "This tab has caught up with your play in another."
     :too_late => {
       <span class="refusal">"He can't be caught in time from here."</span>
       <button class="small primary" on.click={game.go_back_to_last_chance()}>
