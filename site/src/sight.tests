@@ -1,5 +1,5 @@
 // Page tests of what's scrolled into sight.
-import test_tabs { BrowserTab, css, open_blank_tab, wait }
+import test_tabs { BrowserTab, css, open_blank_tab, open_tab, wait }
 import ./steps { send, text_of }
 
 with test_tabs
@@ -62,4 +62,90 @@ test "in a wide, short window, it's seen that it's too late, and why a word is r
   expect screen.shows(".caption p > *")
   screen.press("c a t enter")
   expect screen.says("CAT isn't on this map.")
+}
+
+// Phones either way up, small laptops, and windows that are too short for a ring and its words.
+const windows = [
+  (320, 568), (568, 320), (680, 650), (844, 390), (1093, 500), (1280, 720), (320, 200), (1280, 240),
+]
+
+// Scrolls the page by this many pixels, as far as it goes.
+fn Screen.scroll(self, by: F64) { @tab.scroll_by(css("body"), 0.0, by) }
+
+// The words are in sight, clear of any toast, and so is their ring if there's room for both.
+fn Screen.check_answer(self, start: Str) {
+  expect text_of(@tab, ".caption p").starts_with(start) and @shows(".caption p, .caption p *")
+  words = @tab.bounding_box(css(".caption p"))
+  if @tab.count(css(".toast")) > 0 { expect not @tab.bounding_box(css(".toast")).overlaps(words) }
+  if start.starts_with("The Clerk") {
+    has_room = words.y + words.height - @tab.bounding_box(css(".hint-ring")).y < F64(@height) - 1.0
+    expect @shows(".hint-ring") or not has_room
+  }
+}
+
+test "in any window, and wherever it was scrolled to, every answer is brought into sight" {
+  set_time_limit(180s)
+
+  // The hint in this chase is on the top row of the largest map.
+  screen = Screen(each(windows), "/?chase=cellars-ham-beg-him&turns=2")
+  tab = screen.tab
+  tab.set_reduced_motion(true)
+  for (keys, target, answer) in [
+    ("!", "", "The Clerk whispers: send Pike to HIM."),
+    ("", "Hint", "The Clerk whispers: send Pike to HIM."),
+    ("h i enter", "", "That isn't a three-letter word."),
+    ("b e g enter", "", "Mace is already on BEG."),
+    ("", "[data-word=RIM]", "RIM is more than one letter from HAM and from BEG."),
+  ] {
+    // The second time, it's the same answer again.
+    for by in [-2000.0, 2000.0] {
+      screen.scroll(by)
+      screen.press(keys)
+      if not target.is_empty() {
+        tab.tap(if target == "Hint" { target } else { css(target) })
+      }
+
+      screen.check_answer(answer)
+    }
+  }
+
+  send(tab, "Mace to PEG")
+  for by in [-2000.0, 2000.0] {
+    screen.scroll(by)
+    screen.press("!")
+    screen.check_answer("He can't be caught in time from here.")
+  }
+
+  // Another tab loses the chase, so catching up brings a verdict too.
+  send(open_tab("/"), "Mace to BEG")
+  screen.scroll(-2000.0)
+  screen.press("!")
+  expect tab.is_visible("He got away!")
+  screen.check_answer("This tab has caught up")
+}
+
+test "wherever Hint's answer is already in sight, asking again moves nothing" {
+  set_time_limit(120s)
+
+  screen = Screen(each((320, 568), (568, 320), (844, 390)))
+  screen.press("!")
+  screen.scroll(-2000.0)
+  var stills = 0
+  for _ in 0..12 {
+    screen.scroll(40.0)
+    if not screen.shows(".caption p, .hint-ring") { continue }
+    before = screen.place()
+    screen.press("!")
+    expect screen.place() == before
+    stills += 1
+  }
+
+  expect stills >= 3
+}
+
+test "an answer isn't left under a toast" {
+  screen = Screen(each((360, 480), (568, 320), (844, 390)), "/?chase=cloakroom-pin-big-ban&turns=1")
+  screen.press("!")
+  expect screen.tab.count(css(".toast")) == 1
+  screen.check_answer("The Clerk whispers")
 }
