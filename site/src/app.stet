@@ -71,7 +71,8 @@ fn run(shortcut: Shortcut) {
     :help => @popup = :help
   }
 
-  if shortcut != :help { show_map() }
+  // A hint only scrolls the page if it has to.
+  if shortcut is not :help | :hint { show_map() }
 }
 
 view Page() {

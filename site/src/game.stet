@@ -37,6 +37,9 @@ pub var pointed: Move? = none
 
 pub var notice: Notice? = none
 
+// This goes up with every notice, even one that's the same as the last.
+pub var notices_given = 0
+
 // What Start over has just wiped, for as long as Undo can bring it back.
 var wiped: Sitting? = none
 
@@ -100,10 +103,15 @@ pub fn select(usher: Usher) {
   @notice = none
 }
 
+fn say(take notice: Notice) {
+  @notice = notice
+  @notices_given += 1
+}
+
 pub fn send_to(word: Str) {
   if not @can_move { return }
   move = read_order(@chase.floor(), @chase.position(), @selected, word) catch refusal {
-    @notice = Notice.refused(refusal.explain(@chase.floor(), @chase.position(), word))
+    say(:refused(refusal.explain(@chase.floor(), @chase.position(), word)))
     return
   }
 
@@ -153,9 +161,9 @@ pub fn ask_for_hint() {
 
       // With the right usher selected, a click on the word makes this very move.
       select(move.usher)
-      @notice = Notice.hint(move)
+      say(:hint(move))
     }
-    none => @notice = Notice.too_late
+    none => say(:too_late)
   }
 }
 
@@ -165,7 +173,7 @@ fn catch_up() -> Bool {
   @sitting = shelf.played_elsewhere(@sitting) else return false
   @wiped = none
   come_to_rest()
-  @notice = Notice.caught_up
+  say(:caught_up)
   true
 }
 

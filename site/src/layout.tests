@@ -82,10 +82,22 @@ test "in one column, whatever a key or the end of a chase has changed is brought
   tab.set_reduced_motion(true)
   (board, verdict) = (".floor, .caption", ".verdict, #speaker")
   for (keys, changed) in [
-    ("z z z enter", board), ("!", board), ("2", board), ("p e n enter", board), ("ctrl+z", board),
-    ("p e n enter", board), ("b e g enter", board), ("b i g enter", board),
-    ("b e g enter", ".verdict"), ("enter", board), ("ctrl+z", board), ("p a n enter", board),
-    ("b a n enter", verdict), ("ctrl+z", board), ("b a n enter", verdict), ("enter", "h1, .terms"),
+    ("z z z enter", board),
+    ("!", ".hint-ring, .caption p"),
+    ("2", board),
+    ("p e n enter", board),
+    ("ctrl+z", board),
+    ("p e n enter", board),
+    ("b e g enter", board),
+    ("b i g enter", board),
+    ("b e g enter", ".verdict"),
+    ("enter", board),
+    ("ctrl+z", board),
+    ("p a n enter", board),
+    ("b a n enter", verdict),
+    ("ctrl+z", board),
+    ("b a n enter", verdict),
+    ("enter", "h1, .terms"),
   ] {
     tab.scroll_by(css("body"), 0.0, 2000.0)
     for key in keys.words() { tab.press(key) }

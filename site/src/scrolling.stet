@@ -1,5 +1,7 @@
-// In one column the page scrolls, and the browser follows the focus to the field or the verdict.
-// This brings the map back into sight. It leaves the page still while someone taps out their moves.
+// In a small window the page scrolls, and the browser follows the focus to the field or the
+// verdict. This brings the map, and what's said below it, back into sight. It leaves the page still
+// while someone taps out their moves.
+import browser
 import ./game
 
 pub fn show_map() { Window.scroll_into_view("stage") }
@@ -14,4 +16,26 @@ task follow_the_chase {
 
   // If there isn't room for both, the verdict is the one that's shown whole.
   if @has_verdict { Window.scroll_into_view("verdict") }
+}
+
+task follow_the_notices {
+  restart on game.notices_given
+
+  if game.notice is none { return }
+  await next_draw()
+
+  // Each step scrolls no further than it has to, so the later ones win if they don't all fit.
+  if is_out_of_sight("notice") or is_out_of_sight("hint-ring") {
+    show_map()
+    Window.scroll_into_view("caption")
+  }
+
+  Window.scroll_into_view("hint-ring")
+  Window.scroll_into_view("notice")
+}
+
+// Whether the element is on the page, and a whole pixel of it is above or below the window.
+fn is_out_of_sight(id: Str) -> Bool {
+  box = (document.get_element_by_id(id) else return false).get_bounding_client_rect()
+  box.top <= -1.0 or box.bottom >= window.inner_height + 1.0
 }

@@ -72,7 +72,7 @@ view Plaque(room: Room) {
     // This is larger than the plaque, to suit a finger.
     <rect class="target" x="-50" y="-36" width="100" height="72"/>
     if game.notice is some(:hint(move)) and move.to == room {
-      <rect class="hint-ring" x="-42" y="-24" width="84" height="48" rx="15"/>
+      <rect id="hint-ring" class="hint-ring" x="-42" y="-24" width="84" height="48" rx="15"/>
     }
     <rect class="plaque" x="-35" y="-17" width="70" height="34" rx="9"/>
     <text y="8">{word}</text>

@@ -109,4 +109,7 @@ q { font: italic 1.2rem/1.25 var(--font-heading); }
 @media (max-width: 52rem) {
   .floor { flex: none; padding: 0; }
   .caption { height: auto; min-height: 2.4rem; line-height: inherit; }
+
+  /* A notice that's scrolled to stops short of a toast. */
+  :global(html:has(.toast)) .caption p { scroll-margin-bottom: 7rem; }
 }

@@ -46,8 +46,8 @@ view OrderPapers() {
 view Caption() {
   is_cornered = game.move_for(game.shown.speaker) is not none
 
-  <div class="caption">
-    <p role="status">
+  <div id="caption" class="caption">
+    <p id="notice" role="status">
       if game.notice is some(notice) {
         <NoticeText notice={notice}/>
       } else if is_cornered {
