@@ -149,3 +149,21 @@ test "an answer isn't left under a toast" {
   expect screen.tab.count(css(".toast")) == 1
   screen.check_answer("The Clerk whispers")
 }
+
+// Whether the title and the terms are in the window, and haven't been scrolled out of the panel.
+fn Screen.shows_terms(self) -> Bool {
+  is_beside_the_map = @width > 832
+  @shows(".terms h2, .promise")
+    and (not is_beside_the_map
+      or @tab.bounding_box(css(".terms")).y >= @tab.bounding_box(css("aside")).y)
+}
+
+test "in a wide, short window, today's chase opens with its title and its terms in sight" {
+  screen = Screen(each(short_windows))
+  screen.tab.scroll_by(css(".terms"), 0.0, 2000.0)
+  expect not screen.shows_terms()
+  screen.tab.tap("Today's chase")
+  expect text_of(screen.tab, ".terms h2, .promise")
+    == "The Chase of Mar 1, 2027 | Catch him within 8 turns. It can be done in 6."
+  expect screen.shows_terms()
+}
