@@ -1,6 +1,6 @@
 // Page tests of what's scrolled into sight.
 import test_tabs { BrowserTab, css, open_blank_tab, open_tab, wait }
-import ./steps { send, text_of }
+import ./steps { choose, send, text_of }
 
 with test_tabs
 
@@ -166,4 +166,50 @@ test "in a wide, short window, today's chase opens with its title and its terms 
   expect text_of(screen.tab, ".terms h2, .promise")
     == "The Chase of Mar 1, 2027 | Catch him within 8 turns. It can be done in 6."
   expect screen.shows_terms()
+}
+
+type Way = todays | surprise | from_the_journal | picked_up | the_same_again | next_chase
+
+test "in any window, however a chase is begun and whatever was scrolled, its terms are in sight" {
+  set_time_limit(180s)
+
+  screen = Screen(each(windows))
+  tab = screen.tab
+  tab.set_reduced_motion(true)
+  send(tab, "Pike to PAN")
+  for way in Way.all {
+    if way == :next_chase {
+      send(tab, "Pike to BAN")
+      wait(3s)
+    }
+
+    // The first turn of the wheel moves the panel if it can, and the second the page.
+    tab.scroll_by(css(".tools"), 0.0, 2000.0)
+    screen.scroll(2000.0)
+    match way {
+      :todays => tab.tap("Today's chase")
+      :picked_up | :the_same_again => choose(tab, "Cloakroom", "A Modest Refusal")
+      :surprise => for button in ["All chases", "Surprise me in the Library"] { tab.tap(button) }
+      :from_the_journal => for button in ["Journal", "Play Mar 1"] { tab.tap(button) }
+      :next_chase => tab.tap("Next chase")
+    }
+
+    expect screen.shows_terms()
+  }
+
+  expect tab.is_visible("Just Fetching My Hat")
+}
+
+test "a chase that's picked up shows its map too if there's room, and a lost one shows its verdict" {
+  set_time_limit(120s)
+
+  screen = Screen(each((390, 664), (844, 390)))
+  screen.tab.set_reduced_motion(true)
+  send(screen.tab, "Pike to PEN")
+  choose(screen.tab, "Cloakroom", "A Modest Refusal")
+  expect screen.shows_terms() and screen.shows(".stage") == (screen.height == 664)
+  send(screen.tab, "Mace to BEG, Mace to BIG, Mace to BEG")
+  screen.tab.tap("Today's chase")
+  choose(screen.tab, "Cloakroom", "A Modest Refusal")
+  expect screen.shows(".verdict")
 }
