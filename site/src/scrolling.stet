@@ -8,13 +8,28 @@ pub fn show_map() { Window.scroll_into_view("stage") }
 
 live has_verdict = game.scene is :seated | :fled
 
-task follow_the_chase {
-  restart on @has_verdict, game.chases_chosen
+task follow_the_verdict {
+  restart on @has_verdict
 
+  show_the_chase(is_new: false)
+}
+
+task follow_the_choice {
+  restart on game.chases_chosen
+
+  show_the_chase(is_new: true)
+}
+
+// If there isn't room for them all, the terms of a new chase win over the map, and a verdict over
+// both.
+fn show_the_chase(is_new: Bool) {
   // Before the first turn, the terms are worth reading too.
   if game.chase.turns.is_empty() { Window.scroll("html", 0, 0) } else { show_map() }
+  if is_new {
+    Window.scroll("panel", 0, 0)
+    Window.scroll_into_view("terms")
+  }
 
-  // If there isn't room for both, the verdict is the one that's shown whole.
   if @has_verdict { Window.scroll_into_view("verdict") }
 }
 

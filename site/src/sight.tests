@@ -173,9 +173,12 @@ type Way = todays | surprise | from_the_journal | picked_up | the_same_again | n
 test "in any window, however a chase is begun and whatever was scrolled, its terms are in sight" {
   set_time_limit(180s)
 
-  screen = Screen(each(windows))
+  // The next chase is under way too, so it's picked up just as a verdict goes.
+  screen = Screen(each(windows), address: "/?chase=cloakroom-bin-pig-pan")
   tab = screen.tab
   tab.set_reduced_motion(true)
+  send(tab, "Pike to BAN")
+  choose(tab, "Cloakroom", "A Modest Refusal")
   send(tab, "Pike to PAN")
   for way in Way.all {
     if way == :next_chase {

@@ -6,7 +6,7 @@ import ./ushers { UsherCards, WordField }
 import ./verdict { Defeat, Triumph }
 
 pub view Panel(on.browse) {
-  <aside>
+  <aside id="panel">
     <Terms/>
     match game.scene {
       :seated => <Triumph on.browse={on.browse()}/>
@@ -35,7 +35,7 @@ pub view Panel(on.browse) {
 }
 
 view Terms() {
-  <section class="terms">
+  <section id="terms" class="terms">
     <p class="place">"The {game.sitting.setup.place.title}"</p>
     <h2>{game.sitting.title}</h2>
     <p class="promise">
