@@ -196,10 +196,10 @@ test "a typed word moves an usher, and each kind of mistake is explained" {
   send(tab, " Pen ")
   expect standing(tab) == "PEN BIG BAN" and tab.value("Type a word") == ""
 
-  // A word that's sent before he has replied stays in the field.
+  // A word that's sent before he has replied is played too.
   send(tab, "beg")
   wait(600ms)
-  expect standing(tab) == "PEN BIG TAN" and tab.value("Type a word") == "beg"
+  expect standing(tab) == "PEN BEG TAN" and tab.value("Type a word") == ""
 }
 
 test "Hansard records each turn, and holds back a reply until it's made" {

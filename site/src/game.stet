@@ -118,6 +118,12 @@ pub fn send_to(word: Str) {
   play(move)
 }
 
+// A typed word doesn't wait for his reply, unless that turn ended the chase.
+pub fn send_typed(word: Str) {
+  if @scene == :replying and @chase.outcome() == :undecided { come_to_rest() }
+  send_to(word)
+}
+
 pub fn play(move: Move) {
   if not @can_move or catch_up() or not @sitting.play(move) { return }
   select(move.usher)

@@ -66,8 +66,8 @@ pub view WordField() {
   var typed = ""
 
   fn send() {
-    if @typed.is_blank() or not game.can_move { return }
-    game.send_to(@typed.trim().upper_ascii())
+    if @typed.is_blank() { return }
+    game.send_typed(@typed.trim().upper_ascii())
     @typed = ""
     show_map()
   }
