@@ -1,6 +1,6 @@
 // Steps and readings that the page tests share.
 import test_tabs { BrowserTab, css, wait }
-import ./sharing { Copier }
+import /site/src/sharing { Copier }
 
 pub fn click_word(tab: BrowserTab, word: Str) { tab.click(css(".room[data-word={word}]")) }
 

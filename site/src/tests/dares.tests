@@ -1,9 +1,8 @@
 // Page tests of dares. It's 09:00 on March 1, 2027.
 import test_tabs { BrowserTab, css, open_blank_tab, open_tab, wait }
-import ./sharing { Copier }
-import ./steps {
-  RefusingCopier, choose, honors, play, position, send, standing, text_of, three_stars, two_stars,
-  under_way,
+import /site/src/sharing { Copier }
+import ./helpers/steps {
+  RefusingCopier, choose, honors, play, position, send, standing, text_of, three_stars, under_way,
 }
 
 with test_tabs

@@ -1,5 +1,6 @@
+// Page tests of playing one chase: moves, exits, hints, Undo and the verdict.
 import test_tabs { BrowserTab, css, open_tab, wait }
-import ./steps { choose, click_word, play, standing, text_of, words_of }
+import ./helpers/steps { choose, click_word, play, standing, text_of, words_of }
 
 with test_tabs
 

@@ -1,6 +1,6 @@
 // Page tests that need a real browser's layout.
 import test_tabs { BrowserTab, becomes_true, css, open_blank_tab, open_tab, wait }
-import ./steps { choose, follow_hints, play, standing, text_of, words_of }
+import ./helpers/steps { choose, follow_hints, play, standing, text_of, words_of }
 
 with test_tabs
 

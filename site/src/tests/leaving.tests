@@ -1,8 +1,8 @@
 // Page tests of leaving a chase, and picking it up again.
 import json
 import test_tabs { BrowserTab, css, open_blank_tab, open_tab, wait }
-import ./palace { Place }
-import ./steps {
+import /site/src/palace { Place }
+import ./helpers/steps {
   choose, click_word, honors, play, position, standing, text_of, three_stars, two_stars, under_way,
   words_of,
 }

@@ -3,8 +3,8 @@
 import clock { FakeClock }
 import test_tabs { BrowserTab, css, open_blank_tab, open_tab, wait }
 import time
-import ./sharing { Copier }
-import ./steps {
+import /site/src/sharing { Copier }
+import ./helpers/steps {
   RefusingCopier, choose, follow_hints, honors, play, send, standing, text_of, three_stars,
   words_of,
 }

@@ -1,9 +1,9 @@
 // A plain model of the game, written from the README. It takes a place's list of words, and shares
 // nothing else with the code that it checks.
-import ./palace { Place }
-import ./rules/position { Position }
-import ./rules/strategy { best_reply }
-import ./setup { solve_place }
+import /site/src/palace { Place }
+import /site/src/rules/position { Position }
+import /site/src/rules/strategy { best_reply }
+import /site/src/setup { solve_place }
 
 // Each of them is on the word that has this index.
 pub data Stand { pike: Int, mace: Int, speaker: Int }

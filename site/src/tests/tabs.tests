@@ -1,8 +1,8 @@
 // Page tests of one chase that's open in several tabs. It's 09:00 on March 1, 2027.
 import random
 import test_tabs { BrowserTab, css, open_tab, wait }
-import ./referee { Referee, Stand }
-import ./steps { choose, click_word, honors, position, send, text_of, three_stars }
+import ./helpers/referee { Referee, Stand }
+import ./helpers/steps { choose, click_word, honors, position, send, text_of, three_stars }
 
 with test_tabs
 

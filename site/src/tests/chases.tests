@@ -1,6 +1,6 @@
 // Page tests of choosing a chase, and of what's remembered.
 import test_tabs { BrowserTab, css, open_blank_tab, open_tab, wait }
-import ./steps { choose, follow_hints, play, standing, text_of, words_of }
+import ./helpers/steps { choose, follow_hints, play, standing, text_of, words_of }
 
 with test_tabs
 

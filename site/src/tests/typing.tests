@@ -1,7 +1,7 @@
 // Page tests of words that are sent before he has replied.
 import random
 import test_tabs { BrowserTab, css, open_tab, wait }
-import ./steps { honors, position, text_of, three_stars, words_of }
+import ./helpers/steps { honors, position, text_of, three_stars, words_of }
 
 with test_tabs
 

@@ -1,6 +1,6 @@
 // Page tests of what's scrolled into sight.
 import test_tabs { BrowserTab, css, open_blank_tab, open_tab, wait }
-import ./steps { choose, send, text_of }
+import ./helpers/steps { choose, send, text_of }
 
 with test_tabs
 

@@ -2,10 +2,10 @@
 // referee says that it should.
 import random
 import test_tabs { BrowserTab, css, open_tab, wait }
-import ./order_paper { listings }
-import ./palace { Place }
-import ./referee { Referee, Stand }
-import ./steps { click_word, standing, text_of, words_of }
+import /site/src/order_paper { listings }
+import /site/src/palace { Place }
+import ./helpers/referee { Referee, Stand }
+import ./helpers/steps { click_word, standing, text_of, words_of }
 
 with test_tabs
 
