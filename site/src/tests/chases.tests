@@ -125,14 +125,6 @@ test "however a chase is begun, Pike is selected and nothing is left of the last
   expect begun == tab.screen()
 }
 
-test "a word that was half typed in one chase doesn't spoil the first order of the next" {
-  tab = open_tab("/")
-  tab.type("Type a word", "be")
-  choose(tab, "Tea Room", "One More Cup")
-  for key in ["h", "o", "t", "enter"] { tab.press(key) }
-  expect standing(tab) == "SAP HOT HIT"
-}
-
 test "asking for today's chase in the middle of it carries on" {
   tab = open_tab("/")
   tab.click("Today's chase")

@@ -5,8 +5,8 @@ import test_tabs { BrowserTab, css, open_blank_tab, open_tab, wait }
 import time
 import /site/src/sharing { Copier }
 import ./helpers/steps {
-  RefusingCopier, choose, follow_hints, honors, play, send, standing, text_of, three_stars,
-  words_of,
+  RefusingCopier, choose, follow_hints, honors, play, press_keys, send, standing, text_of,
+  three_stars, words_of,
 }
 
 with test_tabs, Clock = FakeClock()
@@ -233,11 +233,11 @@ test "the Journal is worked by the keys alone" {
     expect tab.is_focused(css(".day[aria-label^='{day},']")) and tab.is_visible("Play {day}")
   }
 
-  for key in ["shift+tab", "shift+tab", "enter", "enter"] { tab.press(key) }
+  press_keys(tab, "shift+tab shift+tab enter enter")
   expect tab.is_focused("Previous month") and text_of(tab, "#month") == "January 2027"
-  for key in ["tab", "tab", "left", "tab"] { tab.press(key) }
+  press_keys(tab, "tab tab left tab")
   expect tab.is_focused("Play Jan 22")
-  for key in ["shift+tab", "left", "left", "enter"] { tab.press(key) }
+  press_keys(tab, "shift+tab left left enter")
   expect tab.count(css("dialog")) == 0 and standing(tab) == "HIT HIP POP"
 }
 

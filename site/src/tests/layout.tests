@@ -1,6 +1,8 @@
 // Page tests that need a real browser's layout.
 import test_tabs { BrowserTab, becomes_true, css, open_blank_tab, open_tab, wait }
-import ./helpers/steps { choose, follow_hints, play, standing, text_of, words_of }
+import ./helpers/steps {
+  choose, follow_hints, play, press_keys, standing, text_of, type_words, words_of,
+}
 
 with test_tabs
 
@@ -68,7 +70,7 @@ test "on a phone, the next chase starts with its terms and its map in sight" {
 test "in a narrow window, a typed word's move is made in sight" {
   tab = open_tab("/")
   tab.resize(680, 650)
-  for key in ["p", "e", "n", "enter"] { tab.press(key) }
+  type_words(tab, "pen")
   expect standing(tab) == "PEN BIG BAN" and is_in_sight(tab, ".floor", 650)
 }
 
@@ -100,7 +102,7 @@ test "in one column, whatever a key or the end of a chase has changed is brought
     ("enter", "h1, .terms"),
   ] {
     tab.scroll_by(css("body"), 0.0, 2000.0)
-    for key in keys.words() { tab.press(key) }
+    press_keys(tab, keys)
     wait(3s)
     expect is_in_sight(tab, changed, height)
   }

@@ -5,7 +5,7 @@ import test_tabs { BrowserTab, css, open_tab, wait }
 import /site/src/order_paper { listings }
 import /site/src/palace { Place }
 import ./helpers/referee { Referee, Stand }
-import ./helpers/steps { click_word, standing, text_of, words_of }
+import ./helpers/steps { click_word, standing, text_of, type_words, words_of }
 
 with test_tabs
 
@@ -153,10 +153,7 @@ fn Game.play(edit self, moved: Stand, means: Means) {
       click_word(@tab, word)
     }
     :card => @tab.click("{usher} to {word}")
-    :field => {
-      @tab.type("Type a word", word.lower_ascii())
-      @tab.press("enter")
-    }
+    :field => type_words(@tab, word.lower_ascii())
   }
 
   @is_mace_selected = usher == "Mace"

@@ -1,5 +1,5 @@
 // Page tests of playing one chase: moves, exits, hints, Undo and the verdict.
-import test_tabs { BrowserTab, css, open_tab, wait }
+import test_tabs { css, open_tab, wait }
 import ./helpers/steps { choose, click_word, play, standing, text_of, words_of }
 
 with test_tabs
@@ -153,15 +153,6 @@ test "pointing at a move shows the exits that it would leave, and makes no move"
   expect words_of(tab, ".open") == "TAN" and tab.count(css(".ghost-usher")) == 0
 }
 
-test "the keyboard previews a move too, for as long as its letter has the focus" {
-  tab = open_tab("/")
-  tab.press_in("Mace", "shift+tab")
-  expect tab.is_focused("Pike to PIG") and words_of(tab, ".open") == "TAN PAN"
-  expect tab.count(css(".ghost-usher .pike")) == 1
-  tab.press("tab")
-  expect words_of(tab, ".open") == "TAN" and tab.count(css(".ghost-usher")) == 0
-}
-
 test "each usher's card offers just the letters that make a listed word" {
   tab = open_tab("/")
   expect text_of(tab, ".usher.pike .letter") == "P | I | N"
@@ -174,33 +165,6 @@ test "each usher's card offers just the letters that make a listed word" {
   wait(600ms)
   expect standing(tab) == "PIN BIN BAG"
   expect text_of(tab, ".usher.pike .choice") == "E | A | G"
-}
-
-fn send(tab: BrowserTab, word: Str) {
-  tab.type("Type a word", word)
-  tab.press("enter")
-}
-
-test "a typed word moves an usher, and each kind of mistake is explained" {
-  tab = open_tab("/")
-  for (word, reason) in [
-    ("pi", "That isn't a three-letter word."),
-    ("pint", "That isn't a three-letter word."),
-    ("pit", "PIT isn't on this map."),
-    ("big", "Mace is already on BIG."),
-    ("ban", "BAN is more than one letter from PIN and from BIG."),
-  ] {
-    send(tab, word)
-    expect text_of(tab, ".caption p") == reason and standing(tab) == "PIN BIG BAN"
-  }
-
-  send(tab, " Pen ")
-  expect standing(tab) == "PEN BIG BAN" and tab.value("Type a word") == ""
-
-  // A word that's sent before he has replied is played too.
-  send(tab, "beg")
-  wait(600ms)
-  expect standing(tab) == "PEN BEG TAN" and tab.value("Type a word") == ""
 }
 
 test "Hansard records each turn, and holds back a reply until it's made" {
@@ -310,33 +274,4 @@ test "when the turns run out he gets away, and nobody can move until some are ta
   expect tab.count(css(".record li")) == 4 and tab.count(css(".reachable")) == 0
   tab.click("Go back to turn 2")
   expect standing(tab) == "PEN BIG TAN" and not tab.is_visible("He got away!")
-}
-
-test "a whole chase can be played from the keyboard, without first finding the field" {
-  tab = open_tab("/")
-  for key in ["2", "b", "i", "n", "enter"] { tab.press(key) }
-  wait(600ms)
-  expect standing(tab) == "PIN BIN BAG"
-  tab.press("ctrl+z")
-  tab.press("!")
-  expect tab.is_focused("Type a word") and tab.value("Type a word") == ""
-  expect tab.is_visible("The Clerk whispers: send Pike to PAN.")
-  for word in ["pan", "ban"] {
-    for letter in word.chars { tab.press("{letter}") }
-    tab.press("enter")
-    wait(3s)
-  }
-
-  tab.press("enter")
-  expect tab.is_visible("Just Fetching My Hat")
-}
-
-test "the rules open over the game, which hears no keys until they close" {
-  tab = open_tab("/")
-  play(tab, "PEN")
-  tab.press("?")
-  expect tab.is_visible("Select Mace")
-  tab.press("ctrl+z")
-  tab.press("escape")
-  expect not tab.is_visible("Select Mace") and standing(tab) == "PEN BIG TAN"
 }

@@ -1,6 +1,6 @@
 // Page tests of what's scrolled into sight.
 import test_tabs { BrowserTab, css, open_blank_tab, open_tab, wait }
-import ./helpers/steps { choose, send, text_of }
+import ./helpers/steps { choose, press_keys, send, text_of, type_words }
 
 with test_tabs
 
@@ -34,10 +34,6 @@ fn Screen.says(self, words: Str) -> Bool {
 // Where the map and the panel have been scrolled to.
 fn Screen.place(self) -> List<F64> { @tab.bounding_boxes(css(".floor, .terms")).map(box => box.y) }
 
-fn Screen.press(self, keys: Str) {
-  for key in keys.words() { @tab.press(key) }
-}
-
 test "on a phone on its side, Hint brings its words and its ring into sight" {
   screen = Screen((844, 390))
   screen.tab.scroll_by(css(".terms"), 0.0, 2000.0)
@@ -60,7 +56,7 @@ test "in a wide, short window, it's seen that it's too late, and why a word is r
   expect text_of(screen.tab, ".caption p > *")
     == "He can't be caught in time from here. | Go back to turn 1"
   expect screen.shows(".caption p > *")
-  screen.press("c a t enter")
+  type_words(screen.tab, "cat")
   expect screen.says("CAT isn't on this map.")
 }
 
@@ -100,7 +96,7 @@ test "in any window, and wherever it was scrolled to, every answer is brought in
     // The second time, it's the same answer again.
     for by in [-2000.0, 2000.0] {
       screen.scroll(by)
-      screen.press(keys)
+      press_keys(tab, keys)
       if not target.is_empty() {
         tab.tap(if target == "Hint" { target } else { css(target) })
       }
@@ -112,14 +108,14 @@ test "in any window, and wherever it was scrolled to, every answer is brought in
   send(tab, "Mace to PEG")
   for by in [-2000.0, 2000.0] {
     screen.scroll(by)
-    screen.press("!")
+    tab.press("!")
     screen.check_answer("He can't be caught in time from here.")
   }
 
   // Another tab loses the chase, so catching up brings a verdict too.
   send(open_tab("/"), "Mace to BEG")
   screen.scroll(-2000.0)
-  screen.press("!")
+  tab.press("!")
   expect tab.is_visible("He got away!")
   screen.check_answer("This tab has caught up")
 }
@@ -128,14 +124,14 @@ test "wherever Hint's answer is already in sight, asking again moves nothing" {
   set_time_limit(120s)
 
   screen = Screen(each((320, 568), (568, 320), (844, 390)))
-  screen.press("!")
+  screen.tab.press("!")
   screen.scroll(-2000.0)
   var stills = 0
   for _ in 0..12 {
     screen.scroll(40.0)
     if not screen.shows(".caption p, .hint-ring") { continue }
     before = screen.place()
-    screen.press("!")
+    screen.tab.press("!")
     expect screen.place() == before
     stills += 1
   }
@@ -145,7 +141,7 @@ test "wherever Hint's answer is already in sight, asking again moves nothing" {
 
 test "an answer isn't left under a toast" {
   screen = Screen(each((360, 480), (568, 320), (844, 390)), "/?chase=cloakroom-pin-big-ban&turns=1")
-  screen.press("!")
+  screen.tab.press("!")
   expect screen.tab.count(css(".toast")) == 1
   screen.check_answer("The Clerk whispers")
 }

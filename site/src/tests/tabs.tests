@@ -2,7 +2,9 @@
 import random
 import test_tabs { BrowserTab, css, open_tab, wait }
 import ./helpers/referee { Referee, Stand }
-import ./helpers/steps { choose, click_word, honors, position, send, text_of, three_stars }
+import ./helpers/steps {
+  choose, click_word, honors, position, send, text_of, three_stars, type_words,
+}
 
 with test_tabs
 
@@ -129,10 +131,7 @@ fn Seat.press(self, press: Press, referee: Referee) -> Play? {
       match press {
         :good_move => @tab.click("{usher} to {referee.words[to]}")
         :bad_move => click_word(@tab, referee.words[to])
-        else => {
-          @tab.type("Type a word", referee.words[to])
-          @tab.press("enter")
-        }
+        else => type_words(@tab, referee.words[to])
       }
 
       play.stands.push(referee.reply(moved))

@@ -1,37 +1,92 @@
-// Page tests of words that are sent before he has replied.
+// Page tests of playing by the keyboard, and of words that are sent before he has replied.
 import random
-import test_tabs { BrowserTab, css, open_tab, wait }
-import ./helpers/steps { honors, position, text_of, three_stars, words_of }
+import test_tabs { css, open_tab, wait }
+import ./helpers/steps {
+  choose, honors, play, position, standing, text_of, three_stars, type_words, words_of,
+}
 
 with test_tabs
 
-// Types each word and Enter, at ten keys a second.
-fn type_quickly(tab: BrowserTab, words: Str) {
-  for word in words.words() {
-    for key in word.chars.map(letter => "{letter}") + ["enter"] {
-      tab.press(key)
-      wait(100ms)
-    }
+test "a typed word moves an usher, and each kind of mistake is explained" {
+  tab = open_tab("/")
+  for (word, reason) in [
+    ("pi", "That isn't a three-letter word."),
+    ("pint", "That isn't a three-letter word."),
+    ("pit", "PIT isn't on this map."),
+    ("big", "Mace is already on BIG."),
+    ("ban", "BAN is more than one letter from PIN and from BIG."),
+  ] {
+    type_words(tab, word)
+    expect text_of(tab, ".caption p") == reason and standing(tab) == "PIN BIG BAN"
   }
+
+  tab.type("Type a word", " Pen ")
+  tab.press("enter")
+  expect standing(tab) == "PEN BIG BAN" and tab.value("Type a word") == ""
+
+  // A word that's sent before he has replied is played too.
+  type_words(tab, "beg")
+  wait(600ms)
+  expect standing(tab) == "PEN BEG TAN" and tab.value("Type a word") == ""
+}
+
+test "a whole chase can be played from the keyboard, without first finding the field" {
+  tab = open_tab("/")
+  tab.press("2")
+  type_words(tab, "bin")
+  wait(600ms)
+  expect standing(tab) == "PIN BIN BAG"
+  tab.press("ctrl+z")
+  tab.press("!")
+  expect tab.is_focused("Type a word") and tab.value("Type a word") == ""
+  expect tab.is_visible("The Clerk whispers: send Pike to PAN.")
+  for word in ["pan", "ban"] {
+    type_words(tab, word)
+    wait(3s)
+  }
+
+  tab.press("enter")
+  expect tab.is_visible("Just Fetching My Hat")
+}
+
+test "the keyboard previews a move too, for as long as its letter has the focus" {
+  tab = open_tab("/")
+  tab.press_in("Mace", "shift+tab")
+  expect tab.is_focused("Pike to PIG") and words_of(tab, ".open") == "TAN PAN"
+  expect tab.count(css(".ghost-usher .pike")) == 1
+  tab.press("tab")
+  expect words_of(tab, ".open") == "TAN" and tab.count(css(".ghost-usher")) == 0
+}
+
+test "the rules open over the game, which hears no keys until they close" {
+  tab = open_tab("/")
+  play(tab, "PEN")
+  tab.press("?")
+  expect tab.is_visible("Select Mace")
+  tab.press("ctrl+z")
+  tab.press("escape")
+  expect not tab.is_visible("Select Mace") and standing(tab) == "PEN BIG TAN"
+}
+
+test "a word that was half typed in one chase doesn't spoil the first order of the next" {
+  tab = open_tab("/")
+  tab.type("Type a word", "be")
+  choose(tab, "Tea Room", "One More Cup")
+  type_words(tab, "hot")
+  expect standing(tab) == "SAP HOT HIT"
 }
 
 test "three words that are typed quickly are all played" {
   tab = open_tab("/?chase=tearoom-sap-pot-hit")
-  type_quickly(tab, "hot sip hip")
+  type_words(tab, "hot sip hip", pause: 100ms)
   expect honors(tab) == three_stars and tab.is_visible("You caught him on HIP in 3 turns.")
 }
 
 test "a word that's typed quickly is refused for its own fault" {
   tab = open_tab("/?chase=tearoom-sap-pot-hit")
-  type_quickly(tab, "hot cat")
+  type_words(tab, "hot cat", pause: 100ms)
   expect position(tab) == "SAP HOT HIP, 4 turns left" and tab.value("Type a word") == ""
   expect text_of(tab, ".caption") == "CAT isn't on this map."
-}
-
-// It adds to whatever is in the field, as a person's typing does.
-fn send_word(tab: BrowserTab, word: Str, by_button: Bool = false) {
-  for letter in word.lower_ascii().chars { tab.press("{letter}") }
-  if by_button { tab.click("Send") } else { tab.press("enter") }
 }
 
 test "whatever words are sent, and however soon, it goes as it does for someone who waits" {
@@ -50,15 +105,15 @@ test "whatever words are sent, and however soon, it goes as it does for someone 
       "{words_of(patient, ".manned")} {words_of(patient, ".room.speaker")} CAT AT"
     }
 
-    word = Text(rng.choice(pool.words().list()) else panic("there's always a word"))
-    send_word(patient, word)
+    word = (rng.choice(pool.words().list()) else panic("there's always a word")).lower_ascii()
+    type_words(patient, word)
     answers.push(text_of(patient, ".turns-left, .order, .refusal, .usher.selected .name"))
     words.push(word)
     wait(3s)
   }
 
   for at, word in words {
-    send_word(hasty, word, by_button: rng.below(4) == 0)
+    type_words(hasty, word, by_button: rng.below(4) == 0)
     expect text_of(hasty, ".turns-left, .order, .refusal, .usher.selected .name") == answers[at]
     expect hasty.value("Type a word") == ""
     wait(Duration.from_ms(rng.below(500)))
@@ -74,9 +129,9 @@ test "a word that follows the last turn does nothing, and isn't left to spoil th
     ("pen beg big beg", "replying", "PEN BIG TAN, 1 turn left"),
   )
   tab = open_tab("/")
-  for word in words.words() { send_word(tab, word) }
+  type_words(tab, words)
   ended = tab.screen()
-  for word in ["pin", "cat"] { send_word(tab, word) }
+  type_words(tab, "pin cat")
   expect tab.screen() == ended and tab.count(css("#speaker.in-{scene}")) == 1
   tab.press("ctrl+z")
   expect position(tab) == before_the_end and tab.value("Type a word") == ""

@@ -20,6 +20,23 @@ pub fn send(tab: BrowserTab, orders: Str) {
   }
 }
 
+// Presses each of the keys, such as "2 ctrl+z", wherever the focus is.
+pub fn press_keys(tab: BrowserTab, keys: Str, pause: Duration = 0ms) {
+  for key in keys.words() {
+    tab.press(key)
+    if pause > 0ms { wait(pause) }
+  }
+}
+
+// Types each word and sends it, without waiting for a reply. It adds to whatever is in the field,
+// as a person's typing does. `pause` follows each key.
+pub fn type_words(tab: BrowserTab, words: Str, pause: Duration = 0ms, by_button: Bool = false) {
+  for word in words.words() {
+    press_keys(tab, word.chars.map(letter => "{letter}").join(" "), pause: pause)
+    if by_button { tab.click("Send") } else { press_keys(tab, "enter", pause: pause) }
+  }
+}
+
 pub fn words_of(tab: BrowserTab, rooms: Str) -> Text { tab.texts(css("{rooms} text")).join(" ") }
 
 // Pike's word, Mace's and the speaker's, as the map shows them.
