@@ -20,7 +20,7 @@ data Game {
 }
 
 fn Game.new(place: Place, take referee: Referee, start: Stand, dare: Int? = none) -> Game {
-  words = [start.pike, start.mace, start.speaker].map(room => referee.words[room]).join("-")
+  words = referee.words_of(start).replace(" ", "-")
   number = if dare is some(turns) { "&turns={turns}" } else { "" }
   tab = open_tab("/?chase={place.name}-{words}{number}")
   game = Game { tab, referee, stands: [start], dare }
@@ -47,22 +47,11 @@ fn Game.last_chance(self) -> Int {
     else panic("the start can be won")
 }
 
-fn Game.named(self, rooms: [Int]) -> Text { rooms.map(room => @referee.words[room]).join(" ") }
-
-// The usher who has moved between two stands, and the word that he went to.
-fn Game.order(self, from: Stand, to: Stand) -> (Text, Text) {
-  if from.pike != to.pike {
-    ("Pike", @referee.words[to.pike])
-  } else {
-    ("Mace", @referee.words[to.mace])
-  }
-}
-
 fn counted(count: Int, noun: Str) -> Text { "{count} {noun}{if count == 1 { "" } else { "s" }}" }
 
 fn Game.check(self) {
   now = @now()
-  expect standing(@tab) == @named([now.pike, now.mace, now.speaker])
+  expect standing(@tab) == @referee.words_of(now)
   expect text_of(@tab, ".promise, .turns-left")
     == "Catch him within {counted(@limit(), "turn")}. It can be done in {@par()}. | {counted(@limit() - @played(), "turn")} left"
   if not @is_won() { @check_exits(now, "open") }
@@ -73,8 +62,8 @@ fn Game.check(self) {
 
 fn Game.check_exits(self, stand: Stand, tense: Str) {
   (exits, open) = (@referee.near[stand.speaker], @referee.open_exits(stand))
-  expect words_of(@tab, ".open") == @named(open)
-  expect words_of(@tab, ".shut") == @named(exits.filter(exit => not open.has(exit)))
+  expect words_of(@tab, ".open") == @referee.words_at(open)
+  expect words_of(@tab, ".shut") == @referee.words_at(exits.filter(exit => not open.has(exit)))
   expect text_of(@tab, ".exit-count") == "{open.size} of {counted(exits.size, "exit")} {tense}"
 }
 
@@ -85,9 +74,9 @@ fn Game.check_moves(self) {
   pikes = moves.map(it => it.pike).filter(to => to != now.pike)
   maces = moves.map(it => it.mace).filter(to => to != now.mace)
   expect words_of(@tab, ".reachable.pike")
-    == @named(pikes.filter(to => not (@is_mace_selected and maces.has(to))))
+    == @referee.words_at(pikes.filter(to => not (@is_mace_selected and maces.has(to))))
   expect words_of(@tab, ".reachable.mace")
-    == @named(maces.filter(to => @is_mace_selected or not pikes.has(to)))
+    == @referee.words_at(maces.filter(to => @is_mace_selected or not pikes.has(to)))
   expect @tab.count(css(".choice")) == moves.size
 }
 
@@ -95,7 +84,7 @@ fn Game.check_hansard(self) {
   var lines = List<Text>()
   for turn in 0..@played() {
     (from, to) = (@stands[turn], @stands[turn + 1])
-    (usher, word) = @order(from, to)
+    (usher, word) = @referee.order(from, to)
     lines.push("{usher} to {word}")
     if @referee.par(to) == 0 {
       lines.push("Caught!")
@@ -144,7 +133,7 @@ type Means = map | card | field
 
 // `moved` is where everyone stands after the usher's move.
 fn Game.play(edit self, moved: Stand, means: Means) {
-  (usher, word) = @order(@now(), moved)
+  (usher, word) = @referee.order(@now(), moved)
   if means != :card { @tab.click(usher) }
   match means {
     :map => {
@@ -190,8 +179,8 @@ fn hardest_game(place: Place, dare: Int? = none) -> Game {
   referee = Referee(place)
   setup =
     listings.last_where(it => it.setup.place == place)?.setup else panic("each place has chases")
-  rooms = [setup.pike, setup.mace, setup.speaker].filter_map(word => referee.words.find(word))
-  Game(place, referee, Stand { pike: rooms[0], mace: rooms[1], speaker: rooms[2] }, dare: dare)
+  start = referee.stand_of("{setup.pike} {setup.mace} {setup.speaker}")
+  Game(place, referee, start, dare: dare)
 }
 
 test "each place's hardest chase is lost by bad play, and then won from the last chance" {
@@ -236,12 +225,12 @@ fn Game.follow_hint(edit self) {
   @has_had_hint = true
   whisper = text_of(@tab, ".caption p")
   hinted = @referee.moves(@now()).first_where(moved => {
-    (usher, word) = @order(@now(), moved)
+    (usher, word) = @referee.order(@now(), moved)
     whisper == "The Clerk whispers: send {usher} to {word}."
   }) else panic("no move that's allowed matches: {whisper}")
 
   expect @referee.lasts(hinted) == @referee.par(@now()) - 1
-  (usher, word) = @order(@now(), hinted)
+  (usher, word) = @referee.order(@now(), hinted)
   expect words_of(@tab, ".room:has(.hint-ring)") == word
   expect text_of(@tab, ".usher.selected .name") == usher
   @play(hinted, :map)

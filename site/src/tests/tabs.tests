@@ -95,8 +95,7 @@ type Press = good_move | bad_move | typed_move | hint | undo | go_back | start_o
 // The second tab has a dare of `limit` turns, unless that's the usual 4.
 fn Desk.new(limit: Int) -> Desk {
   referee = Referee(:cloakroom)
-  rooms = ["PIN", "BIG", "BAN"].filter_map(word => referee.words.find(word))
-  start = Stand { pike: rooms[0], mace: rooms[1], speaker: rooms[2] }
+  start = referee.stand_of("PIN BIG BAN")
   seats: List<Seat> = [4, limit].map(turns => Seat {
     tab: open_tab("/?chase=cloakroom-pin-big-ban&turns={turns}"),
     play: Play { stands: [start], limit: turns },
@@ -121,17 +120,12 @@ fn Seat.press(self, press: Press, referee: Referee) -> Play? {
       if play.is_over(referee) { return none }
       moves = referee.moves(play.now()).sorted_by(moved => referee.lasts(moved))
       moved = moves[if press == :bad_move { moves.size - 1 } else { 0 }]
-      (usher, to) = if moved.pike != play.now().pike {
-        ("Pike", moved.pike)
-      } else {
-        ("Mace", moved.mace)
-      }
-
+      (usher, word) = referee.order(play.now(), moved)
       if press != :good_move { @tab.click(usher) }
       match press {
-        :good_move => @tab.click("{usher} to {referee.words[to]}")
-        :bad_move => click_word(@tab, referee.words[to])
-        else => type_words(@tab, referee.words[to])
+        :good_move => @tab.click("{usher} to {word}")
+        :bad_move => click_word(@tab, word)
+        else => type_words(@tab, word)
       }
 
       play.stands.push(referee.reply(moved))
@@ -189,8 +183,7 @@ fn Desk.press(edit self, at: Int, press: Press) -> Bool {
 
 fn Desk.check(self, at: Int) {
   (tab, play) = (@seats[at].tab, @seats[at].play)
-  (now, left) = (play.now(), play.limit - play.played())
-  words = [now.pike, now.mace, now.speaker].map(room => @referee.words[room]).join(" ")
+  (words, left) = (@referee.words_of(play.now()), play.limit - play.played())
   expect position(tab) == "{words}, {left.with_noun("turn", "turns")} left"
   expect tab.is_enabled("Undo") == (play.played() > 0 or @seats[at].wiped is not none)
 

@@ -56,6 +56,24 @@ pub fn Referee.starts(self) -> List<Stand> {
   stands
 }
 
+// Where they stand, given Pike's word, Mace's and the speaker's, such as "PIN BIG BAN".
+pub fn Referee.stand_of(self, words: Str) -> Stand {
+  [pike, mace, speaker] = words.words().list().filter_map(word => @words.find(word))
+    else panic("{words} aren't three words of the list")
+  Stand { pike, mace, speaker }
+}
+
+pub fn Referee.words_at(self, rooms: [Int]) -> Text { rooms.map(room => @words[room]).join(" ") }
+
+pub fn Referee.words_of(self, stand: Stand) -> Text {
+  @words_at([stand.pike, stand.mace, stand.speaker])
+}
+
+// The usher who has moved between two stands, and the word that he went to.
+pub fn Referee.order(self, from: Stand, to: Stand) -> (Text, Text) {
+  if from.pike != to.pike { ("Pike", @words[to.pike]) } else { ("Mace", @words[to.mace]) }
+}
+
 pub fn Referee.par(self, stand: Stand) -> Int { @needed[stand.pike][stand.mace][stand.speaker] }
 
 // Where everyone stands after each move that's allowed, with Pike's first.
