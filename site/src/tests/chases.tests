@@ -1,5 +1,6 @@
 // Page tests of choosing a chase, and of what's remembered.
 import test_tabs { BrowserTab, css, open_blank_tab, open_tab, wait }
+import ./helpers/saves { Saved, bookmark_key, store_bookmark }
 import ./helpers/steps { choose, follow_hints, play, standing, text_of, words_of }
 
 with test_tabs
@@ -145,7 +146,7 @@ test "no button in the masthead or on the order paper costs a turn of a chase th
   (title, start) = (text_of(tab, ".terms h2"), standing(tab))
   tab.click("Hint")
   play(tab, if is_lost { "PEN BEG BIG BEG" } else { words_of(tab, ".room:has(.hint-ring)") })
-  (record, saved) = (text_of(tab, ".record li"), tab.stored(:local, "reluctant-speaker.bookmark"))
+  (record, saved) = (text_of(tab, ".record li"), tab.stored(:local, bookmark_key))
   expect standing(tab) != start
 
   var buttons = List.filled_by(tab.count(css("nav button")), at => "nav > :nth-child({at + 1})")
@@ -154,14 +155,14 @@ test "no button in the masthead or on the order paper costs a turn of a chase th
   for at in 0..tab.count(css(".other")) { buttons.push("dialog li:nth-child({at + 1}) .other") }
   var stayed = 0
   for button in buttons {
-    tab.store(:local, "reluctant-speaker.bookmark", saved)
+    tab.store(:local, bookmark_key, saved)
     tab.reload()
     if button.starts_with("dialog") { tab.click("All chases") }
     tab.click(css(button))
     if tab.count(css("dialog")) > 0 { tab.press("escape") }
     if text_of(tab, ".terms h2") == title {
       expect text_of(tab, ".record li") == record
-      expect tab.stored(:local, "reluctant-speaker.bookmark") == saved
+      expect tab.stored(:local, bookmark_key) == saved
       stayed += 1
     }
   }
@@ -239,12 +240,7 @@ test "a link to any fair start is offered, and one that isn't fair is turned dow
 test "a bookmark with an illegal move in it is dropped" {
   tab = open_tab("/")
   for (word, expected) in [("BAN", "BAN PIG PEN"), ("TAG", "PIN BIG BAN")] {
-    orders = `[{"usher":"pike","word":"` + word + `"}]`
-    tab.store(
-      :local,
-      "reluctant-speaker.bookmark",
-      `{"title":"Mine","code":"cloakroom-bin-pig-pan","orders":` + orders + "}",
-    )
+    store_bookmark(tab, Saved { code: "cloakroom-bin-pig-pan", order: "Pike to {word}" })
     tab.reload()
     expect standing(tab) == expected
   }
@@ -287,18 +283,18 @@ test "today's chase goes by the player's own date, and changes at their midnight
   // It's 09:00 on March 1 in London, 23:00 the day before in Honolulu, and 23:00 in Kiritimati.
   london = open_in_zone("Europe/London")
   (behind, ahead) = (open_in_zone("Pacific/Honolulu"), open_in_zone("Pacific/Kiritimati"))
-  march_1 = todays_chase(london)
-  expect march_1.starts_with("The Library | The Chase of Mar 1, 2027 |")
+  on_march_1 = todays_chase(london)
+  expect on_march_1.starts_with("The Library | The Chase of Mar 1, 2027 |")
   expect todays_chase(behind) == "The Tea Room | The Chase of Feb 28, 2027 | HIT HIP POP"
-  expect todays_chase(ahead) == march_1
+  expect todays_chase(ahead) == on_march_1
 
   wait(1h)
-  march_2 = todays_chase(ahead)
-  expect march_2.starts_with("The Terrace | The Chase of Mar 2, 2027 |")
-  expect todays_chase(behind) == march_1 and todays_chase(london) == march_1
+  on_march_2 = todays_chase(ahead)
+  expect on_march_2.starts_with("The Terrace | The Chase of Mar 2, 2027 |")
+  expect todays_chase(behind) == on_march_1 and todays_chase(london) == on_march_1
 
   wait(14h)
-  expect todays_chase(london) == march_2 and todays_chase(behind) == march_1
+  expect todays_chase(london) == on_march_2 and todays_chase(behind) == on_march_1
 }
 
 test "a surprise chase can be won in the turns that it states, and adds no stars to the tally" {

@@ -1,6 +1,8 @@
 // Page tests of dares. It's 09:00 on March 1, 2027.
 import test_tabs { BrowserTab, css, open_blank_tab, open_tab, wait }
 import /site/src/sharing { Copier }
+import ./helpers/lines { february_28, february_28_first, february_28_rest, february_28_with_a_slip }
+import ./helpers/saves { Saved, store_bookmark, store_kept }
 import ./helpers/steps {
   RefusingCopier, choose, honors, play, position, send, standing, text_of, three_stars, under_way,
 }
@@ -46,19 +48,18 @@ test "a friend is dared to match a capture, and earns the chase's stars by it" {
 test "a dare from a day's capture has the turns that it took, and gives the friend no day" {
   set_time_limit(120s)
 
-  line = "Mace to HOP, Pike to HAT, Pike to SAT, Pike to PAT, Pike to POT"
   tab = open_tab("/")
   tab.click("Journal")
   tab.press("left")
   tab.click("Play Feb 28")
-  send(tab, line)
+  send(tab, february_28_with_a_slip)
   wait(3s)
   link = copy_link(tab, "Dare a friend")
   expect link == "/?chase=tearoom-hit-hip-pop&turns=5"
 
   friend = open_tab(link, browser: "friend")
   expect text_of(friend, ".promise") == "Catch him within 5 turns. It can be done in 4."
-  send(friend, line)
+  send(friend, february_28_with_a_slip)
   expect honors(friend) == "Caught in time | Without a hint"
   expect text_of(friend, ".turns-left") == "0 turns left"
   friend.click("Journal")
@@ -70,7 +71,7 @@ test "a dare that the browser won't copy is shown in place of the result, even o
   tab = open_tab("/?day=2027-02-28")
   tab.resize(320, 568)
   tab.set_reduced_motion(true)
-  send(tab, "Mace to HOP, Pike to HAT, Pike to PAT, Pike to POT")
+  send(tab, february_28)
   wait(3s)
   tab.click("Copy my result")
   tab.click("Dare a friend")
@@ -186,11 +187,8 @@ test "a dare leaves a chase that's under way as it was, and can be taken after S
   match left {
     :on_the_page | :on_the_shelf => play(tab, "PEN")
     :with_only_a_hint => tab.click("Hint")
-    :in_an_old_bookmark => tab.store(
-      :local,
-      "reluctant-speaker.bookmark",
-      `{"title":"Mine","code":"cloakroom-pin-big-ban","orders":[{"usher":"pike","word":"PEN"}]}`,
-    )
+    :in_an_old_bookmark =>
+      store_bookmark(tab, Saved { code: "cloakroom-pin-big-ban", order: "Pike to PEN" })
   }
 
   if left == :on_the_shelf { choose(tab, "Tea Room", "One More Cup") }
@@ -216,10 +214,10 @@ test "a dare leaves a chase that's under way as it was, and can be taken after S
 
 test "a dare that's under way keeps its limit when it's chosen by its day, and counts for that day" {
   tab = open_tab("/?chase=tearoom-hit-hip-pop&turns=9")
-  send(tab, "Mace to HOP")
+  send(tab, february_28_first)
   tab.visit("/?day=2027-02-28")
   expect position(tab) == "HIT HOP POT, 8 turns left"
-  send(tab, "Pike to HAT, Pike to PAT, Pike to POT")
+  send(tab, february_28_rest)
   expect tab.stored_keys(:local).has("reluctant-speaker.result.2027-02-28.3.4.late")
   tab.visit("/?day=2027-02-28")
   expect position(tab) == "HIT HIP POP, 6 turns left"
@@ -253,18 +251,12 @@ test "a kept chase whose limit has been tampered with is left out" {
 
   tab = open_blank_tab()
   for (dare, expected) in [
-    ("3", "SAP HOT HIP, 2 turns left"), ("2", "SAP POT HIT, 5 turns left"),
-    ("31", "SAP POT HIT, 5 turns left"), ("0", "SAP POT HIT, 5 turns left"),
+    (3, "SAP HOT HIP, 2 turns left"), (2, "SAP POT HIT, 5 turns left"),
+    (31, "SAP POT HIT, 5 turns left"), (0, "SAP POT HIT, 5 turns left"),
   ] {
-    bookmark = `{"title":"Mine","code":"tearoom-sap-pot-hit","orders":[{"usher":"mace","word":"HOT"}],"dare":`
-      + dare
-      + "}"
-    tab.store(:local, "reluctant-speaker.bookmark", bookmark)
-    tab.store(
-      :local,
-      "reluctant-speaker.chase.tearoom-sap-pot-hit",
-      `{"played":1,"bookmark":` + bookmark + "}",
-    )
+    saved = Saved { code: "tearoom-sap-pot-hit", order: "Mace to HOT", dare }
+    store_bookmark(tab, saved)
+    store_kept(tab, saved)
     tab.visit(one_more_cup)
     expect position(tab) == expected
   }

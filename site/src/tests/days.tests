@@ -4,24 +4,17 @@ import clock { FakeClock }
 import test_tabs { BrowserTab, css, open_blank_tab, open_tab, wait }
 import time
 import /site/src/sharing { Copier }
+import ./helpers/lines {
+  february_25, february_26, february_27, february_28, february_28_first, february_28_rest,
+  february_28_with_a_slip, march_1,
+}
+import ./helpers/saves { Saved, kept_key, store_bookmark, store_kept }
 import ./helpers/steps {
   RefusingCopier, choose, follow_hints, honors, play, press_keys, send, standing, text_of,
   three_stars, words_of,
 }
 
 with test_tabs, Clock = FakeClock()
-
-// Each of these takes the fewest turns.
-const march_1 = "Pike to PAT, Mace to BIN, Mace to PIN, Pike to MAT, Pike to MAN, Pike to MEN"
-const february_25 = "Mace to BAD, Pike to PIT, Pike to LIT, Pike to LID, Pike to LED"
-
-const february_26 =
-  "Pike to BOY, Pike to BOG, Pike to FOG, Pike to FIG, Pike to FIR, Mace to DOG, Mace to FOG"
-
-const february_27 =
-  "Pike to BIG, Pike to RIG, Pike to RUG, Pike to HUG, Mace to RUM, Pike to HUM, Pike to HIM"
-
-const february_28 = "Mace to HOP, Pike to HAT, Pike to PAT, Pike to POT"
 
 // It has to come before any other tab is opened.
 fn open_at(moment: Str) -> BrowserTab {
@@ -132,13 +125,13 @@ test "a streak ends with a day that's missed, and a late capture doesn't mend it
 test "a chase that's finished after midnight is late, and isn't the new day's" {
   tab = open_at("2027-02-28T23:58:00Z")
   tab.click("Today's chase")
-  send(tab, "Mace to HOP")
+  send(tab, february_28_first)
   tab.click("Journal")
   expect tab.is_disabled("Next month")
   wait(3m)
   expect tab.is_enabled("Next month")
   tab.press("escape")
-  send(tab, "Pike to HAT, Pike to PAT, Pike to POT")
+  send(tab, february_28_rest)
   expect entry(tab, "Feb 28") == "3 stars in 4 turns, late." and totals(tab) == "0 | 0 | 1"
   expect entry(tab, "Mar 1") == "Not caught." and not is_marked(tab)
   if each(false, true) { choose_day(tab, "Mar 1") } else { tab.click("Today's chase") }
@@ -150,14 +143,14 @@ test "two dates that draw one chase share its turns, and only the last one chose
 
   tab = open_tab("/")
   choose_day(tab, "Jan 20")
-  send(tab, "Mace to HOP")
+  send(tab, february_28_first)
   choose_day(tab, "Feb 28")
   expect standing(tab) == "HIT HOP POT" and text_of(tab, ".terms h2") == "The Chase of Feb 28, 2027"
   expect entry(tab, "Jan 20") == "Under way." and entry(tab, "Feb 28") == "Under way."
   choose(tab, "Tea Room", "One More Cup")
   tab.reload()
   tab.visit("/?chase=tearoom-hit-hip-pop")
-  send(tab, "Pike to HAT, Pike to PAT, Pike to POT")
+  send(tab, february_28_rest)
   expect entry(tab, "Feb 28") == "3 stars in 4 turns, late."
     and entry(tab, "Jan 20") == "Not caught."
 
@@ -192,7 +185,7 @@ test "an open Journal follows another tab's play, and leaves out a chase that ca
   other.click("Undo")
   wait(1s)
   expect tab.is_visible("3 stars in 6 turns, on the day. Under way again.")
-  key = "reluctant-speaker.chase.library-pan-bid-pit"
+  key = kept_key("library-pan-bid-pit")
   tab.store(:local, key, (tab.stored(:local, key) else panic("it's kept")).replace("MAN", "LID"))
   expect tab.is_visible("3 stars in 6 turns, on the day.")
 }
@@ -244,7 +237,7 @@ test "the Journal is worked by the keys alone" {
 test "Today's chase is marked from its capture until midnight, in every tab" {
   (tab, other) = (open_at("2027-02-28T23:58:30Z"), open_tab("/"))
   tab.click("Today's chase")
-  send(tab, "Mace to HOP, Pike to HAT, Pike to PAT")
+  send(tab, february_28.cut_last(',').0)
   expect not is_marked(tab) and not is_marked(other)
   send(tab, "Pike to POT")
   expect is_marked(tab) and is_marked(other)
@@ -262,11 +255,7 @@ test "a saved day only counts if the chase is that day's own" {
     ("cloakroom-pan-big-ban", "Pike to BAN", false),
   )
   tab = open_blank_tab()
-  tab.store(
-    :local,
-    "reluctant-speaker.bookmark",
-    `{"title":"Mine","day":"2027-03-01","code":"` + code + `"}`,
-  )
+  store_bookmark(tab, Saved { code, day: "2027-03-01" })
   tab.visit("/")
   send(tab, orders)
   wait(3s)
@@ -276,13 +265,15 @@ test "a saved day only counts if the chase is that day's own" {
 test "a chase from before the Journal has no day until it's chosen by one" {
   is_chosen = each(false, true)
   tab = open_blank_tab()
-  bookmark = `{"title":"The Chase of Mar 1, 2027","code":"library-pan-bid-pit","orders":[{"usher":"pike","word":"PAT"}],"has_had_hint":false}`
-  tab.store(:local, "reluctant-speaker.bookmark", bookmark)
-  tab.store(
-    :local,
-    "reluctant-speaker.chase.library-pan-bid-pit",
-    `{"played":1,"bookmark":` + bookmark + "}",
-  )
+  saved = Saved {
+    code: "library-pan-bid-pit",
+    title: "The Chase of Mar 1, 2027",
+    order: "Pike to PAT",
+    has_had_hint: false,
+  }
+
+  store_bookmark(tab, saved)
+  store_kept(tab, saved)
   tab.visit("/")
   if is_chosen { tab.click("Today's chase") }
   choose(tab, "Tea Room", "One More Cup")
@@ -359,15 +350,15 @@ test "a day link picks its chase up as it was left, and gives it that day" {
   left = each(Left.all)
   tab = open_blank_tab()
   if left == :in_an_old_bookmark {
-    tab.store(
-      :local,
-      "reluctant-speaker.bookmark",
-      `{"title":"Mine","code":"tearoom-hit-hip-pop","orders":[{"usher":"mace","word":"HOP"}],"has_had_hint":true}`,
-    )
+    store_bookmark(tab, Saved {
+      code: "tearoom-hit-hip-pop",
+      order: february_28_first,
+      has_had_hint: true,
+    })
   } else {
     tab.visit("/?day=2027-01-20")
     tab.click("Hint")
-    send(tab, "Mace to HOP")
+    send(tab, february_28_first)
     if left == :on_the_shelf { choose(tab, "Tea Room", "One More Cup") }
   }
 
@@ -375,7 +366,7 @@ test "a day link picks its chase up as it was left, and gives it that day" {
   expect standing(tab) == "HIT HOP POT"
   choose(tab, "Tea Room", "One More Cup")
   tab.visit("/?chase=tearoom-hit-hip-pop")
-  send(tab, "Pike to HAT, Pike to PAT, Pike to POT")
+  send(tab, february_28_rest)
   expect entry(tab, "Feb 28") == "2 stars in 4 turns, late." and totals(tab) == "0 | 0 | 1"
 }
 
@@ -388,7 +379,6 @@ fn copy_result(tab: BrowserTab) -> List<Text> {
 test "a day keeps its best capture, and what's copied is the one that has just been made" {
   set_time_limit(180s)
 
-  with_a_slip = "Mace to HOP, Pike to HAT, Pike to SAT, Pike to PAT, Pike to POT"
   tab = open_at("2027-02-28T09:00:00Z")
   tab.click("Today's chase")
   tab.click("Copy a link to this chase")
@@ -399,7 +389,7 @@ test "a day keeps its best capture, and what's copied is the one that has just b
     "{(tab.copied() else "").cut('?').0}?day=2027-02-28",
   ]
 
-  send(tab, with_a_slip)
+  send(tab, february_28_with_a_slip)
   expect copy_result(tab) == lines and lines[3].starts_with("http")
   expect text_of(tab, ".streak") == "Streak: 1 day" and tab.count(css("textarea")) == 0
   expect entry(tab, "Feb 28") == "2 stars in 5 turns, on the day."
@@ -409,7 +399,7 @@ test "a day keeps its best capture, and what's copied is the one that has just b
   expect entry(tab, "Feb 28") == "2 stars in 4 turns, on the day."
   expect copy_result(tab)[1..3] == ["Caught in 4 turns (it can be done in 4) ★★☆", "🟩🟩🟩🟩"]
   wait(24h)
-  for line in [february_28, with_a_slip] {
+  for line in [february_28, february_28_with_a_slip] {
     choose_day(tab, "Feb 28")
     send(tab, line)
     expect entry(tab, "Feb 28") == "3 stars in 4 turns, on the day."
@@ -542,13 +532,13 @@ test "when nothing can be saved, the tab still knows the day that a chase was la
   was_stored = each(true, false)
   tab = open_tab("/?day=2027-01-20")
   tab.set_storage_full(not was_stored)
-  send(tab, "Mace to HOP")
+  send(tab, february_28_first)
   tab.set_storage_full(true)
   choose_day(tab, "Feb 28")
   choose(tab, "Tea Room", "One More Cup")
   tab.click("All chases")
   tab.click(css(".other b", text: "The Chase of Feb 28, 2027"))
-  send(tab, "Pike to HAT, Pike to PAT, Pike to POT")
+  send(tab, february_28_rest)
   expect entry(tab, "Feb 28") == "3 stars in 4 turns, late." and totals(tab) == "0 | 0 | 1"
 }
 

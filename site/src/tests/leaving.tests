@@ -1,7 +1,7 @@
 // Page tests of leaving a chase, and picking it up again.
-import json
 import test_tabs { BrowserTab, css, open_blank_tab, open_tab, wait }
 import /site/src/palace { Place }
+import ./helpers/saves { Saved, kept_key, store_bookmark, store_kept }
 import ./helpers/steps {
   choose, click_word, honors, play, position, standing, text_of, three_stars, two_stars, under_way,
   words_of,
@@ -166,11 +166,12 @@ test "of two tabs on one chase, choosing it in either gives what's kept" {
 test "a chase and stars from before chases were kept still open, however the page is reached" {
   tab = open_blank_tab()
   tab.store(:local, "reluctant-speaker.progress", `{"stars":{"cloakroom-pin-big-ban":2}}`)
-  tab.store(
-    :local,
-    "reluctant-speaker.bookmark",
-    `{"title":"Just Fetching My Hat","code":"cloakroom-bin-pig-pan","orders":[{"usher":"pike","word":"BAN"}],"has_had_hint":true}`,
-  )
+  store_bookmark(tab, Saved {
+    code: "cloakroom-bin-pig-pan",
+    title: "Just Fetching My Hat",
+    order: "Pike to BAN",
+    has_had_hint: true,
+  })
 
   (address, opening) = each(
     ("/", "BAN PIG PEN"),
@@ -187,35 +188,25 @@ test "a chase and stars from before chases were kept still open, however the pag
   expect honors(tab) == two_stars
 }
 
-fn kept_text(code: Str, usher: Str, word: Str, played: Int) -> Text {
-  json.fill(
-    `{"bookmark":{"title":"Mine","code":?,"orders":[{"usher":?,"word":?}]},"played":?}`,
-    code,
-    usher,
-    word,
-    played,
-  )
-}
-
 test "a kept chase that can't be played back is left out, and costs no other" {
   tab = open_tab("/")
   play(tab, "PEN")
   code = "cloakroom-bin-pig-pan"
   (text, expected) = each(
-    (kept_text(code, "pike", "BAN", Int.max_value()), "BAN PIG PEN"),
-    (kept_text(code, "pike", "TAG", 5), "BIN PIG PAN"),
-    (kept_text(code, "clerk", "BAN", 5), "BIN PIG PAN"),
-    (kept_text("cloakroom-pin-big-ban", "pike", "PAN", 5), "BIN PIG PAN"),
+    (Saved { code, order: "Pike to BAN" }.kept_text(Int.max_value()), "BAN PIG PEN"),
+    (Saved { code, order: "Pike to TAG" }.kept_text(5), "BIN PIG PAN"),
+    (Saved { code, order: "Clerk to BAN" }.kept_text(5), "BIN PIG PAN"),
+    (Saved { code: "cloakroom-pin-big-ban", order: "Pike to PAN" }.kept_text(5), "BIN PIG PAN"),
     (Text("[1,"), "BIN PIG PAN"),
   )
-  tab.store(:local, "reluctant-speaker.chase.{code}", text)
+  tab.store(:local, kept_key(code), text)
   play(tab, "BEG")
   expect under_way(tab, "Cloakroom").contains("Just Fetching") == (expected != "BIN PIG PAN")
   choose(tab, "Cloakroom", "Just Fetching My Hat")
   expect standing(tab) == expected
 
   // With a bad bookmark too, the page falls back on the first chase, and picks that up.
-  tab.store(:local, "reluctant-speaker.bookmark", `{"title":"Mine","code":"attic"}`)
+  store_bookmark(tab, Saved { code: "attic" })
   tab.reload()
   expect position(tab) == "PEN BEG TAN, 2 turns left"
 }
@@ -233,11 +224,7 @@ test "when nothing can be saved, the tab still picks up what it has played" {
 test "the player is told if there's room for the bookmark, but none to keep its chase" {
   is_full = each(false, true)
   tab = open_tab("/")
-  tab.store(
-    :local,
-    "reluctant-speaker.bookmark",
-    `{"title":"Mine","code":"cloakroom-bin-pig-pan","orders":[{"usher":"pike","word":"BAN"}]}`,
-  )
+  store_bookmark(tab, Saved { code: "cloakroom-bin-pig-pan", order: "Pike to BAN" })
   tab.set_storage_full(is_full)
   tab.reload()
   expect standing(tab) == "BAN PIG PEN"
@@ -322,7 +309,7 @@ test "the eleventh unnamed chase that's played pushes out the first, and opening
 fn open_with_kept(count: Int) -> BrowserTab {
   tab = open_blank_tab()
   for at, (code, word) in private_chases[..count] {
-    tab.store(:local, "reluctant-speaker.chase.{code}", kept_text(code, "pike", word, at))
+    store_kept(tab, Saved { code, order: "Pike to {word}" }, played: at)
   }
 
   tab.visit("/")
@@ -354,7 +341,7 @@ test "a chase that can't be played back, or can't be stored, pushes nothing out"
   is_full = each(false, true)
   tab = open_with_kept(if is_full { 10 } else { 9 })
   code = "tearoom-sap-pot-hop"
-  tab.store(:local, "reluctant-speaker.chase.{code}", kept_text(code, "pike", "TON", 99))
+  store_kept(tab, Saved { code, order: "Pike to TON" }, played: 99)
   tab.visit("/?chase={private_chases[10].0}")
   tab.set_storage_full(is_full)
   play(tab, "PEG")
@@ -365,8 +352,8 @@ test "a chase that can't be played back, or can't be stored, pushes nothing out"
 test "a chase that's chosen is kept under its new title, with its turns and its place in the order" {
   tab = open_blank_tab()
   (todays, other) = ("library-pan-bid-pit", "library-pit-mat-lid")
-  tab.store(:local, "reluctant-speaker.chase.{todays}", kept_text(todays, "pike", "PAT", 1))
-  tab.store(:local, "reluctant-speaker.chase.{other}", kept_text(other, "pike", "BIT", 2))
+  store_kept(tab, Saved { code: todays, order: "Pike to PAT" }, played: 1)
+  store_kept(tab, Saved { code: other, order: "Pike to BIT" }, played: 2)
   tab.visit("/")
   tab.click("Today's chase")
   left = position(tab)

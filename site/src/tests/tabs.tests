@@ -1,7 +1,9 @@
 // Page tests of one chase that's open in several tabs. It's 09:00 on March 1, 2027.
 import random
 import test_tabs { BrowserTab, css, open_tab, wait }
+import ./helpers/lines { february_28_first, february_28_rest }
 import ./helpers/referee { Referee, Stand }
+import ./helpers/saves { kept_key }
 import ./helpers/steps {
   choose, click_word, honors, position, send, text_of, three_stars, type_words,
 }
@@ -49,13 +51,13 @@ test "a tab that catches up keeps its own title and day, and what a reload resum
   set_time_limit(120s)
 
   (first, second) = (open_tab("/?day=2027-02-28"), open_tab("/?day=2027-01-20"))
-  send(second, "Mace to HOP")
+  send(second, february_28_first)
   choose(second, "Tea Room", "One More Cup")
   first.click("Hint")
   expect text_of(first, ".terms h2, .caption") == "{caught_up} | The Chase of Feb 28, 2027"
   second.reload()
   expect text_of(second, ".terms h2") == "One More Cup"
-  send(first, "Pike to HAT, Pike to PAT, Pike to POT")
+  send(first, february_28_rest)
   expect first.stored_keys(:local).filter(key => key.contains(".result."))
     == ["reluctant-speaker.result.2027-02-28.3.4.late"]
 }
@@ -188,7 +190,7 @@ fn Desk.check(self, at: Int) {
   expect tab.is_enabled("Undo") == (play.played() > 0 or @seats[at].wiped is not none)
 
   // What's stored is read as plain text, so that the page's own reader has no say.
-  stored = tab.stored(:local, "reluctant-speaker.chase.cloakroom-pin-big-ban")
+  stored = tab.stored(:local, kept_key("cloakroom-pin-big-ban"))
   expect (stored is none) == (@kept is none)
   if stored is some(text) and @kept is some(kept) {
     expect text.split_text(`"usher"`).list().size == kept.stands.size
