@@ -3,9 +3,8 @@ import test_tabs { BrowserTab, css, open_blank_tab, open_tab, wait }
 import /site/src/sharing { Copier }
 import ./helpers/lines { february_28, february_28_first, february_28_rest, february_28_with_a_slip }
 import ./helpers/saves { Saved, store_bookmark, store_kept }
-import ./helpers/steps {
-  RefusingCopier, choose, honors, play, position, send, standing, text_of, three_stars, under_way,
-}
+import ./helpers/screen { resize }
+import ./helpers/steps { RefusingCopier, choose, honors, play, position, send, standing, text_of, three_stars, under_way }
 
 with test_tabs
 
@@ -69,7 +68,7 @@ test "a dare from a day's capture has the turns that it took, and gives the frie
 test "a dare that the browser won't copy is shown in place of the result, even on a small phone"
     with Copier = RefusingCopier {} {
   tab = open_tab("/?day=2027-02-28")
-  tab.resize(320, 568)
+  screen = resize(tab, (320, 568))
   tab.set_reduced_motion(true)
   send(tab, february_28)
   wait(3s)
@@ -77,8 +76,7 @@ test "a dare that the browser won't copy is shown in place of the result, even o
   tab.click("Dare a friend")
   link = tab.value(css("textarea"))
   expect link.starts_with("http") and link.ends_with("/?chase=tearoom-hit-hip-pop&turns=4")
-  box = tab.bounding_box(css(".verdict"))
-  expect tab.is_focused(css("textarea")) and box.y > -1.0 and box.y + box.height < 569.0
+  expect tab.is_focused(css("textarea")) and screen.shows(".verdict")
   expect not tab.overflows_horizontally(css("html, .verdict")) and warnings(tab) == ""
 }
 

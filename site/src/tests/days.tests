@@ -4,15 +4,9 @@ import clock { FakeClock }
 import test_tabs { BrowserTab, css, open_blank_tab, open_tab, wait }
 import time
 import /site/src/sharing { Copier }
-import ./helpers/lines {
-  february_25, february_26, february_27, february_28, february_28_first, february_28_rest,
-  february_28_with_a_slip, march_1,
-}
+import ./helpers/lines { february_25, february_26, february_27, february_28, february_28_first, february_28_rest, february_28_with_a_slip, march_1 }
 import ./helpers/saves { Saved, kept_key, store_bookmark, store_kept }
-import ./helpers/steps {
-  RefusingCopier, choose, follow_hints, honors, play, press_keys, send, standing, text_of,
-  three_stars, words_of,
-}
+import ./helpers/steps { RefusingCopier, choose, follow_hints, honors, play, press_keys, send, standing, text_of, three_stars, words_of }
 
 with test_tabs, Clock = FakeClock()
 

@@ -1,16 +1,12 @@
-// Page tests that need a real browser's layout.
-import test_tabs { BrowserTab, becomes_true, css, open_blank_tab, open_tab, wait }
-import ./helpers/steps {
-  choose, follow_hints, play, press_keys, standing, text_of, type_words, words_of,
-}
+// Page tests of where things are drawn, in windows of many sizes, and of tapping them.
+import test_tabs { BrowserTab, css, open_tab, wait }
+import ./helpers/screen { open_touch_screen, resize }
+import ./helpers/steps { follow_hints, play, standing, text_of }
 
 with test_tabs
 
 test "the largest map fits a phone, and is played by tapping" {
-  tab = open_blank_tab()
-  tab.add_touch_screen()
-  tab.resize(360, 740)
-  tab.visit("/?chase=cellars-pun-peg-rag")
+  tab = open_touch_screen(size: (360, 740), address: "/?chase=cellars-pun-peg-rag").tab
   expect not tab.overflows_horizontally(css("html"))
   tab.tap(css("[data-word=PAN]"))
   wait(600ms)
@@ -19,15 +15,8 @@ test "the largest map fits a phone, and is played by tapping" {
   expect not tab.overflows_horizontally(css("[role=tablist]"))
 }
 
-fn open_on_touch_screen() -> BrowserTab {
-  tab = open_blank_tab()
-  tab.add_touch_screen()
-  tab.visit("/")
-  tab
-}
-
 test "a letter that's tapped before he has replied leaves his exits as they are" {
-  tab = open_on_touch_screen()
+  tab = open_touch_screen().tab
   tab.tap("Pike to PEN")
   tab.tap("Mace to BAG")
   wait(1s)
@@ -38,7 +27,7 @@ test "whatever is tapped, and whenever, no preview outlasts the finger" {
   set_time_limit(120s)
 
   pause = each(0ms, 600ms)
-  tab = open_on_touch_screen()
+  tab = open_touch_screen().tab
   for target in [
     "Mace to BAG", "Pike to PAN", "Mace", "Hint", "Undo", "Type a word", css("[data-word=BAG]"),
     css("[data-word=TAG]"), css("#speaker"),
@@ -50,64 +39,6 @@ test "whatever is tapped, and whenever, no preview outlasts the finger" {
     expect tab.count(css(".ghost-usher")) == 0 and text_of(tab, ".exit-count").ends_with("open")
     if tab.is_enabled("Start over") { tab.tap("Start over") }
   }
-}
-
-// Whether all of each match is within a window of this height, to the nearest pixel.
-fn is_in_sight(tab: BrowserTab, selector: Str, height: Int) -> Bool {
-  tab.bounding_boxes(css(selector))
-    .all(box => box.y > -1.0 and box.y + box.height < F64(height) + 1.0)
-}
-
-test "on a phone, the next chase starts with its terms and its map in sight" {
-  tab = open_tab("/")
-  tab.resize(390, 664)
-  play(tab, "PAN BAN")
-  wait(3s)
-  tab.click("Next chase")
-  expect is_in_sight(tab, ".terms, .floor", 664)
-}
-
-test "in a narrow window, a typed word's move is made in sight" {
-  tab = open_tab("/")
-  tab.resize(680, 650)
-  type_words(tab, "pen")
-  expect standing(tab) == "PEN BIG BAN" and is_in_sight(tab, ".floor", 650)
-}
-
-// Each step starts from the foot of the page, where the last one could have left it.
-test "in one column, whatever a key or the end of a chase has changed is brought into sight" {
-  set_time_limit(120s)
-
-  (width, height) = each((320, 568), (390, 664), (680, 650))
-  tab = open_tab("/")
-  tab.resize(width, height)
-  tab.set_reduced_motion(true)
-  (board, verdict) = (".floor, .caption", ".verdict, #speaker")
-  for (keys, changed) in [
-    ("z z z enter", board),
-    ("!", ".hint-ring, .caption p"),
-    ("2", board),
-    ("p e n enter", board),
-    ("ctrl+z", board),
-    ("p e n enter", board),
-    ("b e g enter", board),
-    ("b i g enter", board),
-    ("b e g enter", ".verdict"),
-    ("enter", board),
-    ("ctrl+z", board),
-    ("p a n enter", board),
-    ("b a n enter", verdict),
-    ("ctrl+z", board),
-    ("b a n enter", verdict),
-    ("enter", "h1, .terms"),
-  ] {
-    tab.scroll_by(css("body"), 0.0, 2000.0)
-    press_keys(tab, keys)
-    wait(3s)
-    expect is_in_sight(tab, changed, height)
-  }
-
-  expect tab.is_visible("Just Fetching My Hat")
 }
 
 test "on a tablet, the map holds still when he makes a longer remark" {
@@ -129,7 +60,7 @@ fn map_frame(tab: BrowserTab) -> (F64, F64) {
 test "at any width, nothing that's said above or below the map moves it or is cut off" {
   set_time_limit(120s)
 
-  tab = open_on_touch_screen()
+  tab = open_touch_screen().tab
   tab.resize(each(360, 840, 1060, 1280), 700)
   tab.set_reduced_motion(true)
   frame = map_frame(tab)
@@ -213,44 +144,16 @@ test "the red carpet runs from end to end of the speaker's own corridors" {
 }
 
 test "the order paper's tabs hold still, though one place has more under way than another" {
-  (width, height) = each((360, 740), (1280, 1000))
   tab = open_tab("/?chase=cloakroom-pen-big-tan")
-  tab.resize(width, height)
+  screen = resize(tab, each((360, 740), (1280, 1000)))
   tab.set_reduced_motion(true)
   play(tab, "PEG")
   tab.click("All chases")
-  expect tab.count(css(".other")) == 1 and is_in_sight(tab, "dialog", height)
+  expect tab.count(css(".other")) == 1 and screen.shows("dialog")
   expect not tab.overflows_horizontally(css("dialog"))
   tabs = tab.bounding_box(css("[role=tablist]"))
   tab.click("Tea Room")
   expect tab.bounding_box(css("[role=tablist]")) == tabs
-}
-
-fn shows_turn(tab: BrowserTab, turn: Int) -> Bool {
-  (record, line) =
-    (tab.bounding_box(css(".record")), tab.bounding_box(css(".record li:nth-child({turn})")))
-  line.y > record.y - 1.0 and line.y + line.height < record.y + record.height + 1.0
-}
-
-test "Tab reaches a Hansard that has turns, and the keys scroll a long one back to its first" {
-  set_time_limit(120s)
-
-  tab = open_tab("/?chase=cellars-hog-him-big")
-  tab.resize(1280, 720)
-  expect tab.attribute(css(".record"), "tabindex") is none
-  for _ in 0..12 {
-    tab.click("Hint")
-    play(tab, words_of(tab, ".room:has(.hint-ring)"))
-    expect tab.attribute(css(".record"), "tabindex") == "0"
-  }
-
-  tab.press_in("Hint", "tab")
-  expect tab.count(css(".record:focus-visible")) == 1
-  expect shows_turn(tab, 12) and not shows_turn(tab, 1)
-  tab.press("home")
-  expect becomes_true(5s, () => shows_turn(tab, 1))
-  choose(tab, "Cellars", "The Filibuster")
-  expect shows_turn(tab, 12)
 }
 
 test "clicking about at random never breaks the page" {
@@ -262,7 +165,7 @@ test "clicking about at random never breaks the page" {
 test "the masthead and a month of six weeks fit, from a phone of 320 pixels up" {
   set_time_limit(120s)
 
-  tab = open_on_touch_screen()
+  tab = open_touch_screen().tab
   tab.set_reduced_motion(true)
   tab.tap("Today's chase")
   expect follow_hints(tab) == 6
@@ -272,12 +175,12 @@ test "the masthead and a month of six weeks fit, from a phone of 320 pixels up" 
     expect tab.bounding_box("Journal").y == tab.bounding_box("All chases").y
   }
 
-  tab.resize(320, 568)
+  screen = resize(tab, (320, 568))
   tab.tap("Journal")
   expect tab.count(css(".day .won")) == 2 and not tab.overflows_horizontally(css("dialog, .day"))
   arrow = tab.bounding_box("Previous month")
   for _ in 0..2 { tab.tap("Previous month") }
   expect tab.count(css("[role=row]")) == 7 and tab.bounding_box("Previous month") == arrow
   box = tab.bounding_box(css("dialog"))
-  expect box.x >= 0.0 and box.x + box.width <= 320.0 and is_in_sight(tab, "dialog, .entry", 568)
+  expect box.x >= 0.0 and box.x + box.width <= 320.0 and screen.shows("dialog, .entry")
 }

@@ -4,9 +4,7 @@ import test_tabs { BrowserTab, css, open_tab, wait }
 import ./helpers/lines { february_28_first, february_28_rest }
 import ./helpers/referee { Referee, Stand }
 import ./helpers/saves { kept_key }
-import ./helpers/steps {
-  choose, click_word, honors, position, send, text_of, three_stars, type_words,
-}
+import ./helpers/steps { choose, click_word, honors, position, send, text_of, three_stars, type_words }
 
 with test_tabs
 
