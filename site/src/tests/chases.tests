@@ -44,18 +44,6 @@ test "the best result is remembered, and a worse one doesn't replace it" {
   expect tab.count(css("li:first-child .won")) == 2 and tab.count(css(".won")) == 2
 }
 
-test "stars that are earned in two tabs add up" {
-  (first, second) = (open_tab("/"), open_tab("/"))
-  choose(second, "Cloakroom", "Just Fetching My Hat")
-  play(first, "PAN")
-  second.click("Pike to BAN")
-  wait(600ms)
-  play(first, "BAN")
-  play(second, "PAN PEN")
-  expect text_of(first, ".tally") == "6 of 75 stars"
-    and text_of(second, ".tally") == "6 of 75 stars"
-}
-
 test "a win leads on to the next chase" {
   tab = open_tab("/")
   play(tab, "PAN BAN")
@@ -169,17 +157,6 @@ test "no button in the masthead or on the order paper costs a turn of a chase th
 
   // Four buttons choose no chase, and one chooses this one. Today's is on the order paper too.
   expect stayed == if is_todays { 6 } else { 5 }
-}
-
-test "a reload resumes the chase that was last played in any tab" {
-  (first, second) = (open_tab("/"), open_tab("/"))
-  choose(second, "Tea Room", "One More Cup")
-  play(second, "HOT")
-  expect standing(first) == "PIN BIG BAN"
-  play(first, "PEN")
-  expect standing(second).starts_with("SAP HOT")
-  second.reload()
-  expect standing(second) == "PEN BIG TAN" and text_of(second, ".turns-left") == "3 turns left"
 }
 
 test "a reload carries on with the same chase, its turns and its hint" {

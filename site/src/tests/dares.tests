@@ -4,11 +4,9 @@ import /site/src/sharing { Copier }
 import ./helpers/lines { february_28, february_28_first, february_28_rest, february_28_with_a_slip }
 import ./helpers/saves { Saved, store_bookmark, store_kept }
 import ./helpers/screen { resize }
-import ./helpers/steps { RefusingCopier, choose, honors, play, position, send, standing, text_of, three_stars, under_way }
+import ./helpers/steps { RefusingCopier, choose, honors, one_more_cup, play, position, send, standing, text_of, three_stars, under_way }
 
 with test_tabs
-
-const one_more_cup = "/?chase=tearoom-sap-pot-hit"
 
 // What the toasts say, without the crosses that close them.
 fn warnings(tab: BrowserTab) -> Text { text_of(tab, ".toast").replace(" ×", "") }
@@ -219,29 +217,6 @@ test "a dare that's under way keeps its limit when it's chosen by its day, and c
   expect tab.stored_keys(:local).has("reluctant-speaker.result.2027-02-28.3.4.late")
   tab.visit("/?day=2027-02-28")
   expect position(tab) == "HIT HIP POP, 6 turns left"
-}
-
-test "of two tabs that have one chase with different limits, the first to play is kept with its own" {
-  set_time_limit(120s)
-
-  (usual, dared) = (open_tab(one_more_cup), open_tab("{one_more_cup}&turns=9"))
-  (first, last, limit) = if each(false, true) { (usual, dared, 5) } else { (dared, usual, 9) }
-  for tab in [first, last] { tab.click("Mace to HOT") }
-  wait(600ms)
-  for tab in [first, last] {
-    expect position(tab) == "SAP HOT HIP, {limit - 1} turns left"
-  }
-
-  expect under_way(last, "Tea Room").contains("Within {limit} turns")
-  choose(last, "Tea Room", "One More Cup")
-  expect position(last) == "SAP HOT HIP, {limit - 1} turns left"
-
-  // The other tab plays the very same turn, within another limit.
-  last.click("Start over")
-  last.visit("{one_more_cup}&turns=4")
-  send(last, "Mace to HOT")
-  first.click("Undo")
-  expect position(first) == "SAP HOT HIP, 3 turns left"
 }
 
 test "a kept chase whose limit has been tampered with is left out" {

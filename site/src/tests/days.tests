@@ -2,69 +2,13 @@
 // March 1, 2027.
 import clock { FakeClock }
 import test_tabs { BrowserTab, css, open_blank_tab, open_tab, wait }
-import time
 import /site/src/sharing { Copier }
+import ./helpers/calendar { choose_day, entry, is_marked, look_up, move_to_zone, open_at, totals }
 import ./helpers/lines { february_25, february_26, february_27, february_28, february_28_first, february_28_rest, february_28_with_a_slip, march_1 }
-import ./helpers/saves { Saved, kept_key, store_bookmark, store_kept }
+import ./helpers/saves { Saved, store_bookmark, store_kept }
 import ./helpers/steps { RefusingCopier, choose, follow_hints, honors, play, press_keys, send, standing, text_of, three_stars, words_of }
 
 with test_tabs, Clock = FakeClock()
-
-// It has to come before any other tab is opened.
-fn open_at(moment: Str) -> BrowserTab {
-  Clock.jump_after(0s, (time.parse(moment) else panic("{moment} isn't a time")) - Clock.now())
-  open_tab("/")
-}
-
-fn is_marked(tab: BrowserTab) -> Bool { tab.is_visible(css("nav .caught svg")) }
-
-// Opens the Journal, and picks out a day such as "Feb 28".
-fn look_up(tab: BrowserTab, day: Str) {
-  tab.click("Journal")
-  button = css(".day[aria-label^='{day},']")
-  for _ in 0..2 {
-    if tab.count(button) == 0 { tab.click("Previous month") }
-  }
-
-  tab.click(button)
-}
-
-fn choose_day(tab: BrowserTab, day: Str) {
-  look_up(tab, day)
-  tab.click("Play {day}")
-}
-
-// What the Journal says of a day. The day's square has to show the same.
-fn entry(tab: BrowserTab, day: Str) -> Text {
-  look_up(tab, day)
-  said = text_of(tab, ".entry span:not(.sr-only)")
-  picked = "[aria-selected=true]"
-  expect tab.name_of(css("{picked} .day")) == "{text_of(tab, ".entry b")}. {said}"
-  expect tab.count(css("{picked} .won")) == (said[..1].to_int() else 0)
-  expect tab.is_visible(css("{picked} .on-the-day")) == said.contains("on the day")
-  expect tab.is_visible(css("{picked} .late")) == said.contains("late")
-  expect tab.is_visible(css("{picked} .under-way")) == said.contains("Under way")
-  tab.press("escape")
-  said
-}
-
-// The streak, the longest streak and the days caught.
-fn totals(tab: BrowserTab) -> Text {
-  tab.click("Journal")
-  figures = text_of(tab, ".totals dd")
-  tab.press("escape")
-  figures
-}
-
-// A browser's tabs share its zone, and an open one notices a new zone at its next key. At 09:00 UTC
-// on March 1, it's still February 28 in Honolulu.
-fn move_to_zone(tab: BrowserTab, zone: Str) {
-  settings = open_blank_tab()
-  settings.set_time_zone(zone)
-  settings.visit("/")
-  settings.close()
-  tab.press("shift")
-}
 
 test "today's result outlasts Undo, Start over and a reload, and the calendar has its ends" {
   set_time_limit(120s)
@@ -169,45 +113,6 @@ test "the Journal marks the ten days that are kept, and dropping a chase drops n
   expect tab.texts(css(".day:has(.under-way)")) == List.filled_by(10, at => "{at + 2}")
 }
 
-test "an open Journal follows another tab's play, and leaves out a chase that can't be played back" {
-  (tab, other) = (open_tab("/"), open_tab("/"))
-  tab.click("Journal")
-  other.click("Today's chase")
-  expect tab.is_visible("Not caught.")
-  send(other, march_1)
-  expect tab.is_visible("3 stars in 6 turns, on the day.")
-  other.click("Undo")
-  wait(1s)
-  expect tab.is_visible("3 stars in 6 turns, on the day. Under way again.")
-  key = kept_key("library-pan-bid-pit")
-  tab.store(:local, key, (tab.stored(:local, key) else panic("it's kept")).replace("MAN", "LID"))
-  expect tab.is_visible("3 stars in 6 turns, on the day.")
-}
-
-test "two tabs keep a result each, and a day that the clock goes back from waits until it comes" {
-  set_time_limit(120s)
-
-  (first, second) = (open_tab("/"), open_tab("/"))
-  choose_day(first, "Feb 28")
-  second.click("Today's chase")
-  send(first, february_28)
-  send(second, march_1)
-  third = open_tab("/")
-  expect totals(third) == "1 | 1 | 2" and entry(third, "Feb 28") == "3 stars in 4 turns, late."
-  third.click("Journal")
-  move_to_zone(third, "Pacific/Honolulu")
-  wait(1m)
-  expect text_of(third, "#month, .totals dd") == "0 | 0 | 1 | February 2027"
-  expect third.is_disabled("Next month")
-  third.press("escape")
-
-  // A tab that comes back into sight doesn't wait for the next minute.
-  move_to_zone(third, "UTC")
-  third.hide()
-  third.show()
-  expect totals(third) == "1 | 1 | 2" and entry(third, "Mar 1") == "3 stars in 6 turns, on the day."
-}
-
 test "the Journal is worked by the keys alone" {
   tab = open_tab("/")
   tab.press_in("Journal", "enter")
@@ -226,20 +131,6 @@ test "the Journal is worked by the keys alone" {
   expect tab.is_focused("Play Jan 22")
   press_keys(tab, "shift+tab left left enter")
   expect tab.count(css("dialog")) == 0 and standing(tab) == "HIT HIP POP"
-}
-
-test "Today's chase is marked from its capture until midnight, in every tab" {
-  (tab, other) = (open_at("2027-02-28T23:58:30Z"), open_tab("/"))
-  tab.click("Today's chase")
-  send(tab, february_28.cut_last(',').0)
-  expect not is_marked(tab) and not is_marked(other)
-  send(tab, "Pike to POT")
-  expect is_marked(tab) and is_marked(other)
-  tab.reload()
-  wait(85s)
-  expect is_marked(tab) and is_marked(other)
-  wait(3s)
-  expect not is_marked(tab) and not is_marked(other)
 }
 
 test "a saved day only counts if the chase is that day's own" {
@@ -425,19 +316,6 @@ test "a result that the browser won't copy is shown, even on a small phone"
   box = tab.bounding_box(css("textarea"))
   expect tab.is_focused(css("textarea")) and box.y >= 0.0 and box.y + box.height < 569.0
   expect not tab.overflows_horizontally(css("html, .verdict"))
-}
-
-test "two tabs that catch one day at the same moment each keep their capture" {
-  set_time_limit(120s)
-
-  first = open_tab("/?day=2027-03-01")
-  send(first, march_1.cut_last(',').0)
-  second = open_tab("/?day=2027-03-01")
-  second.click("Hint")
-  for tab in [second, first] { tab.click("Pike to MEN") }
-  expect first.stored_keys(:local).count(key => key.contains(".result.")) == 2
-  second.reload()
-  expect entry(second, "Mar 1") == "3 stars in 6 turns, on the day."
 }
 
 test "a damaged result costs no other day, and gives none a result" {

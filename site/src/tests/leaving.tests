@@ -2,7 +2,7 @@
 import test_tabs { BrowserTab, css, open_blank_tab, open_tab, wait }
 import /site/src/palace { Place }
 import ./helpers/saves { Saved, kept_key, store_bookmark, store_kept }
-import ./helpers/steps { choose, click_word, honors, play, position, standing, text_of, three_stars, two_stars, under_way, words_of }
+import ./helpers/steps { choose, honors, play, position, standing, text_of, three_stars, two_stars, under_way, words_of }
 
 with test_tabs
 
@@ -98,26 +98,6 @@ test "a linked chase is listed below its place's five, and isn't taken for its m
   expect position(tab) == "BIG PAN BAN, 3 turns left" and tab.count(css("dialog")) == 0
 }
 
-test "the latest played is listed first, and the open paper follows another tab's play" {
-  (first, second) = (open_tab("/?chase=cloakroom-pen-big-tan"), open_blank_tab())
-  play(first, "BEG")
-  second.visit("/?chase=cloakroom-big-pin-ban")
-  second.click("Mace to PAN")
-
-  // Opening a chase doesn't bring it to the top.
-  first.click("All chases")
-  first.click(css(".other small", text: "From PEN, BIG, TAN"))
-  first.reload()
-  second.click("All chases")
-  expect text_of(second, ".other small") == "From BIG, PIN, BAN | From PEN, BIG, TAN"
-  play(first, "BIG")
-  expect text_of(second, ".other small") == "From PEN, BIG, TAN | From BIG, PIN, BAN"
-  expect text_of(second, ".played") == "Under way: 2 turns played | Under way: 1 turn played"
-  first.click("Start over")
-  wait(600ms)
-  expect text_of(second, ".other small") == "From BIG, PIN, BAN"
-}
-
 test "a capture that's taken back is under way again" {
   tab = open_tab("/")
   play(tab, "PAN BAN")
@@ -125,39 +105,6 @@ test "a capture that's taken back is under way again" {
   choose(tab, "Tea Room", "One More Cup")
   choose(tab, "Cloakroom", "A Modest Refusal")
   expect position(tab) == "PAN BIG BAN, 3 turns left"
-}
-
-test "two tabs keep a chase each" {
-  set_time_limit(120s)
-
-  (first, second) = (open_tab("/"), open_tab("/"))
-  choose(first, "Cellars", "The Filibuster")
-  play(first, "HUG")
-  choose(second, "Tea Room", "One More Cup")
-  play(second, "HOT")
-  play(first, "RUG")
-  third = open_tab("/")
-  expect third.is_visible("The Filibuster") and standing(third) == "RUG HIM BIG"
-  choose(third, "Tea Room", "One More Cup")
-  expect position(third) == "SAP HOT HIP, 4 turns left"
-}
-
-test "of two tabs on one chase, choosing it in either gives what's kept" {
-  (first, second) = (open_tab("/"), open_tab("/"))
-  play(first, "PEN BEG")
-
-  // The first press only catches up.
-  play(second, "PAN")
-  second.click("Start over")
-  play(second, "PAN")
-  if each(false, true) { choose(first, "Tea Room", "One More Cup") }
-  choose(first, "Cloakroom", "A Modest Refusal")
-  expect position(first) == "PAN BIG BAN, 3 turns left"
-
-  // It's won in the second tab, so the first has nothing to carry on with.
-  play(second, "BAN")
-  choose(first, "Cloakroom", "A Modest Refusal")
-  expect position(first) == "PIN BIG BAN, 4 turns left"
 }
 
 test "a chase and stars from before chases were kept still open, however the page is reached" {
@@ -226,27 +173,6 @@ test "the player is told if there's room for the bookmark, but none to keep its 
   tab.reload()
   expect standing(tab) == "BAN PIG PEN"
   expect tab.is_visible("The browser has no room to keep this chase once you leave it.") == is_full
-}
-
-test "three tabs that move at the same moment each keep their own chase" {
-  set_time_limit(120s)
-
-  games = [
-    ("cloakroom-pin-big-ban", "PEN BEG"), ("cloakroom-bin-pig-pan", "BAN PAN"),
-    ("cloakroom-pen-big-tan", "PEG PEN"),
-  ]
-
-  tabs = games.map(((code, _)) => open_tab("/?chase={code}"))
-  for turn in 0..2 {
-    for at, tab in tabs { click_word(tab, games[at].1.words().list()[turn]) }
-    wait(600ms)
-  }
-
-  left = tabs.map(position)
-  for at, (code, _) in games {
-    tabs[0].visit("/?chase={code}")
-    expect position(tabs[0]) == left[at] and tabs[0].count(css(".record li")) == 2
-  }
 }
 
 // Eleven chases that have no names, in two places. In each, Pike can go to the second word.

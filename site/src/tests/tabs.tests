@@ -1,14 +1,206 @@
-// Page tests of one chase that's open in several tabs. It's 09:00 on March 1, 2027.
+// Page tests of play in several tabs of one browser. Unless a test sets the clock, it's 09:00 on
+// March 1, 2027.
+import clock { FakeClock }
 import random
-import test_tabs { BrowserTab, css, open_tab, wait }
-import ./helpers/lines { february_28_first, february_28_rest }
+import test_tabs { BrowserTab, css, open_blank_tab, open_tab, wait }
+import ./helpers/calendar { choose_day, entry, is_marked, move_to_zone, open_at, totals }
+import ./helpers/lines { february_28, february_28_first, february_28_rest, march_1 }
 import ./helpers/referee { Referee, Stand }
 import ./helpers/saves { kept_key }
-import ./helpers/steps { choose, click_word, honors, position, send, text_of, three_stars, type_words }
+import ./helpers/steps {
+  choose, click_word, honors, one_more_cup, play, position, send, standing, text_of, three_stars,
+  type_words, under_way,
+}
 
-with test_tabs
+with test_tabs, Clock = FakeClock()
 
 const caught_up = "This tab has caught up with your play in another."
+
+test "two tabs keep a chase each" {
+  set_time_limit(120s)
+
+  (first, second) = (open_tab("/"), open_tab("/"))
+  choose(first, "Cellars", "The Filibuster")
+  play(first, "HUG")
+  choose(second, "Tea Room", "One More Cup")
+  play(second, "HOT")
+  play(first, "RUG")
+  third = open_tab("/")
+  expect third.is_visible("The Filibuster") and standing(third) == "RUG HIM BIG"
+  choose(third, "Tea Room", "One More Cup")
+  expect position(third) == "SAP HOT HIP, 4 turns left"
+}
+
+test "three tabs that move at the same moment each keep their own chase" {
+  set_time_limit(120s)
+
+  games = [
+    ("cloakroom-pin-big-ban", "PEN BEG"), ("cloakroom-bin-pig-pan", "BAN PAN"),
+    ("cloakroom-pen-big-tan", "PEG PEN"),
+  ]
+
+  tabs = games.map(((code, _)) => open_tab("/?chase={code}"))
+  for turn in 0..2 {
+    for at, tab in tabs { click_word(tab, games[at].1.words().list()[turn]) }
+    wait(600ms)
+  }
+
+  left = tabs.map(position)
+  for at, (code, _) in games {
+    tabs[0].visit("/?chase={code}")
+    expect position(tabs[0]) == left[at] and tabs[0].count(css(".record li")) == 2
+  }
+}
+
+test "a reload resumes the chase that was last played in any tab" {
+  (first, second) = (open_tab("/"), open_tab("/"))
+  choose(second, "Tea Room", "One More Cup")
+  play(second, "HOT")
+  expect standing(first) == "PIN BIG BAN"
+  play(first, "PEN")
+  expect standing(second).starts_with("SAP HOT")
+  second.reload()
+  expect standing(second) == "PEN BIG TAN" and text_of(second, ".turns-left") == "3 turns left"
+}
+
+test "stars that are earned in two tabs add up" {
+  (first, second) = (open_tab("/"), open_tab("/"))
+  choose(second, "Cloakroom", "Just Fetching My Hat")
+  play(first, "PAN")
+  second.click("Pike to BAN")
+  wait(600ms)
+  play(first, "BAN")
+  play(second, "PAN PEN")
+  expect text_of(first, ".tally") == "6 of 75 stars"
+    and text_of(second, ".tally") == "6 of 75 stars"
+}
+
+test "two tabs keep a result each, and a day that the clock goes back from waits until it comes" {
+  set_time_limit(120s)
+
+  (first, second) = (open_tab("/"), open_tab("/"))
+  choose_day(first, "Feb 28")
+  second.click("Today's chase")
+  send(first, february_28)
+  send(second, march_1)
+  third = open_tab("/")
+  expect totals(third) == "1 | 1 | 2" and entry(third, "Feb 28") == "3 stars in 4 turns, late."
+  third.click("Journal")
+  move_to_zone(third, "Pacific/Honolulu")
+  wait(1m)
+  expect text_of(third, "#month, .totals dd") == "0 | 0 | 1 | February 2027"
+  expect third.is_disabled("Next month")
+  third.press("escape")
+
+  // A tab that comes back into sight doesn't wait for the next minute.
+  move_to_zone(third, "UTC")
+  third.hide()
+  third.show()
+  expect totals(third) == "1 | 1 | 2" and entry(third, "Mar 1") == "3 stars in 6 turns, on the day."
+}
+
+test "two tabs that catch one day at the same moment each keep their capture" {
+  set_time_limit(120s)
+
+  first = open_tab("/?day=2027-03-01")
+  send(first, march_1.cut_last(',').0)
+  second = open_tab("/?day=2027-03-01")
+  second.click("Hint")
+  for tab in [second, first] { tab.click("Pike to MEN") }
+  expect first.stored_keys(:local).count(key => key.contains(".result.")) == 2
+  second.reload()
+  expect entry(second, "Mar 1") == "3 stars in 6 turns, on the day."
+}
+
+test "Today's chase is marked from its capture until midnight, in every tab" {
+  (tab, other) = (open_at("2027-02-28T23:58:30Z"), open_tab("/"))
+  tab.click("Today's chase")
+  send(tab, february_28.cut_last(',').0)
+  expect not is_marked(tab) and not is_marked(other)
+  send(tab, "Pike to POT")
+  expect is_marked(tab) and is_marked(other)
+  tab.reload()
+  wait(85s)
+  expect is_marked(tab) and is_marked(other)
+  wait(3s)
+  expect not is_marked(tab) and not is_marked(other)
+}
+
+test "the latest played is listed first, and the open paper follows another tab's play" {
+  (first, second) = (open_tab("/?chase=cloakroom-pen-big-tan"), open_blank_tab())
+  play(first, "BEG")
+  second.visit("/?chase=cloakroom-big-pin-ban")
+  second.click("Mace to PAN")
+
+  // Opening a chase doesn't bring it to the top.
+  first.click("All chases")
+  first.click(css(".other small", text: "From PEN, BIG, TAN"))
+  first.reload()
+  second.click("All chases")
+  expect text_of(second, ".other small") == "From BIG, PIN, BAN | From PEN, BIG, TAN"
+  play(first, "BIG")
+  expect text_of(second, ".other small") == "From PEN, BIG, TAN | From BIG, PIN, BAN"
+  expect text_of(second, ".played") == "Under way: 2 turns played | Under way: 1 turn played"
+  first.click("Start over")
+  wait(600ms)
+  expect text_of(second, ".other small") == "From BIG, PIN, BAN"
+}
+
+test "an open Journal follows another tab's play, and leaves out a chase that can't be played back" {
+  (tab, other) = (open_tab("/"), open_tab("/"))
+  tab.click("Journal")
+  other.click("Today's chase")
+  expect tab.is_visible("Not caught.")
+  send(other, march_1)
+  expect tab.is_visible("3 stars in 6 turns, on the day.")
+  other.click("Undo")
+  wait(1s)
+  expect tab.is_visible("3 stars in 6 turns, on the day. Under way again.")
+  key = kept_key("library-pan-bid-pit")
+  tab.store(:local, key, (tab.stored(:local, key) else panic("it's kept")).replace("MAN", "LID"))
+  expect tab.is_visible("3 stars in 6 turns, on the day.")
+}
+
+test "of two tabs on one chase, choosing it in either gives what's kept" {
+  (first, second) = (open_tab("/"), open_tab("/"))
+  play(first, "PEN BEG")
+
+  // The first press only catches up.
+  play(second, "PAN")
+  second.click("Start over")
+  play(second, "PAN")
+  if each(false, true) { choose(first, "Tea Room", "One More Cup") }
+  choose(first, "Cloakroom", "A Modest Refusal")
+  expect position(first) == "PAN BIG BAN, 3 turns left"
+
+  // It's won in the second tab, so the first has nothing to carry on with.
+  play(second, "BAN")
+  choose(first, "Cloakroom", "A Modest Refusal")
+  expect position(first) == "PIN BIG BAN, 4 turns left"
+}
+
+test "of two tabs that have one chase with different limits, the first to play is kept with its own" {
+  set_time_limit(120s)
+
+  (usual, dared) = (open_tab(one_more_cup), open_tab("{one_more_cup}&turns=9"))
+  (first, last, limit) = if each(false, true) { (usual, dared, 5) } else { (dared, usual, 9) }
+  for tab in [first, last] { tab.click("Mace to HOT") }
+  wait(600ms)
+  for tab in [first, last] {
+    expect position(tab) == "SAP HOT HIP, {limit - 1} turns left"
+  }
+
+  expect under_way(last, "Tea Room").contains("Within {limit} turns")
+  choose(last, "Tea Room", "One More Cup")
+  expect position(last) == "SAP HOT HIP, {limit - 1} turns left"
+
+  // The other tab plays the very same turn, within another limit.
+  last.click("Start over")
+  last.visit("{one_more_cup}&turns=4")
+  send(last, "Mace to HOT")
+  first.click("Undo")
+  expect position(first) == "SAP HOT HIP, 3 turns left"
+}
 
 test "a tab that was left open catches up with today's chase, and costs it no turn and no star" {
   set_time_limit(120s)

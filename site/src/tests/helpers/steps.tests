@@ -81,6 +81,9 @@ pub fn under_way(tab: BrowserTab, place: Str) -> Text {
   marked
 }
 
+// The address of the chase that the tests link to most.
+pub const one_more_cup = "/?chase=tearoom-sap-pot-hit"
+
 pub const two_stars = "Caught in time | In the fewest turns"
 pub const three_stars = "Caught in time | In the fewest turns | Without a hint"
 
