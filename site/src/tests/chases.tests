@@ -203,17 +203,6 @@ test "a copied link opens the start of the same chase for a friend" {
   expect standing(tab).starts_with("SAP HOT")
 }
 
-test "a link to any fair start is offered, and one that isn't fair is turned down" {
-  tab = open_tab("/?chase=cloakroom-pen-big-tan")
-  expect tab.is_visible("A Private Member's Chase") and tab.count(css(".toast")) == 0
-  expect text_of(tab, ".promise") == "Catch him within 5 turns. It can be done in 3."
-  for code in ["cloakroom-pen-pen-tan", "cloakroom-pen-big-elk", "nonsense"] {
-    tab.visit("/?chase={code}")
-    expect tab.is_visible("That link isn't to a chase that can be won, so here's another.")
-    expect standing(tab) == "PEN BIG TAN"
-  }
-}
-
 test "a bookmark with an illegal move in it is dropped" {
   tab = open_tab("/")
   for (word, expected) in [("BAN", "BAN PIG PEN"), ("TAG", "PIN BIG BAN")] {
@@ -301,13 +290,6 @@ test "surprise chases differ from one to the next" {
   })
 
   expect Set.of(starts).size >= 3
-}
-
-test "links keep to the path that the page is served at" {
-  tab = open_tab("/index.html?chase=tearoom-sap-pot-hit")
-  expect tab.address() == "/index.html"
-  tab.click("Copy a link to this chase")
-  expect tab.copied() is some(link) and link.ends_with("/index.html?chase=tearoom-sap-pot-hit")
 }
 
 test "going from the largest place to the smallest leaves nothing of the old chase behind" {

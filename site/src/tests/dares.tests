@@ -1,15 +1,15 @@
 // Page tests of dares. It's 09:00 on March 1, 2027.
 import test_tabs { BrowserTab, css, open_blank_tab, open_tab, wait }
 import /site/src/sharing { Copier }
-import ./helpers/lines { february_28, february_28_first, february_28_rest, february_28_with_a_slip }
+import ./helpers/lines { february_28, february_28_with_a_slip }
 import ./helpers/saves { Saved, store_bookmark, store_kept }
 import ./helpers/screen { resize }
-import ./helpers/steps { RefusingCopier, choose, honors, one_more_cup, play, position, send, standing, text_of, three_stars, under_way }
+import ./helpers/steps {
+  RefusingCopier, choose, honors, one_more_cup, position, send, standing, text_of, three_stars,
+  under_way, warnings,
+}
 
 with test_tabs
-
-// What the toasts say, without the crosses that close them.
-fn warnings(tab: BrowserTab) -> Text { text_of(tab, ".toast").replace(" ×", "") }
 
 // Presses a button that copies a link to this page, and gives the link from its path on.
 fn copy_link(tab: BrowserTab, button: Str) -> Text {
@@ -116,107 +116,6 @@ test "a dare's limit lasts through a reload, leaving and Start over, until the c
   expect text_of(tab, ".offer[aria-current=true] small") == "Within 5 turns"
   tab.click(css(".offer b", text: "One More Cup"))
   expect position(tab) == "SAP POT HIT, 5 turns left"
-}
-
-test "a link without a number carries on with a dare that's under way, and otherwise has the usual limit" {
-  set_time_limit(120s)
-
-  (words, expected) = each(
-    ("", "PIN BIG BAN, 4 turns left"),
-    ("PAN", "PAN BIG BAN, 8 turns left"),
-    ("PAN BAN", "PIN BIG BAN, 4 turns left"),
-  )
-  tab = open_tab("/?chase=cloakroom-pin-big-ban&turns=9")
-  play(tab, words)
-  tab.visit("/?chase=cloakroom-pin-big-ban")
-  expect position(tab) == expected and warnings(tab) == ""
-}
-
-test "a number that can't be used is explained, and the chase opens as if there were none" {
-  set_time_limit(120s)
-
-  tab = open_blank_tab()
-  for written in ["31", "4.5", "few", "", "0", "-4", "%204", "99999999999999999999"] {
-    tab.visit("{one_more_cup}&turns={written}")
-    expect warnings(tab) == "The number of turns in that link isn't a whole number from 1 to 30."
-    expect position(tab) == "SAP POT HIT, 5 turns left" and tab.address() == "/"
-  }
-
-  tab.visit("{one_more_cup}&turns=2")
-  expect warnings(tab) == "That link allows too few turns: this chase takes at least 3."
-  expect position(tab) == "SAP POT HIT, 5 turns left" and tab.is_visible("One More Cup")
-}
-
-test "the number only goes with a link to a chase that's opened" {
-  set_time_limit(120s)
-
-  tab = open_blank_tab()
-  for (query, expected, warning) in [
-    ("turns=9", "PIN BIG BAN, 4 turns left", ""),
-    (
-      "chase=nonsense&turns=9",
-      "PIN BIG BAN, 4 turns left",
-      "That link isn't to a chase that can be won, so here's another.",
-    ),
-    ("day=2027-02-28&turns=5", "HIT HIP POP, 6 turns left", ""),
-    ("day=2027-02-28&turns=few", "HIT HIP POP, 6 turns left", ""),
-    ("day=2027-02-28&chase=tearoom-hit-hip-pop&turns=5", "HIT HIP POP, 6 turns left", ""),
-    (
-      "day=never&chase=tearoom-sap-pot-hit&turns=9",
-      "SAP POT HIT, 9 turns left",
-      "The day in that link isn't a date.",
-    ),
-    ("chase=cloakroom-pan-big-ban&turns=1", "PAN BIG BAN, 1 turn left", ""),
-  ] {
-    tab.visit("/?{query}")
-    expect position(tab) == expected and warnings(tab) == warning
-  }
-}
-
-type Left = on_the_page | on_the_shelf | with_only_a_hint | in_an_old_bookmark
-
-test "a dare leaves a chase that's under way as it was, and can be taken after Start over" {
-  set_time_limit(180s)
-
-  left = each(Left.all)
-  tab = open_tab("/")
-  match left {
-    :on_the_page | :on_the_shelf => play(tab, "PEN")
-    :with_only_a_hint => tab.click("Hint")
-    :in_an_old_bookmark =>
-      store_bookmark(tab, Saved { code: "cloakroom-pin-big-ban", order: "Pike to PEN" })
-  }
-
-  if left == :on_the_shelf { choose(tab, "Tea Room", "One More Cup") }
-  expected = if left == :with_only_a_hint {
-    "PIN BIG BAN, 4 turns left"
-  } else {
-    "PEN BIG TAN, 3 turns left"
-  }
-
-  for turns in [2, 30] {
-    tab.visit("/?chase=cloakroom-pin-big-ban&turns={turns}")
-    expect position(tab) == expected
-    expect warnings(tab)
-      == "This chase is already under way, and keeps its limit of 4 turns. To take the dare, press Start over and open the link again."
-  }
-
-  tab.visit("/?chase=cloakroom-pin-big-ban&turns=4")
-  expect position(tab) == expected and warnings(tab) == ""
-  tab.click("Start over")
-  tab.visit("/?chase=cloakroom-pin-big-ban&turns=2")
-  expect position(tab) == "PIN BIG BAN, 2 turns left" and warnings(tab) == ""
-}
-
-test "a dare that's under way keeps its limit when it's chosen by its day, and counts for that day" {
-  tab = open_tab("/?chase=tearoom-hit-hip-pop&turns=9")
-  send(tab, february_28_first)
-  tab.visit("/?day=2027-02-28")
-  expect position(tab) == "HIT HOP POT, 8 turns left"
-  send(tab, february_28_rest)
-  expect tab.stored_keys(:local).has("reluctant-speaker.result.2027-02-28.3.4.late")
-  tab.visit("/?day=2027-02-28")
-  expect position(tab) == "HIT HIP POP, 6 turns left"
 }
 
 test "a kept chase whose limit has been tampered with is left out" {

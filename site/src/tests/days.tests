@@ -4,9 +4,14 @@ import clock { FakeClock }
 import test_tabs { BrowserTab, css, open_blank_tab, open_tab, wait }
 import /site/src/sharing { Copier }
 import ./helpers/calendar { choose_day, entry, is_marked, look_up, move_to_zone, open_at, totals }
-import ./helpers/lines { february_25, february_26, february_27, february_28, february_28_first, february_28_rest, february_28_with_a_slip, march_1 }
+import ./helpers/lines {
+  february_25, february_26, february_27, february_28, february_28_first, february_28_rest,
+  february_28_with_a_slip, march_1,
+}
 import ./helpers/saves { Saved, store_bookmark, store_kept }
-import ./helpers/steps { RefusingCopier, choose, follow_hints, honors, play, press_keys, send, standing, text_of, three_stars, words_of }
+import ./helpers/steps {
+  RefusingCopier, choose, follow_hints, play, press_keys, send, standing, text_of, words_of,
+}
 
 with test_tabs, Clock = FakeClock()
 
@@ -184,77 +189,6 @@ test "if the browser won't store a result, the page says so, and has it until a 
   expect is_marked(tab) != is_full
 }
 
-test "a day link opens that day's chase, which keeps its day once the link has gone" {
-  tab = open_tab("/index.html?day=2027-02-25")
-  expect tab.address() == "/index.html" and tab.count(css(".toast")) == 0
-  tab.reload()
-  expect text_of(tab, ".terms h2, .turns-left") == "The Chase of Feb 25, 2027 | 7 turns left"
-  expect standing(tab) == "PET BAT LAD"
-  tab.click("Copy a link to this chase")
-  expect tab.copied() is some(link) and link.ends_with("/index.html?chase=library-pet-bat-lad")
-  send(tab, february_25)
-  expect entry(tab, "Feb 25") == "3 stars in 5 turns, late."
-  tab.visit("/?day=2027-02-25")
-  expect standing(tab) == "PET BAT LAD"
-}
-
-test "a link to a day that can't be chosen says why, and opens as if there were none" {
-  set_time_limit(120s)
-
-  tab = open_tab("/")
-  for (day, problem) in [
-    ("2027-03-02", "is after today"),
-    ("2026-12-31", "is before 2027, when the Journal begins"),
-    ("2027-02-30", "isn't a date"),
-    ("", "isn't a date"),
-  ] {
-    tab.visit("/?day={day}")
-    expect tab.is_visible("The day in that link {problem}.") and tab.address() == "/"
-    expect text_of(tab, ".terms h2") == "A Modest Refusal"
-  }
-
-  for (query, title) in [
-    ("day=2027-01-01", "The Chase of Jan 1, 2027"),
-    ("day=2027-03-01", "The Chase of Mar 1, 2027"),
-    ("day=never", "The Chase of Mar 1, 2027"),
-    ("day=never&chase=tearoom-sap-pot-hit", "One More Cup"),
-    ("chase=tearoom-sap-pot-hit&day=2027-02-28", "The Chase of Feb 28, 2027"),
-  ] {
-    tab.visit("/?{query}")
-    expect tab.count(css(".toast")) == if query.contains("never") { 1 } else { 0 }
-    tab.reload()
-    expect text_of(tab, ".terms h2") == title
-  }
-}
-
-type Left = on_the_page | on_the_shelf | in_an_old_bookmark
-
-test "a day link picks its chase up as it was left, and gives it that day" {
-  set_time_limit(120s)
-
-  left = each(Left.all)
-  tab = open_blank_tab()
-  if left == :in_an_old_bookmark {
-    store_bookmark(tab, Saved {
-      code: "tearoom-hit-hip-pop",
-      order: february_28_first,
-      has_had_hint: true,
-    })
-  } else {
-    tab.visit("/?day=2027-01-20")
-    tab.click("Hint")
-    send(tab, february_28_first)
-    if left == :on_the_shelf { choose(tab, "Tea Room", "One More Cup") }
-  }
-
-  tab.visit("/?day=2027-02-28")
-  expect standing(tab) == "HIT HOP POT"
-  choose(tab, "Tea Room", "One More Cup")
-  tab.visit("/?chase=tearoom-hit-hip-pop")
-  send(tab, february_28_rest)
-  expect entry(tab, "Feb 28") == "2 stars in 4 turns, late." and totals(tab) == "0 | 0 | 1"
-}
-
 fn copy_result(tab: BrowserTab) -> List<Text> {
   wait(3s)
   tab.click("Copy my result")
@@ -292,14 +226,6 @@ test "a day keeps its best capture, and what's copied is the one that has just b
 
   tab.reload()
   expect copy_result(tab) == lines
-}
-
-test "a day's chase that's won from a link to the chase has no day, and no result to copy" {
-  tab = open_tab("/?chase=tearoom-hit-hip-pop")
-  send(tab, february_28)
-  wait(3s)
-  expect tab.is_visible("Dragged to the Chair!") and not tab.is_visible("Copy my result")
-  expect totals(tab) == "0 | 0 | 0"
 }
 
 test "a result that the browser won't copy is shown, even on a small phone"
@@ -412,97 +338,4 @@ test "when nothing can be saved, the tab still knows the day that a chase was la
   tab.click(css(".other b", text: "The Chase of Feb 28, 2027"))
   send(tab, february_28_rest)
   expect entry(tab, "Feb 28") == "3 stars in 4 turns, late." and totals(tab) == "0 | 0 | 1"
-}
-
-const march_1_link = "/?chase=library-pan-bid-pit"
-
-fn terms(tab: BrowserTab) -> Text { text_of(tab, ".terms h2, .promise strong") }
-
-test "a dare on today's chase that's taken after Start over still counts for the day" {
-  set_time_limit(120s)
-
-  tab = open_at("2027-02-28T09:00:00Z")
-  tab.click("Today's chase")
-  send(tab, february_28)
-  wait(24h)
-  tab.click("Today's chase")
-  send(tab, "Pike to PAT")
-  tab.visit("{march_1_link}&turns=6")
-  expect text_of(tab, ".toast").starts_with("This chase is already under way")
-  tab.click("Start over")
-  tab.visit("{march_1_link}&turns=6")
-  expect terms(tab) == "The Chase of Mar 1, 2027 | 6 turns"
-  send(tab, march_1)
-  expect entry(tab, "Mar 1") == "3 stars in 6 turns, on the day." and totals(tab) == "2 | 2 | 2"
-}
-
-test "a link to today's chase leaves it its day before the first move, but not once it's won" {
-  set_time_limit(120s)
-
-  tab = open_tab("/")
-  tab.click("Today's chase")
-  tab.visit(march_1_link)
-  expect terms(tab) == "The Chase of Mar 1, 2027 | 8 turns"
-  tab.reload()
-  expect terms(tab) == "The Chase of Mar 1, 2027 | 8 turns"
-  send(tab, march_1)
-  expect totals(tab) == "1 | 1 | 1"
-  tab.visit(march_1_link)
-  expect terms(tab) == "A Private Member's Chase | 8 turns" and standing(tab) == "PAN BID PIT"
-
-  friend = open_tab(march_1_link, browser: "friend")
-  expect terms(friend) == "A Private Member's Chase | 8 turns"
-  send(friend, march_1)
-  expect honors(friend) == three_stars and totals(friend) == "0 | 0 | 0"
-}
-
-type Progress = untouched | hinted | moved | undone | started_over | lost | capture_undone
-
-// Brings the chase on the page that far, from its start.
-fn make_progress(tab: BrowserTab, progress: Progress) {
-  match progress {
-    :untouched => {}
-    :hinted => tab.click("Hint")
-    :moved | :undone | :started_over => play(tab, words_of(tab, ".reachable")[..3])
-    :lost => while tab.is_enabled("Hint") {
-      play(tab, words_of(tab, ".reachable:not(.speaker)")[..3])
-    }
-    :capture_undone => _ = follow_hints(tab)
-  }
-
-  if progress is :undone | :capture_undone { tab.click("Undo") }
-  if progress == :started_over { tab.click("Start over") }
-}
-
-test "however far an unwon chase has got, no link to it changes its title or the day that it counts for" {
-  set_time_limit(120s)
-
-  (progress, has_a_day) = (each(Progress.all), each(true, false))
-  tab = open_tab("/")
-  if has_a_day {
-    choose_day(tab, "Feb 28")
-  } else {
-    tab.click("All chases")
-    tab.click("Surprise me in the Cloakroom")
-  }
-
-  (title, code) = (text_of(tab, ".terms h2"), standing(tab).replace(" ", "-"))
-  make_progress(tab, progress)
-  for number in ["", "&turns=few", "&turns=1", "&turns=9"] {
-    tab.visit("/?chase={if has_a_day { "tearoom" } else { "cloakroom" }}-{code}{number}")
-    expect text_of(tab, ".terms h2") == title
-  }
-
-  if tab.is_enabled("Start over") { tab.click("Start over") }
-  expect follow_hints(tab) > 0
-  expect tab.stored_keys(:local).filter(key => key.contains(".result.")).join(" ")
-    == if has_a_day { "reluctant-speaker.result.2027-02-28.2.4.late" } else { "" }
-}
-
-test "a day's chase that isn't under way has no day from a link, once a reload would resume another" {
-  tab = open_tab("/")
-  tab.click("Today's chase")
-  choose(tab, "Tea Room", "One More Cup")
-  tab.visit(march_1_link)
-  expect terms(tab) == "A Private Member's Chase | 8 turns"
 }

@@ -2,7 +2,9 @@
 import test_tabs { BrowserTab, css, open_blank_tab, open_tab, wait }
 import /site/src/palace { Place }
 import ./helpers/saves { Saved, kept_key, store_bookmark, store_kept }
-import ./helpers/steps { choose, honors, play, position, standing, text_of, three_stars, two_stars, under_way, words_of }
+import ./helpers/steps {
+  choose, honors, play, position, standing, text_of, three_stars, two_stars, under_way, words_of,
+}
 
 with test_tabs
 

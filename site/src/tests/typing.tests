@@ -1,7 +1,9 @@
 // Page tests of playing by the keyboard, and of words that are sent before he has replied.
 import random
 import test_tabs { css, open_tab, wait }
-import ./helpers/steps { choose, honors, play, position, standing, text_of, three_stars, type_words, words_of }
+import ./helpers/steps {
+  choose, honors, play, position, standing, text_of, three_stars, type_words, words_of,
+}
 
 with test_tabs
 

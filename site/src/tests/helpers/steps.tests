@@ -67,6 +67,11 @@ pub fn follow_hints(tab: BrowserTab) -> Int {
 
 pub fn position(tab: BrowserTab) -> Text { "{standing(tab)}, {text_of(tab, ".turns-left")}" }
 
+// What the toasts say, without the crosses that close them.
+pub fn warnings(tab: BrowserTab) -> Text { text_of(tab, ".toast").replace(" ×", "") }
+
+pub fn terms(tab: BrowserTab) -> Text { text_of(tab, ".terms h2, .promise strong") }
+
 pub fn honors(tab: BrowserTab) -> Text {
   wait(3s)
   text_of(tab, ".earned .honor")
