@@ -185,24 +185,6 @@ test "a reload after Start over brings back neither the turns nor the hint" {
   expect standing(tab) == "PIN BIG BAN" and tab.is_disabled("Start over")
 }
 
-test "a copied link opens the start of the same chase for a friend" {
-  tab = open_tab("/")
-  choose(tab, "Tea Room", "One More Cup")
-  play(tab, "HOT")
-  tab.click("Copy a link to this chase")
-  expect tab.copied() is some(link) and link.ends_with("/?chase=tearoom-sap-pot-hit")
-
-  friend = open_tab("/?chase=tearoom-sap-pot-hit", browser: "friend")
-  expect friend.is_visible("One More Cup") and standing(friend) == "SAP POT HIT"
-  expect friend.address() == "/"
-  friend.reload()
-  expect standing(friend) == "SAP POT HIT"
-
-  // Whoever sent it keeps the turn that they've played.
-  tab.visit("/?chase=tearoom-sap-pot-hit")
-  expect standing(tab).starts_with("SAP HOT")
-}
-
 test "a bookmark with an illegal move in it is dropped" {
   tab = open_tab("/")
   for (word, expected) in [("BAN", "BAN PIG PEN"), ("TAG", "PIN BIG BAN")] {

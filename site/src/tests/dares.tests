@@ -1,82 +1,12 @@
-// Page tests of dares. It's 09:00 on March 1, 2027.
-import test_tabs { BrowserTab, css, open_blank_tab, open_tab, wait }
-import /site/src/sharing { Copier }
-import ./helpers/lines { february_28, february_28_with_a_slip }
+// Page tests of playing within a dare's limit. It's 09:00 on March 1, 2027.
+import test_tabs { css, open_blank_tab, open_tab }
 import ./helpers/saves { Saved, store_bookmark, store_kept }
-import ./helpers/screen { resize }
 import ./helpers/steps {
-  RefusingCopier, choose, honors, one_more_cup, position, send, standing, text_of, three_stars,
-  under_way, warnings,
+  choose, copy_link, honors, one_more_cup, position, send, text_of, three_stars, under_way,
+  warnings,
 }
 
 with test_tabs
-
-// Presses a button that copies a link to this page, and gives the link from its path on.
-fn copy_link(tab: BrowserTab, button: Str) -> Text {
-  tab.click(button)
-  link = tab.copied() else panic("nothing was copied")
-  expect link.starts_with("http")
-  "/{link.cut_last('/').1 else panic("{link} has no path")}"
-}
-
-test "a friend is dared to match a capture, and earns the chase's stars by it" {
-  set_time_limit(120s)
-
-  line = "Mace to HOT, Pike to SIP, Pike to HIP"
-  tab = open_tab("/")
-  choose(tab, "Tea Room", "One More Cup")
-  send(tab, line)
-  wait(3s)
-  link = copy_link(tab, "Dare a friend")
-  expect link == "/?chase=tearoom-sap-pot-hit&turns=3" and tab.count(css("textarea")) == 0
-  expect tab.is_visible("A link to your dare has been copied.")
-
-  friend = open_tab(link, browser: "friend")
-  expect text_of(friend, ".terms h2, .promise")
-    == "One More Cup | Catch him within 3 turns. It can be done in 3."
-  expect standing(friend) == "SAP POT HIT"
-  expect copy_link(friend, "Copy a link to this chase") == one_more_cup
-  send(friend, line)
-  expect honors(friend) == three_stars and text_of(friend, ".tally") == "3 of 75 stars"
-  choose(friend, "Tea Room", "One More Cup")
-  expect position(friend) == "SAP POT HIT, 5 turns left"
-}
-
-test "a dare from a day's capture has the turns that it took, and gives the friend no day" {
-  set_time_limit(120s)
-
-  tab = open_tab("/")
-  tab.click("Journal")
-  tab.press("left")
-  tab.click("Play Feb 28")
-  send(tab, february_28_with_a_slip)
-  wait(3s)
-  link = copy_link(tab, "Dare a friend")
-  expect link == "/?chase=tearoom-hit-hip-pop&turns=5"
-
-  friend = open_tab(link, browser: "friend")
-  expect text_of(friend, ".promise") == "Catch him within 5 turns. It can be done in 4."
-  send(friend, february_28_with_a_slip)
-  expect honors(friend) == "Caught in time | Without a hint"
-  expect text_of(friend, ".turns-left") == "0 turns left"
-  friend.click("Journal")
-  expect text_of(friend, ".totals dd") == "0 | 0 | 0"
-}
-
-test "a dare that the browser won't copy is shown in place of the result, even on a small phone"
-    with Copier = RefusingCopier {} {
-  tab = open_tab("/?day=2027-02-28")
-  screen = resize(tab, (320, 568))
-  tab.set_reduced_motion(true)
-  send(tab, february_28)
-  wait(3s)
-  tab.click("Copy my result")
-  tab.click("Dare a friend")
-  link = tab.value(css("textarea"))
-  expect link.starts_with("http") and link.ends_with("/?chase=tearoom-hit-hip-pop&turns=4")
-  expect tab.is_focused(css("textarea")) and screen.shows(".verdict")
-  expect not tab.overflows_horizontally(css("html, .verdict")) and warnings(tab) == ""
-}
 
 test "a dare for the fewest turns is too late after one slip, and is won by going back" {
   tab = open_tab("/?chase=cloakroom-pin-big-ban&turns=2")

@@ -1,17 +1,13 @@
 // Page tests of the days' chases and their results. Unless a test sets the clock, it's 09:00 on
 // March 1, 2027.
 import clock { FakeClock }
-import test_tabs { BrowserTab, css, open_blank_tab, open_tab, wait }
-import /site/src/sharing { Copier }
+import test_tabs { css, open_blank_tab, open_tab, wait }
 import ./helpers/calendar { choose_day, entry, is_marked, look_up, move_to_zone, open_at, totals }
 import ./helpers/lines {
-  february_25, february_26, february_27, february_28, february_28_first, february_28_rest,
-  february_28_with_a_slip, march_1,
+  february_25, february_26, february_27, february_28, february_28_first, february_28_rest, march_1,
 }
 import ./helpers/saves { Saved, store_bookmark, store_kept }
-import ./helpers/steps {
-  RefusingCopier, choose, follow_hints, play, press_keys, send, standing, text_of, words_of,
-}
+import ./helpers/steps { choose, follow_hints, play, press_keys, send, standing, text_of, words_of }
 
 with test_tabs, Clock = FakeClock()
 
@@ -187,61 +183,6 @@ test "if the browser won't store a result, the page says so, and has it until a 
   ) == is_full
   tab.reload()
   expect is_marked(tab) != is_full
-}
-
-fn copy_result(tab: BrowserTab) -> List<Text> {
-  wait(3s)
-  tab.click("Copy my result")
-  (tab.copied() else panic("nothing was copied")).lines().map(line => Text(line))
-}
-
-test "a day keeps its best capture, and what's copied is the one that has just been made" {
-  set_time_limit(180s)
-
-  tab = open_at("2027-02-28T09:00:00Z")
-  tab.click("Today's chase")
-  tab.click("Copy a link to this chase")
-  lines: List<Text> = [
-    "The Reluctant Speaker, Feb 28, 2027",
-    "Caught in 5 turns (it can be done in 4) ★★☆",
-    "🟩🟩🟨🟩🟩",
-    "{(tab.copied() else "").cut('?').0}?day=2027-02-28",
-  ]
-
-  send(tab, february_28_with_a_slip)
-  expect copy_result(tab) == lines and lines[3].starts_with("http")
-  expect text_of(tab, ".streak") == "Streak: 1 day" and tab.count(css("textarea")) == 0
-  expect entry(tab, "Feb 28") == "2 stars in 5 turns, on the day."
-  tab.click("Today's chase")
-  tab.click("Hint")
-  send(tab, february_28)
-  expect entry(tab, "Feb 28") == "2 stars in 4 turns, on the day."
-  expect copy_result(tab)[1..3] == ["Caught in 4 turns (it can be done in 4) ★★☆", "🟩🟩🟩🟩"]
-  wait(24h)
-  for line in [february_28, february_28_with_a_slip] {
-    choose_day(tab, "Feb 28")
-    send(tab, line)
-    expect entry(tab, "Feb 28") == "3 stars in 4 turns, on the day."
-  }
-
-  tab.reload()
-  expect copy_result(tab) == lines
-}
-
-test "a result that the browser won't copy is shown, even on a small phone"
-    with Copier = RefusingCopier {} {
-  tab = open_tab("/?day=2027-02-28")
-  tab.resize(320, 568)
-  tab.set_reduced_motion(true)
-  send(tab, february_28)
-  wait(3s)
-  tab.click("Copy my result")
-  expect tab.value(css("textarea")).starts_with(
-    "The Reluctant Speaker, Feb 28, 2027\nCaught in 4 turns (it can be done in 4) ★★★\n🟩🟩🟩🟩\nhttp"
-  )
-  box = tab.bounding_box(css("textarea"))
-  expect tab.is_focused(css("textarea")) and box.y >= 0.0 and box.y + box.height < 569.0
-  expect not tab.overflows_horizontally(css("html, .verdict"))
 }
 
 test "a damaged result costs no other day, and gives none a result" {

@@ -1,6 +1,5 @@
 // Steps and readings that the page tests share.
 import test_tabs { BrowserTab, css, wait }
-import /site/src/sharing { Copier }
 
 pub fn click_word(tab: BrowserTab, word: Str) { tab.click(css(".room[data-word={word}]")) }
 
@@ -72,6 +71,14 @@ pub fn warnings(tab: BrowserTab) -> Text { text_of(tab, ".toast").replace(" ×",
 
 pub fn terms(tab: BrowserTab) -> Text { text_of(tab, ".terms h2, .promise strong") }
 
+// Presses a button that copies a link to this page, and gives the link from its path on.
+pub fn copy_link(tab: BrowserTab, button: Str) -> Text {
+  tab.click(button)
+  link = tab.copied() else panic("nothing was copied")
+  expect link.starts_with("http")
+  "/{link.cut_last('/').1 else panic("{link} has no path")}"
+}
+
 pub fn honors(tab: BrowserTab) -> Text {
   wait(3s)
   text_of(tab, ".earned .honor")
@@ -91,9 +98,3 @@ pub const one_more_cup = "/?chase=tearoom-sap-pot-hit"
 
 pub const two_stars = "Caught in time | In the fewest turns"
 pub const three_stars = "Caught in time | In the fewest turns | Without a hint"
-
-pub data RefusingCopier {}
-
-pub RefusingCopier is Copier {
-  fn write(self, _text: Str) -> Copier.write { :refused }
-}
