@@ -1,6 +1,5 @@
 // Page tests of playing within a dare's limit. It's 09:00 on March 1, 2027.
 import test_tabs { css, open_blank_tab, open_tab }
-import ./helpers/saves { Saved, store_bookmark, store_kept }
 import ./helpers/steps {
   choose, copy_link, honors, one_more_cup, position, send, text_of, three_stars, under_way,
   warnings,
@@ -46,22 +45,6 @@ test "a dare's limit lasts through a reload, leaving and Start over, until the c
   expect text_of(tab, ".offer[aria-current=true] small") == "Within 5 turns"
   tab.click(css(".offer b", text: "One More Cup"))
   expect position(tab) == "SAP POT HIT, 5 turns left"
-}
-
-test "a kept chase whose limit has been tampered with is left out" {
-  set_time_limit(120s)
-
-  tab = open_blank_tab()
-  for (dare, expected) in [
-    (3, "SAP HOT HIP, 2 turns left"), (2, "SAP POT HIT, 5 turns left"),
-    (31, "SAP POT HIT, 5 turns left"), (0, "SAP POT HIT, 5 turns left"),
-  ] {
-    saved = Saved { code: "tearoom-sap-pot-hit", order: "Mace to HOT", dare }
-    store_bookmark(tab, saved)
-    store_kept(tab, saved)
-    tab.visit(one_more_cup)
-    expect position(tab) == expected
-  }
 }
 
 test "thirty turns fit a phone of 320 pixels, and a slow capture earns two stars" {

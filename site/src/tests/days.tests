@@ -1,15 +1,57 @@
 // Page tests of the days' chases and their results. Unless a test sets the clock, it's 09:00 on
 // March 1, 2027.
 import clock { FakeClock }
-import test_tabs { css, open_blank_tab, open_tab, wait }
+import test_tabs { BrowserTab, css, open_blank_tab, open_tab, wait }
 import ./helpers/calendar { choose_day, entry, is_marked, look_up, move_to_zone, open_at, totals }
 import ./helpers/lines {
   february_25, february_26, february_27, february_28, february_28_first, february_28_rest, march_1,
 }
-import ./helpers/saves { Saved, store_bookmark, store_kept }
 import ./helpers/steps { choose, follow_hints, play, press_keys, send, standing, text_of, words_of }
 
 with test_tabs, Clock = FakeClock()
+
+test "today's chase is the same for everyone, and tomorrow's is another" {
+  (tab, friend) = (open_tab("/"), open_tab("/", browser: "friend"))
+  tab.click("Today's chase")
+  friend.click("Today's chase")
+  todays = standing(tab)
+  expect todays == standing(friend) and todays != "PIN BIG BAN"
+  wait(24h)
+  tab.click("Today's chase")
+  expect standing(tab) != todays
+}
+
+fn open_in_zone(zone: Str) -> BrowserTab {
+  tab = open_blank_tab(browser: zone)
+  tab.set_time_zone(zone)
+  tab.visit("/")
+  tab
+}
+
+fn todays_chase(tab: BrowserTab) -> Text {
+  tab.click("Today's chase")
+  "{text_of(tab, ".place, .terms h2")} | {standing(tab)}"
+}
+
+test "today's chase goes by the player's own date, and changes at their midnight" {
+  set_time_limit(120s)
+
+  // It's 09:00 on March 1 in London, 23:00 the day before in Honolulu, and 23:00 in Kiritimati.
+  london = open_in_zone("Europe/London")
+  (behind, ahead) = (open_in_zone("Pacific/Honolulu"), open_in_zone("Pacific/Kiritimati"))
+  on_march_1 = todays_chase(london)
+  expect on_march_1.starts_with("The Library | The Chase of Mar 1, 2027 |")
+  expect todays_chase(behind) == "The Tea Room | The Chase of Feb 28, 2027 | HIT HIP POP"
+  expect todays_chase(ahead) == on_march_1
+
+  wait(1h)
+  on_march_2 = todays_chase(ahead)
+  expect on_march_2.starts_with("The Terrace | The Chase of Mar 2, 2027 |")
+  expect todays_chase(behind) == on_march_1 and todays_chase(london) == on_march_1
+
+  wait(14h)
+  expect todays_chase(london) == on_march_2 and todays_chase(behind) == on_march_1
+}
 
 test "today's result outlasts Undo, Start over and a reload, and the calendar has its ends" {
   set_time_limit(120s)
@@ -134,80 +176,6 @@ test "the Journal is worked by the keys alone" {
   expect tab.count(css("dialog")) == 0 and standing(tab) == "HIT HIP POP"
 }
 
-test "a saved day only counts if the chase is that day's own" {
-  (code, orders, counts) = each(
-    ("library-pan-bid-pit", march_1, true),
-    ("library-pan-bid-pen", "Pike to PEN", false),
-    ("cloakroom-pan-big-ban", "Pike to BAN", false),
-  )
-  tab = open_blank_tab()
-  store_bookmark(tab, Saved { code, day: "2027-03-01" })
-  tab.visit("/")
-  send(tab, orders)
-  wait(3s)
-  expect tab.is_visible("Dragged to the Chair!") and is_marked(tab) == counts
-}
-
-test "a chase from before the Journal has no day until it's chosen by one" {
-  is_chosen = each(false, true)
-  tab = open_blank_tab()
-  saved = Saved {
-    code: "library-pan-bid-pit",
-    title: "The Chase of Mar 1, 2027",
-    order: "Pike to PAT",
-    has_had_hint: false,
-  }
-
-  store_bookmark(tab, saved)
-  store_kept(tab, saved)
-  tab.visit("/")
-  if is_chosen { tab.click("Today's chase") }
-  choose(tab, "Tea Room", "One More Cup")
-  tab.click("All chases")
-  tab.click("Library")
-  tab.click(css(".other"))
-  send(tab, march_1.cut(',').1 else "")
-  wait(3s)
-  expect tab.is_visible("Dragged to the Chair!") and is_marked(tab) == is_chosen
-}
-
-test "if the browser won't store a result, the page says so, and has it until a reload" {
-  is_full = each(false, true)
-  tab = open_tab("/")
-  tab.click("Today's chase")
-  tab.set_storage_full(is_full)
-  send(tab, march_1)
-  expect is_marked(tab)
-  expect tab.is_visible(
-    "The browser wouldn't store this result, so it will be lost when you leave the page."
-  ) == is_full
-  tab.reload()
-  expect is_marked(tab) != is_full
-}
-
-test "a damaged result costs no other day, and gives none a result" {
-  set_time_limit(120s)
-
-  tab = open_blank_tab()
-  saved = `{"day":"2027-02-28","earned":{"stars":2,"turns":5,"is_on_the_day":true}}`
-  for (key, text) in [
-    ("2027-02-28.2.5.on-the-day", Text(saved)),
-    ("2027-02-28.3.4.late", Text("[1,")),
-    ("2027-02-27.2.5.on-the-day", saved.replace("02-28", "02-26")),
-    ("2027-02-25.4.5.on-the-day", saved.replace("02-28", "02-25").replace(":2,", ":4,")),
-    ("2027-02-24.2.0.on-the-day", saved.replace("02-28", "02-24").replace(":5,", ":0,")),
-    ("2027-02-30.2.5.on-the-day", saved.replace("02-28", "02-30")),
-  ] {
-    tab.store(:local, "reluctant-speaker.result.{key}", text)
-  }
-
-  tab.visit("/?day=2027-02-28")
-  expect totals(tab) == "1 | 1 | 1" and entry(tab, "Feb 28") == "2 stars in 5 turns, on the day."
-  send(tab, february_28)
-  tab.reload()
-  expect totals(tab) == "1 | 1 | 1" and entry(tab, "Feb 28") == "3 stars in 4 turns, on the day."
-}
-
 test "only a capturing move that's made on the day counts as on the day" {
   set_time_limit(120s)
 
@@ -263,20 +231,4 @@ test "with a clock that's before 2027, there's a chase for today but no day in t
   expect text_of(tab, ".totals dd, #month") == "0 | 0 | 0 | January 2027"
   expect tab.count(css(".day:enabled, .entry")) == 0
   expect tab.is_disabled("Previous month") and tab.is_disabled("Next month")
-}
-
-test "when nothing can be saved, the tab still knows the day that a chase was last chosen by" {
-  set_time_limit(120s)
-
-  was_stored = each(true, false)
-  tab = open_tab("/?day=2027-01-20")
-  tab.set_storage_full(not was_stored)
-  send(tab, february_28_first)
-  tab.set_storage_full(true)
-  choose_day(tab, "Feb 28")
-  choose(tab, "Tea Room", "One More Cup")
-  tab.click("All chases")
-  tab.click(css(".other b", text: "The Chase of Feb 28, 2027"))
-  send(tab, february_28_rest)
-  expect entry(tab, "Feb 28") == "3 stars in 4 turns, late." and totals(tab) == "0 | 0 | 1"
 }

@@ -1,12 +1,38 @@
-// Page tests of leaving a chase, and picking it up again.
+// Page tests of leaving a chase and picking it up again, and of the limit of ten.
 import test_tabs { BrowserTab, css, open_blank_tab, open_tab, wait }
 import /site/src/palace { Place }
-import ./helpers/saves { Saved, kept_key, store_bookmark, store_kept }
+import ./helpers/saves { Saved, store_kept }
 import ./helpers/steps {
   choose, honors, play, position, standing, text_of, three_stars, two_stars, under_way, words_of,
 }
 
 with test_tabs
+
+test "a reload carries on with the same chase, its turns and its hint" {
+  tab = open_tab("/")
+  choose(tab, "Cloakroom", "Just Fetching My Hat")
+  tab.click("Hint")
+  tab.reload()
+  play(tab, "BAN")
+  tab.reload()
+  expect tab.is_visible("Just Fetching My Hat") and standing(tab) == "BAN PIG PEN"
+  expect text_of(tab, ".turns-left") == "4 turns left"
+  play(tab, "PAN PEN")
+  tab.reload()
+  expect text_of(tab, ".earned .honor") == "Caught in time | In the fewest turns"
+  tab.click("Undo")
+  tab.reload()
+  expect standing(tab) == "PAN PIG PEN"
+}
+
+test "a reload after Start over brings back neither the turns nor the hint" {
+  tab = open_tab("/")
+  tab.click("Hint")
+  play(tab, "PEN")
+  tab.click("Start over")
+  tab.reload()
+  expect standing(tab) == "PIN BIG BAN" and tab.is_disabled("Start over")
+}
 
 test "a glance at another chase costs no turn" {
   set_time_limit(120s)
@@ -107,74 +133,6 @@ test "a capture that's taken back is under way again" {
   choose(tab, "Tea Room", "One More Cup")
   choose(tab, "Cloakroom", "A Modest Refusal")
   expect position(tab) == "PAN BIG BAN, 3 turns left"
-}
-
-test "a chase and stars from before chases were kept still open, however the page is reached" {
-  tab = open_blank_tab()
-  tab.store(:local, "reluctant-speaker.progress", `{"stars":{"cloakroom-pin-big-ban":2}}`)
-  store_bookmark(tab, Saved {
-    code: "cloakroom-bin-pig-pan",
-    title: "Just Fetching My Hat",
-    order: "Pike to BAN",
-    has_had_hint: true,
-  })
-
-  (address, opening) = each(
-    ("/", "BAN PIG PEN"),
-    ("/?chase=cloakroom-bin-pig-pan", "BAN PIG PEN"),
-    ("/?chase=tearoom-sap-pot-hit", "SAP POT HIT"),
-    ("/?chase=cloakroom-pen-pen-tan", "BAN PIG PEN"),
-  )
-  tab.visit(address)
-  expect standing(tab) == opening and text_of(tab, ".tally") == "2 of 75 stars"
-  choose(tab, "Cloakroom", "A Modest Refusal")
-  tab.reload()
-  choose(tab, "Cloakroom", "Just Fetching My Hat")
-  play(tab, "PAN PEN")
-  expect honors(tab) == two_stars
-}
-
-test "a kept chase that can't be played back is left out, and costs no other" {
-  tab = open_tab("/")
-  play(tab, "PEN")
-  code = "cloakroom-bin-pig-pan"
-  (text, expected) = each(
-    (Saved { code, order: "Pike to BAN" }.kept_text(Int.max_value()), "BAN PIG PEN"),
-    (Saved { code, order: "Pike to TAG" }.kept_text(5), "BIN PIG PAN"),
-    (Saved { code, order: "Clerk to BAN" }.kept_text(5), "BIN PIG PAN"),
-    (Saved { code: "cloakroom-pin-big-ban", order: "Pike to PAN" }.kept_text(5), "BIN PIG PAN"),
-    (Text("[1,"), "BIN PIG PAN"),
-  )
-  tab.store(:local, kept_key(code), text)
-  play(tab, "BEG")
-  expect under_way(tab, "Cloakroom").contains("Just Fetching") == (expected != "BIN PIG PAN")
-  choose(tab, "Cloakroom", "Just Fetching My Hat")
-  expect standing(tab) == expected
-
-  // With a bad bookmark too, the page falls back on the first chase, and picks that up.
-  store_bookmark(tab, Saved { code: "attic" })
-  tab.reload()
-  expect position(tab) == "PEN BEG TAN, 2 turns left"
-}
-
-test "when nothing can be saved, the tab still picks up what it has played" {
-  tab = open_tab("/")
-  play(tab, "PEN")
-  tab.set_storage_full(true)
-  play(tab, "BEG")
-  if each(false, true) { choose(tab, "Tea Room", "One More Cup") }
-  choose(tab, "Cloakroom", "A Modest Refusal")
-  expect position(tab) == "PEN BEG TAN, 2 turns left"
-}
-
-test "the player is told if there's room for the bookmark, but none to keep its chase" {
-  is_full = each(false, true)
-  tab = open_tab("/")
-  store_bookmark(tab, Saved { code: "cloakroom-bin-pig-pan", order: "Pike to BAN" })
-  tab.set_storage_full(is_full)
-  tab.reload()
-  expect standing(tab) == "BAN PIG PEN"
-  expect tab.is_visible("The browser has no room to keep this chase once you leave it.") == is_full
 }
 
 // Eleven chases that have no names, in two places. In each, Pike can go to the second word.

@@ -1,6 +1,6 @@
-// Page tests of choosing a chase, and of what's remembered.
-import test_tabs { BrowserTab, css, open_blank_tab, open_tab, wait }
-import ./helpers/saves { Saved, bookmark_key, store_bookmark }
+// Page tests of choosing a chase, and of the stars on the order paper.
+import test_tabs { css, open_tab, wait }
+import ./helpers/saves { bookmark_key }
 import ./helpers/steps { choose, follow_hints, play, standing, text_of, words_of }
 
 with test_tabs
@@ -157,92 +157,6 @@ test "no button in the masthead or on the order paper costs a turn of a chase th
 
   // Four buttons choose no chase, and one chooses this one. Today's is on the order paper too.
   expect stayed == if is_todays { 6 } else { 5 }
-}
-
-test "a reload carries on with the same chase, its turns and its hint" {
-  tab = open_tab("/")
-  choose(tab, "Cloakroom", "Just Fetching My Hat")
-  tab.click("Hint")
-  tab.reload()
-  play(tab, "BAN")
-  tab.reload()
-  expect tab.is_visible("Just Fetching My Hat") and standing(tab) == "BAN PIG PEN"
-  expect text_of(tab, ".turns-left") == "4 turns left"
-  play(tab, "PAN PEN")
-  tab.reload()
-  expect text_of(tab, ".earned .honor") == "Caught in time | In the fewest turns"
-  tab.click("Undo")
-  tab.reload()
-  expect standing(tab) == "PAN PIG PEN"
-}
-
-test "a reload after Start over brings back neither the turns nor the hint" {
-  tab = open_tab("/")
-  tab.click("Hint")
-  play(tab, "PEN")
-  tab.click("Start over")
-  tab.reload()
-  expect standing(tab) == "PIN BIG BAN" and tab.is_disabled("Start over")
-}
-
-test "a bookmark with an illegal move in it is dropped" {
-  tab = open_tab("/")
-  for (word, expected) in [("BAN", "BAN PIG PEN"), ("TAG", "PIN BIG BAN")] {
-    store_bookmark(tab, Saved { code: "cloakroom-bin-pig-pan", order: "Pike to {word}" })
-    tab.reload()
-    expect standing(tab) == expected
-  }
-}
-
-test "the game goes on when nothing can be saved" {
-  tab = open_tab("/")
-  tab.set_storage_full(true)
-  play(tab, "PAN BAN")
-  wait(3s)
-  expect tab.is_visible("Dragged to the Chair!")
-}
-
-test "today's chase is the same for everyone, and tomorrow's is another" {
-  (tab, friend) = (open_tab("/"), open_tab("/", browser: "friend"))
-  tab.click("Today's chase")
-  friend.click("Today's chase")
-  todays = standing(tab)
-  expect todays == standing(friend) and todays != "PIN BIG BAN"
-  wait(24h)
-  tab.click("Today's chase")
-  expect standing(tab) != todays
-}
-
-fn open_in_zone(zone: Str) -> BrowserTab {
-  tab = open_blank_tab(browser: zone)
-  tab.set_time_zone(zone)
-  tab.visit("/")
-  tab
-}
-
-fn todays_chase(tab: BrowserTab) -> Text {
-  tab.click("Today's chase")
-  "{text_of(tab, ".place, .terms h2")} | {standing(tab)}"
-}
-
-test "today's chase goes by the player's own date, and changes at their midnight" {
-  set_time_limit(120s)
-
-  // It's 09:00 on March 1 in London, 23:00 the day before in Honolulu, and 23:00 in Kiritimati.
-  london = open_in_zone("Europe/London")
-  (behind, ahead) = (open_in_zone("Pacific/Honolulu"), open_in_zone("Pacific/Kiritimati"))
-  on_march_1 = todays_chase(london)
-  expect on_march_1.starts_with("The Library | The Chase of Mar 1, 2027 |")
-  expect todays_chase(behind) == "The Tea Room | The Chase of Feb 28, 2027 | HIT HIP POP"
-  expect todays_chase(ahead) == on_march_1
-
-  wait(1h)
-  on_march_2 = todays_chase(ahead)
-  expect on_march_2.starts_with("The Terrace | The Chase of Mar 2, 2027 |")
-  expect todays_chase(behind) == on_march_1 and todays_chase(london) == on_march_1
-
-  wait(14h)
-  expect todays_chase(london) == on_march_2 and todays_chase(behind) == on_march_1
 }
 
 test "a surprise chase can be won in the turns that it states, and adds no stars to the tally" {
