@@ -298,3 +298,51 @@ test "a day's chase that isn't under way has no day from a link, once a reload w
   tab.visit(march_1_link)
   expect terms(tab) == "A Private Member's Chase | 8 turns"
 }
+
+test "a link with a bad day and a bad number opens its chase, and tells of both" {
+  tab = open_tab("/?day=2027-03-02&chase=tearoom-sap-pot-hit&turns=2")
+  expect terms(tab) == "One More Cup | 5 turns" and tab.address() == "/"
+  expect warnings(tab)
+    == "That link allows too few turns: this chase takes at least 3. | The day in that link is after today."
+}
+
+test "a link with a bad day and a bad chase tells of both, but not of its number" {
+  tab = open_tab("/?day=never&chase=nonsense&turns=few")
+  expect terms(tab) == "A Modest Refusal | 4 turns" and tab.address() == "/"
+  expect warnings(tab)
+    == "That link isn't to a chase that can be won, so here's another. | The day in that link isn't a date."
+}
+
+test "a chase that hasn't begun keeps its day through each dare, and takes only the latest limit" {
+  set_time_limit(120s)
+
+  link = "/?chase=tearoom-hit-hip-pop"
+  tab = open_tab("{link}&turns=9")
+  expect terms(tab) == "A Private Member's Chase | 9 turns"
+  tab.visit("/?day=2027-02-28")
+  expect terms(tab) == "The Chase of Feb 28, 2027 | 6 turns"
+  tab.visit("{link}&turns=4")
+  expect terms(tab) == "The Chase of Feb 28, 2027 | 4 turns"
+  tab.reload()
+  expect terms(tab) == "The Chase of Feb 28, 2027 | 4 turns"
+  tab.visit("{link}&turns=3")
+  expect terms(tab) == "The Chase of Feb 28, 2027 | 6 turns"
+  expect warnings(tab) == "That link allows too few turns: this chase takes at least 4."
+}
+
+test "a dare of too few turns is told so, even if its chase is under way" {
+  tab = open_tab("/")
+  send(tab, "Pike to PEN")
+  tab.visit("/?chase=cloakroom-pin-big-ban&turns=1")
+  expect position(tab) == "PEN BIG TAN, 3 turns left"
+  expect warnings(tab) == "That link allows too few turns: this chase takes at least 2."
+}
+
+test "a bad link leaves a capture on the page, as a reload would" {
+  tab = open_tab("/?day=2027-02-28")
+  send(tab, february_28)
+  tab.visit("/?chase=nonsense")
+  expect warnings(tab) == "That link isn't to a chase that can be won, so here's another."
+  expect text_of(tab, ".terms h2, .verdict h3")
+    == "The Chase of Feb 28, 2027 | Dragged to the Chair!"
+}

@@ -1,6 +1,8 @@
 // Page tests of playing one chase: moves, exits, hints, Undo and the verdict.
 import test_tabs { css, open_tab, wait }
-import ./helpers/steps { choose, click_word, play, standing, text_of, words_of }
+import ./helpers/steps {
+  choose, click_word, honors, play, send, standing, text_of, three_stars, words_of,
+}
 
 with test_tabs
 
@@ -254,6 +256,18 @@ test "a hint that it's too late is free, and doesn't clear an earlier one" {
   play(tab, "PAN BAN")
   wait(3s)
   expect tab.count(css(".earned")) == if has_had_hint { 2 } else { 3 }
+}
+
+test "Hint before he has replied names no move, and costs no star" {
+  tab = open_tab("/")
+  tab.click("Pike to PAN")
+  tab.click("Hint")
+  expect text_of(tab, ".caption p") == "" and tab.count(css(".hint-ring")) == 0
+  wait(600ms)
+  expect text_of(tab, ".caption p") == "He's cornered! Land on BAN."
+  expect tab.count(css(".hint-ring")) == 0
+  send(tab, "Pike to BAN")
+  expect honors(tab) == three_stars
 }
 
 test "Undo in the middle of the hauling lets him go again" {

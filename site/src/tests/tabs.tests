@@ -6,7 +6,7 @@ import test_tabs { BrowserTab, css, open_blank_tab, open_tab, wait }
 import ./helpers/calendar { choose_day, entry, is_marked, move_to_zone, open_at, totals }
 import ./helpers/lines { february_28, february_28_first, february_28_rest, march_1 }
 import ./helpers/referee { Referee, Stand }
-import ./helpers/saves { kept_key }
+import ./helpers/saves { Saved, kept_key, store_kept }
 import ./helpers/steps {
   choose, click_word, honors, one_more_cup, play, position, send, standing, text_of, three_stars,
   type_words, under_way,
@@ -237,6 +237,27 @@ test "Undo catches up before it takes back a turn, unless the other tab has caug
   }
 }
 
+test "a typed word that's refused doesn't catch up, and one that's allowed does no more than that" {
+  set_time_limit(120s)
+
+  (first, second) = (open_tab(one_more_cup), open_tab(one_more_cup))
+  send(second, "Mace to HOT")
+  type_words(first, "cat")
+  expect text_of(first, ".caption") == "CAT isn't on this map." and standing(first) == "SAP POT HIT"
+  type_words(first, "hot")
+  expect text_of(first, ".caption") == caught_up and position(first) == "SAP HOT HIP, 4 turns left"
+  type_words(first, "sip hip")
+  expect honors(first) == three_stars
+}
+
+test "a limit that's the usual one is nothing to catch up with, even if it was saved as a dare" {
+  tab = open_tab("/")
+  send(tab, "Pike to PEN")
+  store_kept(tab, Saved { code: "cloakroom-pin-big-ban", order: "Pike to PEN", dare: 4 })
+  send(tab, "Mace to BEG")
+  expect position(tab) == "PEN BEG TAN, 2 turns left" and not tab.is_visible(caught_up)
+}
+
 test "a tab that catches up keeps its own title and day, and what a reload resumes stays as it was" {
   set_time_limit(120s)
 
@@ -274,6 +295,21 @@ test "a tab whose turns couldn't be stored catches up with another's, and never 
   second.click("Start over")
   send(first, "Pike to BAN")
   expect honors(first) == three_stars
+}
+
+test "a tab doesn't give up turns that couldn't be stored just by listing another's" {
+  set_time_limit(120s)
+
+  first = open_tab("/")
+  first.set_storage_full(true)
+  send(first, "Pike to PEN, Mace to BEG")
+  first.set_storage_full(false)
+  second = open_tab("/")
+  send(second, "Pike to PAN")
+  expect under_way(first, "Cloakroom").ends_with("1 turn played")
+  second.click("Start over")
+  choose(first, "Cloakroom", "A Modest Refusal")
+  expect position(first) == "PEN BEG TAN, 2 turns left"
 }
 
 // A plain model of A Modest Refusal in two tabs, written from the README. `stands` has the start,

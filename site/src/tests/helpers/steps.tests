@@ -66,7 +66,7 @@ pub fn follow_hints(tab: BrowserTab) -> Int {
 
 pub fn position(tab: BrowserTab) -> Text { "{standing(tab)}, {text_of(tab, ".turns-left")}" }
 
-// What the toasts say, without the crosses that close them.
+// What the toasts say, with the latest first, and without the crosses that close them.
 pub fn warnings(tab: BrowserTab) -> Text { text_of(tab, ".toast").replace(" ×", "") }
 
 pub fn terms(tab: BrowserTab) -> Text { text_of(tab, ".terms h2, .promise strong") }
