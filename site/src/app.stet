@@ -3,11 +3,11 @@ import site
 import widgets/shortcuts
 import widgets/toasts
 import widgets/tooltips
-import ./arrival
 import ./game
 import ./keys { Shortcut }
 import ./progress
 import ./results
+import ./saving
 import ./scrolling { show_map }
 import ./sharing { BrowserCopier, Copier }
 import ./shelf
@@ -28,7 +28,7 @@ const config = site.Config { base: "./" }
 claim never uses Storage.set except [
   shelf.keep,
   shelf.retitle,
-  arrival.note_opened,
+  saving.note_opened,
   progress.record_stars,
   results.record,
 ]
@@ -42,12 +42,12 @@ claim never uses shelf.keep except [
   game.undo,
   game.go_back_to_last_chance,
   game.start_over,
-  arrival.shelve_bookmark,
+  saving.shelve_bookmark,
 ]
 
 // No play is saved over another tab's that this one hasn't caught up with.
-claim before arrival.save(_) { shelf.played_elsewhere(_) returned none }
-claim never uses shelf.keep except [arrival.save, arrival.shelve_bookmark]
+claim before saving.note_played(_) { shelf.played_elsewhere(_) returned none }
+claim never uses shelf.keep except [saving.note_played, saving.shelve_bookmark]
 
 type Popup = chooser | journal | help
 

@@ -1,5 +1,4 @@
-// Which chase the page opens with, and the bookmark that lets it carry on after a reload.
-import storage
+// Which chase the page opens with.
 import widgets/toasts
 import ./almanac
 import ./ballot { place_of }
@@ -8,45 +7,18 @@ import ./daily { open_day, read_day }
 import ./dare { take_dare }
 import ./links { forget_link, linked_code, linked_day, linked_turns }
 import ./order_paper { listings, title_of }
+import ./saving
 import ./setup { Setup, solve_place }
 import ./shelf
 import ./sitting { Sitting }
 
-live saved = storage.slot("reluctant-speaker.bookmark", start_of(listings[0].setup))
-
 fn start_of(setup: Setup) -> Bookmark { Bookmark { title: title_of(setup), code: setup.code() } }
-
-// Makes this the chase that a reload resumes.
-pub fn note_opened(sitting: Sitting) { @saved.set(Bookmark.of(sitting)) }
-
-// Saves the choice of a chase. If it's under way, it's kept under its new title and day.
-pub fn note_chosen(sitting: Sitting) {
-  note_opened(sitting)
-  if not shelf.retitle(sitting) { warn_of_no_room() }
-}
-
-// Saves a chase that has just been played. The bookmark goes first, so it's never behind the shelf.
-pub fn save(sitting: Sitting) {
-  note_opened(sitting)
-  keep(sitting)
-}
-
-fn keep(sitting: Sitting) {
-  if not shelf.keep(sitting) { warn_of_no_room() }
-}
-
-fn warn_of_no_room() {
-  // If the bookmark couldn't be saved either, its slot has said so.
-  if not @saved.has_failed {
-    toasts.show("The browser has no room to keep this chase once you leave it.", kind: :warning)
-  }
-}
 
 // The chase in the link, or else the one that was being played, or else the very first.
 pub fn first_sitting() -> Sitting {
   days_sitting()
     else linked_sitting()
-    else last_sitting()
+    else saving.last_chase()
     else kept_or_new(listings[0].setup)
     else panic("every listed chase can be won")
 }
@@ -56,26 +28,16 @@ fn kept_or_new(setup: Setup) -> Sitting? {
   shelf.find(sitting) else sitting
 }
 
-// Whether the bookmark has play that the shelf lacks, as one from before there was a shelf does.
-fn is_ahead_of_shelf() -> Bool {
-  (@saved.value.has_had_hint or not @saved.value.orders.is_empty()) and not shelf.has(@saved.value)
-}
-
-fn last_sitting() -> Sitting? {
-  sitting = try @saved.value.resume()
-  if is_ahead_of_shelf() { sitting } else { shelf.pick_up(sitting) }
-}
-
 // What a link makes of the chase that a reload would resume, if it's this one and it wasn't won.
 fn reopen_last(setup: Setup) -> Sitting? {
-  if @saved.value.code != setup.code() { return none }
-  (try last_sitting()).reopened()
+  if saving.last_code != setup.code() { return none }
+  (try saving.last_chase()).reopened()
 }
 
 fn linked_sitting() -> Sitting? {
   // A link to the chase that a reload would resume costs it neither its title nor its day, unless
   // he has been caught in it.
-  claim every last_sitting() returned resumed {
+  claim every saving.last_chase() returned resumed {
     if resumed is some(last)
         and result is some(linked)
         and linked.setup == last.setup
@@ -104,18 +66,6 @@ fn days_sitting() -> Sitting? {
   sitting
 }
 
-// Brings the shelf up to date with the bookmark, once the page has opened with `sitting`. It has to
-// be done before another chase takes the bookmark's place.
-pub fn shelve_bookmark(sitting: Sitting) {
-  if not is_ahead_of_shelf() { return }
-
-  // The largest place takes a moment to solve, so the page's own solution is tried first.
-  last = @saved.value.resume_in(sitting.setup.place, sitting.chase.solution)
-    else @saved.value.resume()
-    else return
-  keep(last)
-}
-
 // Finishes with the link, once the page has opened with `sitting`.
 pub fn acknowledge_link(sitting: Sitting) {
   if linked_day() is none and linked_code() is none { return }
@@ -130,14 +80,14 @@ fn acknowledge_day(sitting: Sitting) -> Bool {
     return false
   }
 
-  note_chosen(sitting)
+  saving.note_chosen(sitting)
   true
 }
 
 fn acknowledge_code(sitting: Sitting) {
   code = linked_code() else return
   if Setup.from_code(code) == sitting.setup {
-    note_opened(sitting)
+    saving.note_opened(sitting)
 
     // A dare that was taken can be taken again, and one that wasn't fails for the same reason.
     var again = copy sitting

@@ -9,6 +9,7 @@ import ./rules/chase { Outcome }
 import ./rules/exits { open_exits }
 import ./rules/floor { Room }
 import ./rules/position { Move, Usher }
+import ./saving
 import ./shelf
 import ./sitting { Sitting }
 
@@ -75,14 +76,14 @@ pub live mood: Mood = match @scene {
 }
 
 task finish_arriving {
-  arrival.shelve_bookmark(@sitting)
+  saving.shelve_bookmark(@sitting)
   arrival.acknowledge_link(@sitting)
 }
 
 // Choosing a chase isn't playing it, so what's on the shelf only changes its title and its day.
 pub fn begin(take next: Sitting) {
   @sitting = shelf.pick_up(next)
-  arrival.note_chosen(@sitting)
+  saving.note_chosen(@sitting)
   @wiped = none
   @chases_chosen += 1
   @selected = :pike
@@ -185,7 +186,7 @@ fn catch_up() -> Bool {
 
 // All play is saved, and ends the chance to take back Start over.
 fn save() {
-  arrival.save(@sitting)
+  saving.note_played(@sitting)
   @wiped = none
 }
 
