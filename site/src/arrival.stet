@@ -1,43 +1,66 @@
-// Which chase the page opens with.
+// Which chase the page opens with: a day link's, or else a chase link's, or else the one that was
+// being played, or else the very first.
 import widgets/toasts
 import ./almanac
 import ./ballot { place_of }
-import ./bookmark { Bookmark }
 import ./daily { open_day, read_day }
 import ./dare { take_dare }
 import ./links { forget_link, linked_code, linked_day, linked_turns }
-import ./order_paper { listings, title_of }
+import ./order_paper { listings, open_chase }
 import ./saving
 import ./setup { Setup, solve_place }
 import ./shelf
 import ./sitting { Sitting }
 
-fn start_of(setup: Setup) -> Bookmark { Bookmark { title: title_of(setup), code: setup.code() } }
+type Way = day_link | chase_link | no_link
 
-// The chase in the link, or else the one that was being played, or else the very first.
-pub fn first_sitting() -> Sitting {
-  days_sitting()
-    else linked_sitting()
-    else saving.last_chase()
-    else kept_or_new(listings[0].setup)
-    else panic("every listed chase can be won")
+// `warnings` says what was wrong with each part of the link that couldn't be used.
+data Arrival { sitting: Sitting, way: Way, warnings: List<Text> }
+
+var arrival = arrive()
+pub live first_sitting = @arrival.sitting
+
+fn arrive() -> Arrival {
+  var warnings = List<Text>()
+  if follow_day_link(edit warnings) is some(sitting) {
+    Arrival { sitting, way: :day_link, warnings }
+  } else if follow_chase_link(edit warnings) is some(sitting) {
+    Arrival { sitting, way: :chase_link, warnings }
+  } else {
+    Arrival { sitting: saving.last_chase() else very_first_chase(), way: :no_link, warnings }
+  }
 }
 
-fn kept_or_new(setup: Setup) -> Sitting? {
-  sitting = try start_of(setup).resume()
-  shelf.find(sitting) else sitting
+// A var's first value can't save or show anything, so that's done once the page has opened.
+task finish_arriving {
+  saving.shelve_bookmark(@arrival.sitting)
+  match @arrival.way {
+    :day_link => saving.note_chosen(@arrival.sitting)
+    :chase_link => saving.note_opened(@arrival.sitting)
+    :no_link => {}
+  }
+
+  for warning in @arrival.warnings { toasts.show(warning, kind: :warning, duration: 10s) }
+  if @arrival.way != :no_link or not @arrival.warnings.is_empty() { forget_link() }
 }
 
-// What a link makes of the chase that a reload would resume, if it's this one and it wasn't won.
-fn reopen_last(setup: Setup) -> Sitting? {
-  if saving.last_code != setup.code() { return none }
-  (try saving.last_chase()).reopened()
+// A day link chooses its day, so the chase takes that day and its title.
+fn follow_day_link(edit warnings: List<Text>) -> Sitting? {
+  day = read_day(try linked_day(), almanac.today) catch bad {
+    warnings.push("The day in that link {bad.problem}.")
+    return none
+  }
+
+  chosen = open_day(day, solve_place(place_of(day)))
+  var sitting = as_it_was_left(chosen)
+  sitting.take_title_of(chosen)
+  sitting
 }
 
-fn linked_sitting() -> Sitting? {
+fn follow_chase_link(edit warnings: List<Text>) -> Sitting? {
   // A link to the chase that a reload would resume costs it neither its title nor its day, unless
   // he has been caught in it.
-  claim every saving.last_chase() returned resumed {
+  claim every saving.last_chase(_) returned resumed {
     if resumed is some(last)
         and result is some(linked)
         and linked.setup == last.setup
@@ -46,59 +69,57 @@ fn linked_sitting() -> Sitting? {
     }
   }
 
-  setup = try Setup.from_code(try linked_code())
-  var sitting = try (reopen_last(setup) else kept_or_new(setup))
-  _ = follow_dare(edit sitting)
-  sitting
-}
-
-// Takes the dare in the link, if there is one. It returns the reason if that can't be done.
-fn follow_dare(edit sitting: Sitting) -> Text? {
-  take_dare(edit sitting, try linked_turns()) catch bad { return bad.explain() }
-  none
-}
-
-fn days_sitting() -> Sitting? {
-  day = read_day(try linked_day(), almanac.today) catch _ { return none }
-  chosen = open_day(day, solve_place(place_of(day)))
-  var sitting = reopen_last(chosen.setup) else return shelf.pick_up(chosen)
-  sitting.switch_to(chosen)
-  sitting
-}
-
-// Finishes with the link, once the page has opened with `sitting`.
-pub fn acknowledge_link(sitting: Sitting) {
-  if linked_day() is none and linked_code() is none { return }
-  if not acknowledge_day(sitting) { acknowledge_code(sitting) }
-  forget_link()
-}
-
-// Returns whether the page opened with a day's link.
-fn acknowledge_day(sitting: Sitting) -> Bool {
-  _ = read_day(linked_day() else return false, almanac.today) catch bad {
-    toasts.show("The day in that link {bad.problem}.", kind: :warning, duration: 10s)
-    return false
+  fresh = open_code(try linked_code()) else {
+    warnings.push("That link isn't to a chase that can be won, so here's another.")
+    return none
   }
 
-  saving.note_chosen(sitting)
-  true
+  var sitting = as_it_was_left(fresh)
+  if linked_turns() is some(turns) {
+    take_dare(edit sitting, turns) catch bad { warnings.push(bad.explain()) }
+  }
+
+  sitting
 }
 
-fn acknowledge_code(sitting: Sitting) {
-  code = linked_code() else return
-  if Setup.from_code(code) == sitting.setup {
-    saving.note_opened(sitting)
+fn open_code(code: Str) -> Sitting? {
+  setup = try Setup.from_code(code)
+  open_chase(setup, solve_place(setup.place))
+}
 
-    // A dare that was taken can be taken again, and one that wasn't fails for the same reason.
-    var again = copy sitting
-    if follow_dare(edit again) is some(reason) {
-      toasts.show(reason, kind: :warning, duration: 10s)
+fn very_first_chase() -> Sitting {
+  setup = listings[0].setup
+  as_it_was_left(
+    open_chase(setup, solve_place(setup.place)) else panic("every listed chase can be won")
+  )
+}
+
+// Given a chase from its start, it gives what the player has made of it so far, with the title and
+// the day that it had.
+fn as_it_was_left(take fresh: Sitting) -> Sitting {
+  require fresh.dare is none and not fresh.is_under_way()
+
+  // The chase that a reload would resume is left alone if it's under way. If it hasn't begun, it
+  // only loses its dare, and one that was won begins afresh, unless the shelf has other play of it.
+  claim every saving.last_chase(_) returned resumed {
+    if resumed is some(last) and last.setup == fresh.setup {
+      if last.chase.position().is_caught() {
+        identical(result, fresh) or result.is_under_way()
+      } else if last.is_under_way() {
+        identical(result, last)
+      } else {
+        result.setup == last.setup and result.title == last.title and result.day == last.day and result.dare is none and not result.is_under_way()
+      }
     }
-  } else {
-    toasts.show(
-      "That link isn't to a chase that can be won, so here's another.",
-      kind: :warning,
-      duration: 10s,
-    )
   }
+
+  if saving.last_code == fresh.setup.code()
+      and saving.last_chase(at_hand: fresh.chase.solution) is some(last)
+      and last.chase.outcome() != :caught {
+    if last.is_under_way() { return last }
+    fresh.take_title_of(last)
+    return fresh
+  }
+
+  shelf.find(fresh) else fresh
 }

@@ -6,7 +6,7 @@ import ./rules/position { Move, Usher, can_catch, is_legal }
 import ./rules/solver { Solution }
 import ./rules/strategy { only_one_reply_is_chosen }
 import ./rules/word { has_no_repeats, is_listed_once }
-import ./setup { Setup, code_reads_back, solve_place }
+import ./setup { Setup, code_reads_back, solution_for }
 import ./sitting { Dare, Sitting, setup_settles_the_terms }
 
 pub data Order { usher: Usher, word: Text }
@@ -68,14 +68,14 @@ pub fn Bookmark.has_same_play(self, other: Bookmark) -> Bool {
 
 // The chase is offered afresh and its orders are played again, so a bookmark that has been tampered
 // with can't break a rule. It gives none instead.
-pub fn Bookmark.resume(self) -> Sitting? {
+pub fn Bookmark.resume(self, at_hand: Frozen<Solution>? = none) -> Sitting? {
   claim if result is some(sitting) { @records(sitting) }
   claim every saved: Sitting {
     if @records(saved) { result is not none }
   }
 
   place = (try Setup.from_code(@code)).place
-  @resume_in(place, solve_place(place))
+  @resume_in(place, solution_for(place, at_hand))
 }
 
 // The same, for a place that has been solved already. It's none for a chase of another place.

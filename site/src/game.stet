@@ -24,7 +24,7 @@ pub type Scene = waiting | replying | seizing | hauling | seated | fled
 // What the page has to say about the last thing that the player asked for.
 pub type Notice = refused(reason: Text) | hint(Move) | too_late | caught_up
 
-pub var sitting = arrival.first_sitting()
+pub var sitting = arrival.first_sitting
 pub var scene = resting_scene(@sitting.chase.outcome())
 
 // This goes up whenever a chase is chosen, so that a view can start afresh.
@@ -73,11 +73,6 @@ pub live mood: Mood = match @scene {
   :seizing | :hauling => :frantic
   :seated => :resigned
   :fled => :smug
-}
-
-task finish_arriving {
-  saving.shelve_bookmark(@sitting)
-  arrival.acknowledge_link(@sitting)
 }
 
 // Choosing a chase isn't playing it, so what's on the shelf only changes its title and its day.

@@ -1,6 +1,8 @@
 // The order paper: the chases that have names, in the order in which they're meant to be played.
 import ./palace { Place }
+import ./rules/solver { Solution }
 import ./setup { Setup, solve_place }
+import ./sitting { Sitting }
 
 pub data Listing { key title: Text, setup: Setup }
 
@@ -42,8 +44,11 @@ pub fn is_named(setup: Setup) -> Bool {
   listings.any(it => it.setup == setup)
 }
 
-pub fn title_of(setup: Setup) -> Text {
-  listings.first_where(it => it.setup == setup)?.title else "A Private Member's Chase"
+// A chase from its start, under its name if it has one. `solution` is that of the setup's place.
+// The result is none if the chase can't be offered.
+pub fn open_chase(setup: Setup, solution: Frozen<Solution>) -> Sitting? {
+  title = listings.first_where(it => it.setup == setup)?.title else "A Private Member's Chase"
+  Sitting.open(title, setup, solution)
 }
 
 // The chase that follows this one. It's none for the last, and for one that isn't listed.

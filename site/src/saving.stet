@@ -4,6 +4,7 @@ import storage
 import widgets/toasts
 import ./bookmark { Bookmark }
 import ./order_paper { listings }
+import ./rules/solver { Solution }
 import ./shelf
 import ./sitting { Sitting }
 
@@ -42,8 +43,8 @@ fn warn_of_no_room() {
 }
 
 // The chase that a reload resumes. It's none if the bookmark can't be played back.
-pub fn last_chase() -> Sitting? {
-  sitting = try @bookmark.value.resume()
+pub fn last_chase(at_hand: Frozen<Solution>? = none) -> Sitting? {
+  sitting = try @bookmark.value.resume(at_hand: at_hand)
   if is_ahead_of_shelf() { sitting } else { shelf.pick_up(sitting) }
 }
 
@@ -51,12 +52,7 @@ pub fn last_chase() -> Sitting? {
 // be done before another chase takes the bookmark's place.
 pub fn shelve_bookmark(sitting: Sitting) {
   if not is_ahead_of_shelf() { return }
-
-  // The largest place takes a moment to solve, so the page's own solution is tried first.
-  last = @bookmark.value.resume_in(sitting.setup.place, sitting.chase.solution)
-    else @bookmark.value.resume()
-    else return
-  shelve(last)
+  shelve(@bookmark.value.resume(at_hand: sitting.chase.solution) else return)
 }
 
 // Whether the bookmark has play that the shelf lacks, as one from before there was a shelf does.

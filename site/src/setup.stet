@@ -23,6 +23,18 @@ pub fn solve_place(place: Place) -> Frozen<Solution> {
   Frozen.of(solve(Floor(place.plan().words)))
 }
 
+// The largest place takes a moment to solve, so a solution that's at hand is used if it's this
+// place's.
+pub fn solution_for(place: Place, at_hand: Frozen<Solution>?) -> Frozen<Solution> {
+  claim result.floor.words == place.plan().words
+
+  if at_hand is some(solution) and solution.floor.words == place.plan().words {
+    solution
+  } else {
+    solve_place(place)
+  }
+}
+
 pub fn Setup.code(self) -> Text { "{@place.name}-{@pike}-{@mace}-{@speaker}".lower_ascii() }
 
 pub fn Setup.from_code(code: Str) -> Setup? {

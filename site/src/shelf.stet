@@ -101,7 +101,7 @@ pub fn played_elsewhere(sitting: Sitting) -> Sitting? {
   forget_if_overtaken(key_of(sitting.setup))
   var kept = try find(sitting)
   if kept.has_same_play(sitting) { return none }
-  kept.switch_to(sitting)
+  kept.take_title_of(sitting)
   kept
 }
 
@@ -110,7 +110,7 @@ pub fn played_elsewhere(sitting: Sitting) -> Sitting? {
 pub fn pick_up(take chosen: Sitting) -> Sitting {
   chosen.start_over()
   var sitting = find(chosen) else return chosen
-  sitting.switch_to(chosen)
+  sitting.take_title_of(chosen)
   sitting
 }
 

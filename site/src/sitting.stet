@@ -139,41 +139,13 @@ pub fn Sitting.start_over(edit self) {
   @has_had_hint = false
 }
 
-// Goes on to the chase that has been asked for. If that's this one, and he's still at large, no
-// turn is lost and a hint still counts.
-pub fn Sitting.switch_to(edit self, take next: Sitting) {
-  spec before = old self
-  claim if next.setup == before.setup and not before.chase.position().is_caught() {
-    identical(self, Sitting { ..before, title: next.title, day: next.day })
-  } else {
-    identical(self, next)
-  }
+// Takes the other's title and its day, which goes wherever the title does. No turn is lost, and a
+// hint still counts.
+pub fn Sitting.take_title_of(edit self, other: Sitting) {
+  claim identical(self, Sitting { ..old self, title: other.title, day: other.day })
 
-  if next.setup == @setup and @chase.outcome() != :caught {
-    @title = next.title
-    @day = next.day
-  } else {
-    self = next
-  }
-}
-
-// The chase as a link to it finds it. It's none once he has been caught. Otherwise it keeps its
-// title and its day, and if it isn't under way, it has the usual limit.
-pub fn Sitting.reopened(self) -> Sitting? {
-  claim (result is none) == @chase.position().is_caught()
-  claim if result is some(sitting) {
-    sitting.setup == @setup
-      and sitting.title == @title
-      and sitting.day == @day
-      and if @is_under_way() {
-        identical(sitting, self)
-      } else {
-        sitting.dare is none and not sitting.is_under_way()
-      }
-  }
-
-  if @chase.outcome() == :caught { return none }
-  if @is_under_way() { self } else { Sitting.open(@title, @setup, @chase.solution, day: @day) }
+  @title = other.title
+  @day = other.day
 }
 
 // A setup leaves nothing open but a dare, so two sittings that share one have the same start.

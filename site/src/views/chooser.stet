@@ -5,7 +5,7 @@ import widgets/dialog
 import widgets/tabs
 import /site/src/choices
 import /site/src/game
-import /site/src/order_paper { is_named, listings }
+import /site/src/order_paper { is_named, listings, open_chase }
 import /site/src/palace { Place }
 import /site/src/progress
 import /site/src/shelf
@@ -14,12 +14,12 @@ import ./heading { DialogHeading }
 
 pub view Chooser(on.close) {
   var place = game.sitting.setup.place
-  live solution = choices.solution_for(@place)
+  live solution = choices.solve(@place)
 
   // A chase that couldn't be won would be left off the paper.
   live offers = listings
     .filter(listing => listing.setup.place == @place)
-    .filter_map(listing => Sitting.open(listing.title, listing.setup, @solution))
+    .filter_map(listing => open_chase(listing.setup, @solution))
 
   var shelved = shelf.read_all()
   live other_tabs = storage.watch(shelf.prefix, on.outside_change: @shelved = shelf.read_all())
