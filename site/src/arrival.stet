@@ -31,7 +31,7 @@ fn arrive() -> Arrival {
   }
 }
 
-// A var's first value can't save or show anything, so that's done once the page has opened.
+// A var's first value can't change the page's state, so the rest waits until the page has opened.
 task finish_arriving {
   saving.shelve_bookmark(@arrival.sitting)
   match @arrival.way {

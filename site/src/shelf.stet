@@ -1,77 +1,11 @@
-// The chases that are under way. Each has its own key in the browser's storage, so that neither a
-// save in another tab nor damage to another's text can cost it anything.
-import json
+// The chases that are under way: finding one again, and keeping one that has been chosen or played.
 import ./bookmark { Bookmark }
+import ./chase_store { amend, is_held, key_of, prefix, read, read_all, remove, take_up, write }
 import ./kept { Kept, most_others, pushed_out }
 import ./order_paper { is_named }
 import ./palace { Place }
 import ./setup { Setup, solve_place }
 import ./sitting { Sitting }
-
-pub const prefix = "reluctant-speaker.chase."
-
-// A chase that the browser wouldn't store, and what it had stored of that chase at the time.
-data Unsaved { kept: Kept, stored: Kept? }
-
-// By their keys. This tab can still pick them up.
-var unsaved = Map<Text, Unsaved>()
-
-fn key_of(setup: Setup) -> Text { prefix + setup.code() }
-
-// It's none for a text that can't be read, or that's under another chase's key.
-fn read_stored(key: Str) -> Kept? {
-  kept = try json.try_decode<Kept>(try Storage.get(:local, key))
-  if key_of(try Setup.from_code(kept.bookmark.code)) == key { kept } else { none }
-}
-
-fn read(key: Str) -> Kept? {
-  if @unsaved.get(key) is some(unsaved) and not is_overtaken(key) {
-    unsaved.kept
-  } else {
-    read_stored(key)
-  }
-}
-
-// Whether another tab has stored other play of a chase, since this one failed to store its own.
-fn is_overtaken(key: Str) -> Bool {
-  then = (@unsaved.get(key) else return false).stored
-  now = read_stored(key) else return false
-  not (then is some(before) and now.bookmark.has_same_play(before.bookmark))
-}
-
-// Once this tab takes up another's play, its own mustn't come back when that's won or started over.
-fn forget_if_overtaken(key: Str) {
-  if is_overtaken(key) { _ = @unsaved.swap_remove(key) }
-}
-
-// Returns false if the browser wouldn't store it.
-fn write(key: Str, kept: Kept) -> Bool {
-  is_stored = Storage.set(:local, key, json.encode(kept))
-  if is_stored {
-    _ = @unsaved.swap_remove(key)
-  } else {
-    @unsaved[key] = Unsaved { kept, stored: read_stored(key) }
-  }
-
-  is_stored
-}
-
-// A browser only refuses this if it allows no storage, and then there's nothing to remove.
-fn remove(key: Str) {
-  _ = Storage.set(:local, key, none)
-  _ = @unsaved.swap_remove(key)
-}
-
-// All that can be read, with the latest played first. They haven't been played back yet.
-pub fn read_all() -> List<Kept> {
-  keys = Set.of(Storage.keys(:local).filter(key => key.starts_with(prefix)) + @unsaved.keys())
-  var all = List<Kept>()
-  for key in keys {
-    if read(key) is some(kept) { all.push(kept) }
-  }
-
-  all.sorted_by(kept => kept.played).reversed()
-}
 
 // Whether what's kept for the bookmark's chase has its limit, its orders and its record of a hint.
 pub fn has(bookmark: Bookmark) -> Bool {
@@ -80,26 +14,31 @@ pub fn has(bookmark: Bookmark) -> Bool {
 }
 
 // What's kept for the chase that has the sitting's setup, if that's under way.
-pub fn find(sitting: Sitting) -> Sitting? {
-  (try read(key_of(sitting.setup))).pick_up(sitting.setup.place, sitting.chase.solution)
+pub fn find(sitting: Sitting) -> Sitting? { play_back(read(key_of(sitting.setup)), sitting) }
+
+// `stored` is what's under the key of the sitting's chase.
+fn play_back(stored: Kept?, sitting: Sitting) -> Sitting? {
+  (try stored).pick_up(sitting.setup.place, sitting.chase.solution)
 }
 
 // The sitting's chase as another tab has left it under way, if that has other turns, another limit
 // or another record of a hint. It has the sitting's own title and day.
 pub fn played_elsewhere(sitting: Sitting) -> Sitting? {
-  claim any find(asked) returned found {
-    identical(asked, sitting)
-      and (result is not none)
-        == (found is some(kept)
-          and (kept.chase.turns != sitting.chase.turns
-            or kept.chase.limit != sitting.chase.limit
-            or kept.has_had_hint != sitting.has_had_hint))
+  claim any take_up(key) returned stored {
+    key == key_of(sitting.setup) and any play_back(given, asked) returned found {
+      given == stored
+        and identical(asked, sitting)
+        and (result is not none)
+          == (found is some(kept)
+            and (kept.chase.turns != sitting.chase.turns
+              or kept.chase.limit != sitting.chase.limit
+              or kept.has_had_hint != sitting.has_had_hint))
+    }
   }
 
   claim if result is some(taken) { taken.title == sitting.title and taken.day == sitting.day }
 
-  forget_if_overtaken(key_of(sitting.setup))
-  var kept = try find(sitting)
+  var kept = try play_back(take_up(key_of(sitting.setup)), sitting)
   if kept.has_same_play(sitting) { return none }
   kept.take_title_of(sitting)
   kept
@@ -120,7 +59,7 @@ pub fn retitle(sitting: Sitting) -> Bool {
   // Its turns, its hint and its place in the order of play stay as they were, and nothing is
   // removed.
   claim before write(written, retitled) {
-    written == key_of(sitting.setup) and any read(asked) returned found {
+    written == key_of(sitting.setup) and any take_up(asked) returned found {
       asked == written
         and found is some(kept)
         and retitled == Kept {
@@ -133,22 +72,13 @@ pub fn retitle(sitting: Sitting) -> Bool {
   claim never uses Storage.set except [write]
 
   key = key_of(sitting.setup)
-  forget_if_overtaken(key)
-  kept = read(key) else return true
+  kept = take_up(key) else return true
   retitled = Kept {
     ..kept,
     bookmark: Bookmark { ..kept.bookmark, title: sitting.title, day: sitting.day },
   }
 
-  if retitled == kept { return true }
-
-  // One that wasn't stored has pushed nothing out, so it has to wait until it's played.
-  if edit @unsaved.get(key) is some(unsaved) {
-    unsaved.kept = retitled
-    return true
-  }
-
-  write(key, retitled)
+  retitled == kept or amend(key, retitled)
 }
 
 // Records a chase that has just been played. It returns false if the browser wouldn't store it.
@@ -177,7 +107,7 @@ pub fn keep(sitting: Sitting) -> Bool {
   // Only a count that was written by hand could be too high to add to.
   latest = read_all().first()?.played else 0
   played = latest.checked_add(1) else latest
-  is_joining = find(sitting) is none or @unsaved.has(key)
+  is_joining = find(sitting) is none or is_held(key)
   if not write(key, Kept { bookmark: Bookmark.of(sitting), played }) { return false }
   if is_joining and not is_named(sitting.setup) {
     for setup in pushed_out([sitting.setup] + rivals_of(sitting)) { remove(key_of(setup)) }

@@ -6,11 +6,11 @@ import time { Date }
 import widgets/dialog
 import /site/src/almanac
 import /site/src/ballot { place_of }
+import /site/src/chase_store
 import /site/src/choices
 import /site/src/daily { days_among }
 import /site/src/journal { Result, first_day }
 import /site/src/results
-import /site/src/shelf
 import ./heading { DialogHeading }
 
 pub view Calendar(on.close) {
@@ -26,8 +26,8 @@ pub view Calendar(on.close) {
   live has_earlier = @month != first_day.year_month()
   live has_later = @month.last_day() < almanac.today
 
-  var shelved = shelf.read_all()
-  live other_tabs = storage.watch(shelf.prefix, on.outside_change: @shelved = shelf.read_all())
+  var shelved = chase_store.read_all()
+  live other_tabs = storage.watch(chase_store.prefix, on.outside_change: @shelved = chase_store.read_all())
   live sittings = choices.pick_up_all(@shelved)
   live under_way =
     days_among(@month.first_day().through(min(@month.last_day(), almanac.today)), @sittings)

@@ -3,12 +3,12 @@ import icons { Icon }
 import storage
 import widgets/dialog
 import widgets/tabs
+import /site/src/chase_store
 import /site/src/choices
 import /site/src/game
 import /site/src/order_paper { is_named, listings, open_chase }
 import /site/src/palace { Place }
 import /site/src/progress
-import /site/src/shelf
 import /site/src/sitting { Sitting }
 import ./heading { DialogHeading }
 
@@ -21,8 +21,8 @@ pub view Chooser(on.close) {
     .filter(listing => listing.setup.place == @place)
     .filter_map(listing => open_chase(listing.setup, @solution))
 
-  var shelved = shelf.read_all()
-  live other_tabs = storage.watch(shelf.prefix, on.outside_change: @shelved = shelf.read_all())
+  var shelved = chase_store.read_all()
+  live other_tabs = storage.watch(chase_store.prefix, on.outside_change: @shelved = chase_store.read_all())
   live under_way = @shelved.filter_map(kept => kept.pick_up(@place, @solution))
   live others = @under_way.filter(sitting => not is_named(sitting.setup))
 
