@@ -4,7 +4,6 @@ import ./almanac
 import ./ballot { draw_setup, place_of }
 import ./daily { open_day }
 import ./game
-import ./kept { Kept }
 import ./order_paper { Listing, open_chase }
 import ./palace { Place }
 import ./rules/solver { Solution }
@@ -12,19 +11,6 @@ import ./setup { Setup, solution_for }
 import ./sitting { Sitting }
 
 pub fn solve(place: Place) -> Frozen<Solution> { solution_for(place, game.chase.solution) }
-
-// Those that play back legally. A place is only solved if it has any.
-pub fn pick_up_all(shelved: [Kept]) -> List<Sitting> {
-  Place.all.flat_map(place => {
-    own = shelved.filter(kept => Setup.from_code(kept.bookmark.code)?.place == place)
-    if own.is_empty() {
-      List<Sitting>()
-    } else {
-      solution = solve(place)
-      own.filter_map(kept => kept.pick_up(place, solution))
-    }
-  })
-}
 
 pub fn begin_listing(listing: Listing) {
   solution = solve(listing.setup.place)

@@ -77,7 +77,7 @@ pub live mood: Mood = match @scene {
 
 // Choosing a chase isn't playing it, so what's on the shelf only changes its title and its day.
 pub fn begin(take next: Sitting) {
-  @sitting = shelf.pick_up(next)
+  @sitting = shelf.pick_up_or_begin(next)
   saving.note_chosen(@sitting)
   @wiped = none
   @chases_chosen += 1

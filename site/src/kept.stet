@@ -4,7 +4,7 @@ import ./bookmark { Bookmark, settles_the_chase }
 import ./order_paper { is_named }
 import ./palace { Place }
 import ./rules/solver { Solution }
-import ./setup { Setup }
+import ./setup { Setup, solution_for }
 import ./sitting { Sitting }
 
 // How many daily, surprise and linked chases are kept.
@@ -17,13 +17,13 @@ Kept is Json { is_saved = true }
 
 // `solution` is that of the place. The result is none unless this is a chase of that place, which
 // plays back legally and is under way.
-pub fn Kept.pick_up(self, place: Place, solution: Frozen<Solution>) -> Sitting? {
+pub fn Kept.play_back(self, place: Place, solution: Frozen<Solution>) -> Sitting? {
   require solution.floor.words == place.plan().words
   claim if result is some(sitting) {
     @bookmark.records(sitting) and sitting.setup.place == place and sitting.is_under_way()
   }
 
-  // A chase that was left under way is always picked up, and exactly as it was.
+  // A chase that was left under way always plays back, and exactly as it was.
   claim every left: Sitting {
     if @bookmark.records(left) and left.setup.place == place and left.is_under_way() {
       result is some(sitting)
@@ -51,6 +51,20 @@ pub fn Kept.pick_up(self, place: Place, solution: Frozen<Solution>) -> Sitting? 
   if sitting.is_under_way() { sitting } else { none }
 }
 
+// Those that play back in `places`, place by place, and otherwise in the order given. A place is only
+// solved if it has any.
+pub fn play_back_all(shelved: [Kept], places: [Place], at_hand: Frozen<Solution>) -> List<Sitting> {
+  places.flat_map(place => {
+    own = shelved.filter(kept => Setup.from_code(kept.bookmark.code)?.place == place)
+    if own.is_empty() {
+      List<Sitting>()
+    } else {
+      solution = solution_for(place, at_hand)
+      own.filter_map(kept => kept.play_back(place, solution))
+    }
+  })
+}
+
 pub proof fn reads_back_from_storage(kept: Kept) {
   claim json.try_decode<Kept>(json.encode(kept)) == kept
 }
@@ -67,4 +81,18 @@ pub fn pushed_out(under_way: [Setup]) -> List<Setup> {
 
   unnamed = under_way.filter(setup => not is_named(setup))
   unnamed[min(most_others, unnamed.size)..]
+}
+
+// The unnamed chases among `shelved`, apart from the sitting's own, in the order given. One that
+// can't be played back takes up no room. Finding that out means solving its place, so it's only
+// done if there might be too many.
+pub fn rivals_of(sitting: Sitting, shelved: [Kept]) -> List<Setup> {
+  rivals = shelved.filter(kept => {
+    Setup.from_code(kept.bookmark.code) is some(setup) and setup != sitting.setup and not is_named(setup)
+  })
+
+  setups = rivals.filter_map(kept => Setup.from_code(kept.bookmark.code))
+  if setups.size < most_others { return setups }
+  playable = play_back_all(rivals, Place.all, sitting.chase.solution)
+  setups.filter(setup => playable.any(it => it.setup == setup))
 }

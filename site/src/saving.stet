@@ -45,7 +45,7 @@ fn warn_of_no_room() {
 // The chase that a reload resumes. It's none if the bookmark can't be played back.
 pub fn last_chase(at_hand: Frozen<Solution>? = none) -> Sitting? {
   sitting = try @bookmark.value.resume(at_hand: at_hand)
-  if is_ahead_of_shelf() { sitting } else { shelf.pick_up(sitting) }
+  if is_ahead_of_shelf() { sitting } else { shelf.pick_up_or_begin(sitting) }
 }
 
 // Brings the shelf up to date with the bookmark, once the page has opened with `sitting`. It has to

@@ -1,10 +1,9 @@
 // The chases that are under way: finding one again, and keeping one that has been chosen or played.
 import ./bookmark { Bookmark }
 import ./chase_store { amend, is_held, key_of, prefix, read, read_all, remove, take_up, write }
-import ./kept { Kept, most_others, pushed_out }
+import ./kept { Kept, pushed_out, rivals_of }
 import ./order_paper { is_named }
-import ./palace { Place }
-import ./setup { Setup, solve_place }
+import ./setup { Setup }
 import ./sitting { Sitting }
 
 // Whether what's kept for the bookmark's chase has its limit, its orders and its record of a hint.
@@ -14,18 +13,18 @@ pub fn has(bookmark: Bookmark) -> Bool {
 }
 
 // What's kept for the chase that has the sitting's setup, if that's under way.
-pub fn find(sitting: Sitting) -> Sitting? { play_back(read(key_of(sitting.setup)), sitting) }
+pub fn find(sitting: Sitting) -> Sitting? { play_back_stored(read(key_of(sitting.setup)), sitting) }
 
 // `stored` is what's under the key of the sitting's chase.
-fn play_back(stored: Kept?, sitting: Sitting) -> Sitting? {
-  (try stored).pick_up(sitting.setup.place, sitting.chase.solution)
+fn play_back_stored(stored: Kept?, sitting: Sitting) -> Sitting? {
+  (try stored).play_back(sitting.setup.place, sitting.chase.solution)
 }
 
 // The sitting's chase as another tab has left it under way, if that has other turns, another limit
 // or another record of a hint. It has the sitting's own title and day.
 pub fn played_elsewhere(sitting: Sitting) -> Sitting? {
   claim any take_up(key) returned stored {
-    key == key_of(sitting.setup) and any play_back(given, asked) returned found {
+    key == key_of(sitting.setup) and any play_back_stored(given, asked) returned found {
       given == stored
         and identical(asked, sitting)
         and (result is not none)
@@ -38,7 +37,7 @@ pub fn played_elsewhere(sitting: Sitting) -> Sitting? {
 
   claim if result is some(taken) { taken.title == sitting.title and taken.day == sitting.day }
 
-  var kept = try play_back(take_up(key_of(sitting.setup)), sitting)
+  var kept = try play_back_stored(take_up(key_of(sitting.setup)), sitting)
   if kept.has_same_play(sitting) { return none }
   kept.take_title_of(sitting)
   kept
@@ -46,7 +45,7 @@ pub fn played_elsewhere(sitting: Sitting) -> Sitting? {
 
 // The chase that has been chosen, as it was left, or else from its start. It has the title and the
 // day that it was chosen by.
-pub fn pick_up(take chosen: Sitting) -> Sitting {
+pub fn pick_up_or_begin(take chosen: Sitting) -> Sitting {
   chosen.start_over()
   var sitting = find(chosen) else return chosen
   sitting.take_title_of(chosen)
@@ -110,36 +109,8 @@ pub fn keep(sitting: Sitting) -> Bool {
   is_joining = find(sitting) is none or is_held(key)
   if not write(key, Kept { bookmark: Bookmark.of(sitting), played }) { return false }
   if is_joining and not is_named(sitting.setup) {
-    for setup in pushed_out([sitting.setup] + rivals_of(sitting)) { remove(key_of(setup)) }
+    for setup in pushed_out([sitting.setup] + rivals_of(sitting, read_all())) { remove(key_of(setup)) }
   }
 
   true
-}
-
-// The other unnamed chases that are under way, with the latest played first. One that can't be
-// played back takes up no room. Finding that out means solving its place, so it's only done if
-// there might be too many.
-fn rivals_of(sitting: Sitting) -> List<Setup> {
-  var rivals = List<(Setup, Kept)>()
-  for kept in read_all() {
-    setup = Setup.from_code(kept.bookmark.code) else panic("it was read under its code")
-    if setup != sitting.setup and not is_named(setup) { rivals.push((setup, kept)) }
-  }
-
-  if rivals.size >= most_others {
-    for place in Place.all {
-      if not rivals.any(((setup, _)) => setup.place == place) { continue }
-      solution = if place == sitting.setup.place {
-        sitting.chase.solution
-      } else {
-        solve_place(place)
-      }
-
-      rivals.retain(
-        ((setup, kept)) => setup.place != place or kept.pick_up(place, solution) is not none
-      )
-    }
-  }
-
-  rivals.map(((setup, _)) => setup)
 }

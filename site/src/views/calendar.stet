@@ -1,17 +1,18 @@
 // The Journal: a month of days with their results, from which a day's chase is chosen.
 import icons { Icon }
 import locale
-import storage
 import time { Date }
 import widgets/dialog
 import /site/src/almanac
 import /site/src/ballot { place_of }
-import /site/src/chase_store
 import /site/src/choices
 import /site/src/daily { days_among }
+import /site/src/game
 import /site/src/journal { Result, first_day }
+import /site/src/palace { Place }
 import /site/src/results
 import ./heading { DialogHeading }
+import ./shelf_watch { watch_shelf }
 
 pub view Calendar(on.close) {
   var wanted = almanac.today
@@ -26,11 +27,9 @@ pub view Calendar(on.close) {
   live has_earlier = @month != first_day.year_month()
   live has_later = @month.last_day() < almanac.today
 
-  var shelved = chase_store.read_all()
-  live other_tabs = storage.watch(chase_store.prefix, on.outside_change: @shelved = chase_store.read_all())
-  live sittings = choices.pick_up_all(@shelved)
+  live shelf = watch_shelf(Place.all, game.chase.solution)
   live under_way =
-    days_among(@month.first_day().through(min(@month.last_day(), almanac.today)), @sittings)
+    days_among(@month.first_day().through(min(@month.last_day(), almanac.today)), @shelf.under_way)
 
   fn pick(day: Date) {
     @wanted = min(day, almanac.today)

@@ -1,9 +1,7 @@
 // The order paper, from which a chase is chosen.
 import icons { Icon }
-import storage
 import widgets/dialog
 import widgets/tabs
-import /site/src/chase_store
 import /site/src/choices
 import /site/src/game
 import /site/src/order_paper { is_named, listings, open_chase }
@@ -11,6 +9,7 @@ import /site/src/palace { Place }
 import /site/src/progress
 import /site/src/sitting { Sitting }
 import ./heading { DialogHeading }
+import ./shelf_watch { watch_shelf }
 
 pub view Chooser(on.close) {
   var place = game.sitting.setup.place
@@ -21,10 +20,8 @@ pub view Chooser(on.close) {
     .filter(listing => listing.setup.place == @place)
     .filter_map(listing => open_chase(listing.setup, @solution))
 
-  var shelved = chase_store.read_all()
-  live other_tabs = storage.watch(chase_store.prefix, on.outside_change: @shelved = chase_store.read_all())
-  live under_way = @shelved.filter_map(kept => kept.pick_up(@place, @solution))
-  live others = @under_way.filter(sitting => not is_named(sitting.setup))
+  live shelf = watch_shelf([@place], @solution)
+  live others = @shelf.under_way.filter(sitting => not is_named(sitting.setup))
 
   fn choose(sitting: Sitting) {
     game.begin(sitting)
@@ -46,7 +43,7 @@ pub view Chooser(on.close) {
       <p class="blurb">"{@solution.floor.words.size} words. {@place.blurb}"</p>
       <ol>
         for offer in @offers key offer.title {
-          left: read Sitting? = @under_way.first_where(it => it.setup == offer.setup)
+          left: read Sitting? = @shelf.under_way.first_where(it => it.setup == offer.setup)
           <li>
             <Offer
               offer={offer}
