@@ -108,7 +108,11 @@ fn as_it_was_left(take fresh: Sitting) -> Sitting {
       } else if last.is_under_way() {
         identical(result, last)
       } else {
-        result.setup == last.setup and result.title == last.title and result.day == last.day and result.dare is none and not result.is_under_way()
+        result.setup == last.setup
+          and result.title == last.title
+          and result.day == last.day
+          and result.dare is none
+          and not result.is_under_way()
       }
     }
   }

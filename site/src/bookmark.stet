@@ -37,10 +37,14 @@ spec fn Bookmark.begins_with(self, sitting: Sitting) -> Bool {
     and @day == sitting.day
     and Setup.from_code(@code) == sitting.setup
     and @dare == sitting.dare
-    and sitting.chase.turns.size <= @orders.size
-    and every at, turn in sitting.chase.turns {
-      @orders[at].usher == turn.move.usher and @orders[at].word == sitting.plan.words[turn.move.to]
-    }
+    and follows(sitting, @orders)
+}
+
+// Whether the first orders are the sitting's turns.
+spec fn follows(sitting: Sitting, orders: [Order]) -> Bool {
+  sitting.chase.turns.size <= orders.size and every at, turn in sitting.chase.turns {
+    orders[at].usher == turn.move.usher and orders[at].word == sitting.plan.words[turn.move.to]
+  }
 }
 
 pub fn Bookmark.of(sitting: Sitting) -> Bookmark {
@@ -61,9 +65,17 @@ pub fn Bookmark.of(sitting: Sitting) -> Bookmark {
 }
 
 // Whether the two have the same start, limit, orders and record of a hint, whatever their titles
-// and days.
-pub fn Bookmark.has_same_play(self, other: Bookmark) -> Bool {
-  Bookmark { ..self, title: other.title, day: other.day } == other
+// and days. A dare of `usual_limit` turns is the same as none, but that limit is only known to a
+// caller who has solved the chase's place.
+pub fn Bookmark.has_same_play(self, other: Bookmark, usual_limit: Int? = none) -> Bool {
+  @code == other.code
+    and @dare_or(usual_limit) == other.dare_or(usual_limit)
+    and @orders == other.orders
+    and @has_had_hint == other.has_had_hint
+}
+
+fn Bookmark.dare_or(self, usual_limit: Int?) -> Int? {
+  if @dare is some(turns) { turns } else { usual_limit }
 }
 
 // The chase is offered afresh and its orders are played again, so a bookmark that has been tampered
@@ -151,7 +163,23 @@ pub proof fn settles_the_chase(bookmark: Bookmark, one: Sitting, other: Sitting)
   claim one.chase.start == other.chase.start and one.chase.limit == other.chase.limit
   claim one.chase.turns == other.chase.turns
 
-  replays_alike(bookmark, one, other, other.chase.turns.size)
+  replays_alike(bookmark.orders, one, other, other.chase.turns.size)
+}
+
+// So comparing the orders of two sittings of one chase compares his replies too.
+pub proof fn same_orders_are_same_turns(
+  one: Sitting,
+  orders: [Order],
+  other: Sitting,
+  others: [Order],
+) {
+  require one.setup == other.setup
+  require follows(one, orders) and orders.size == one.chase.turns.size
+  require follows(other, others) and others.size == other.chase.turns.size
+  claim (orders == others) == (one.chase.turns == other.chase.turns)
+
+  setup_settles_the_terms(one, other)
+  if orders == others { replays_alike(orders, one, other, orders.size) }
 }
 
 spec fn can_follow(sitting: Sitting, order: Order) -> Bool {
@@ -168,25 +196,26 @@ proof fn can_follow_next_order(bookmark: Bookmark, replayed: Sitting, saved: Sit
   spec at = replayed.chase.turns.size
   spec turn = saved.chase.turns[at]
   setup_settles_the_terms(replayed, saved)
-  replays_alike(bookmark, replayed, saved, at)
+  replays_alike(bookmark.orders, replayed, saved, at)
   prove replayed.chase.floor().words[turn.move.to] == bookmark.orders[at].word
   if replayed.chase.floor().room_of(bookmark.orders[at].word) is some(to) {
     is_listed_once(saved.plan.words, to, turn.move.to)
   }
 }
 
-// The speaker has only one reply to each move, so two sittings that follow a bookmark go the same
-// way.
-proof fn replays_alike(bookmark: Bookmark, one: Sitting, other: Sitting, played: Size) {
-  require bookmark.begins_with(one) and bookmark.begins_with(other)
+// The speaker has only one reply to each move, so two sittings that follow the same orders go the
+// same way.
+proof fn replays_alike(orders: [Order], one: Sitting, other: Sitting, played: Size) {
+  require one.setup == other.setup and follows(one, orders) and follows(other, orders)
   require played <= one.chase.turns.size and played <= other.chase.turns.size
   decreases played
-  claim one.chase.start == other.chase.start and one.chase.limit == other.chase.limit
+  claim one.chase.start == other.chase.start
+  claim if one.dare == other.dare { one.chase.limit == other.chase.limit }
   claim every at in 0..played { one.chase.turns[at] == other.chase.turns[at] }
 
   setup_settles_the_terms(one, other)
   if played > 0 {
-    replays_alike(bookmark, one, other, played - 1)
+    replays_alike(orders, one, other, played - 1)
     spec a = one.chase.turns[played - 1]
     spec b = other.chase.turns[played - 1]
     is_listed_once(one.plan.words, a.move.to, b.move.to)

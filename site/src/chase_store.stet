@@ -19,8 +19,8 @@ pub fn read(key: Str) -> Kept? {
   if @held.get(key) is some(held) and not is_overtaken(key) { held.kept } else { read_stored(key) }
 }
 
-// Reads a chase that this tab goes on with. If that's another tab's play, its own is let go, so that
-// it can't come back when the other's is won or started over.
+// Reads a chase that this tab goes on with. If that's another tab's play, its own is let go, so
+// that it can't come back when the other's is won or started over.
 pub fn take_up(key: Str) -> Kept? {
   if is_overtaken(key) { _ = @held.swap_remove(key) }
   read(key)

@@ -51,8 +51,8 @@ pub fn Kept.play_back(self, place: Place, solution: Frozen<Solution>) -> Sitting
   if sitting.is_under_way() { sitting } else { none }
 }
 
-// Those that play back in `places`, place by place, and otherwise in the order given. A place is only
-// solved if it has any.
+// Those that play back in `places`, place by place, and otherwise in the order given. A place is
+// only solved if it has any.
 pub fn play_back_all(shelved: [Kept], places: [Place], at_hand: Frozen<Solution>) -> List<Sitting> {
   places.flat_map(place => {
     own = shelved.filter(kept => Setup.from_code(kept.bookmark.code)?.place == place)
@@ -88,7 +88,9 @@ pub fn pushed_out(under_way: [Setup]) -> List<Setup> {
 // done if there might be too many.
 pub fn rivals_of(sitting: Sitting, shelved: [Kept]) -> List<Setup> {
   rivals = shelved.filter(kept => {
-    Setup.from_code(kept.bookmark.code) is some(setup) and setup != sitting.setup and not is_named(setup)
+    Setup.from_code(kept.bookmark.code) is some(setup)
+      and setup != sitting.setup
+      and not is_named(setup)
   })
 
   setups = rivals.filter_map(kept => Setup.from_code(kept.bookmark.code))

@@ -9,10 +9,10 @@ import ./shelf
 import ./sitting { Sitting }
 
 // Until anything has been saved, it marks the start of the very first chase.
-live bookmark = storage.slot(
-  "reluctant-speaker.bookmark",
-  Bookmark { title: listings[0].title, code: listings[0].setup.code() },
-)
+live bookmark = storage.slot("reluctant-speaker.bookmark", Bookmark {
+  title: listings[0].title,
+  code: listings[0].setup.code(),
+})
 
 pub live last_code = @bookmark.value.code
 

@@ -1,10 +1,10 @@
 // The chases that are under way: finding one again, and keeping one that has been chosen or played.
-import ./bookmark { Bookmark }
+import ./bookmark { Bookmark, same_orders_are_same_turns }
 import ./chase_store { amend, is_held, key_of, prefix, read, read_all, remove, take_up, write }
 import ./kept { Kept, pushed_out, rivals_of }
 import ./order_paper { is_named }
-import ./setup { Setup }
-import ./sitting { Sitting }
+import ./setup { Setup, spare_turns }
+import ./sitting { Sitting, setup_settles_the_terms }
 
 // Whether what's kept for the bookmark's chase has its limit, its orders and its record of a hint.
 pub fn has(bookmark: Bookmark) -> Bool {
@@ -17,7 +17,9 @@ pub fn find(sitting: Sitting) -> Sitting? { play_back_stored(read(key_of(sitting
 
 // `stored` is what's under the key of the sitting's chase.
 fn play_back_stored(stored: Kept?, sitting: Sitting) -> Sitting? {
-  (try stored).play_back(sitting.setup.place, sitting.chase.solution)
+  kept = try (try stored).play_back(sitting.setup.place, sitting.chase.solution)
+  if kept.setup != sitting.setup { panic("it was read under its code") }
+  kept
 }
 
 // The sitting's chase as another tab has left it under way, if that has other turns, another limit
@@ -38,7 +40,13 @@ pub fn played_elsewhere(sitting: Sitting) -> Sitting? {
   claim if result is some(taken) { taken.title == sitting.title and taken.day == sitting.day }
 
   var kept = try play_back_stored(take_up(key_of(sitting.setup)), sitting)
-  if kept.has_same_play(sitting) { return none }
+  (theirs, ours) = (Bookmark.of(kept), Bookmark.of(sitting))
+  usual_limit = sitting.chase.par() + spare_turns
+  proof same_orders_are_same_turns(kept, theirs.orders, sitting, ours.orders)
+  proof setup_settles_the_terms(kept, sitting)
+  prove if sitting.dare is none { sitting.chase.limit == usual_limit }
+  prove if kept.dare is none { kept.chase.limit == usual_limit }
+  if theirs.has_same_play(ours, usual_limit: usual_limit) { return none }
   kept.take_title_of(sitting)
   kept
 }
@@ -109,7 +117,9 @@ pub fn keep(sitting: Sitting) -> Bool {
   is_joining = find(sitting) is none or is_held(key)
   if not write(key, Kept { bookmark: Bookmark.of(sitting), played }) { return false }
   if is_joining and not is_named(sitting.setup) {
-    for setup in pushed_out([sitting.setup] + rivals_of(sitting, read_all())) { remove(key_of(setup)) }
+    for setup in pushed_out([sitting.setup] + rivals_of(sitting, read_all())) {
+      remove(key_of(setup))
+    }
   }
 
   true

@@ -59,13 +59,6 @@ pub fn Sitting.is_under_way(self) -> Bool {
   @chase.outcome() != :caught and (not @chase.turns.is_empty() or @has_had_hint)
 }
 
-// Whether two sittings of one chase have the same turns, limit and record of a hint.
-pub fn Sitting.has_same_play(self, other: Sitting) -> Bool {
-  @chase.turns == other.chase.turns
-    and @chase.limit == other.chase.limit
-    and @has_had_hint == other.has_had_hint
-}
-
 // Gives a chase that hasn't begun a dare's limit. It returns false, and changes nothing, if the
 // chase has a turn or a hint, or can't be won in so few turns.
 pub fn Sitting.set_limit(edit self, turns: Dare) -> Bool {
