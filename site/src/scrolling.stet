@@ -2,11 +2,13 @@
 // verdict. This brings the map, and what's said below it, back into sight. It leaves the page still
 // while someone taps out their moves.
 import browser
+import ./acting
 import ./game
+import ./notices
 
 pub fn show_map() { Window.scroll_into_view("stage") }
 
-live has_verdict = game.scene is :seated | :fled
+live has_verdict = acting.scene is :seated | :fled
 
 task follow_the_verdict {
   restart on @has_verdict
@@ -34,9 +36,9 @@ fn show_the_chase(is_new: Bool) {
 }
 
 task follow_the_notices {
-  restart on game.notices_given
+  restart on notices.given
 
-  if game.notice is none { return }
+  if notices.showing is none { return }
   await next_draw()
 
   // Each step scrolls no further than it has to, so the later ones win if they don't all fit.

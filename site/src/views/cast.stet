@@ -1,4 +1,5 @@
 // The three people on the map, and where each of them stands in every scene.
+import /site/src/acting
 import /site/src/game
 import /site/src/rules/floor { Room }
 import /site/src/rules/position { Usher }
@@ -7,13 +8,13 @@ import ./geometry { Point, chair_footing, footing_of, map_width }
 
 pub view Cast(on.choose: Room) {
   <Standing at={chair_footing}>
-    if game.scene == :seated { <g class="chamber"><Chamber/></g> }
+    if acting.scene == :seated { <g class="chamber"><Chamber/></g> }
     <Chair/>
   </Standing>
   <Standing
     at={speaker_footing()}
     id="speaker"
-    class="in-{game.scene.name}"
+    class="in-{acting.scene.name}"
     on.click={on.choose(game.shown.speaker)}
   >
     <g class="pose">
@@ -25,7 +26,7 @@ pub view Cast(on.choose: Room) {
     <Standing
       at={usher_footing(usher)}
       id="usher-{usher.name}"
-      class="in-{game.scene.name}"
+      class="in-{acting.scene.name}"
       on.click={on.choose(room)}
     >
       if game.selected == usher and game.chase.outcome() == :undecided {
@@ -43,7 +44,7 @@ pub view Cast(on.choose: Room) {
 
 fn speaker_footing() -> Point {
   usual = footing_of(game.plan, game.shown.speaker)
-  match game.scene {
+  match acting.scene {
     :waiting | :replying => usual
     :seizing => usual.shifted(16, 0)
     :hauling => chair_footing.shifted(-6, 0)
@@ -56,7 +57,7 @@ fn speaker_footing() -> Point {
 fn usher_footing(usher: Usher) -> Point {
   room = game.shown.room_of(usher)
   is_captor = room == game.shown.speaker
-  match game.scene {
+  match acting.scene {
     :seizing if is_captor => footing_of(game.plan, room).shifted(-20, 0)
     :hauling | :seated => chair_footing.shifted(if is_captor { -58 } else { 60 }, 8)
     else => footing_of(game.plan, room)

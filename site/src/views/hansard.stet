@@ -1,4 +1,5 @@
 // The official record of the chase, a line to a turn. Before the first turn, it says how to play.
+import /site/src/acting
 import /site/src/game
 import /site/src/rules/exits { open_exits }
 import /site/src/rules/floor { Room }
@@ -36,7 +37,7 @@ pub view Hansard() {
 view Entry(at: Size) {
   turn = game.chase.turns.get(at) else return
   usher = turn.move.usher
-  is_answered = at < game.chase.turns.size - 1 or game.scene != :replying
+  is_answered = at < game.chase.turns.size - 1 or acting.scene != :replying
 
   <li class={usher.name}>
     <span class="order">

@@ -1,5 +1,7 @@
 // The map: corridors, then a plaque for each word, and then the people who stand on them.
+import /site/src/acting
 import /site/src/game
+import /site/src/notices
 import /site/src/plan { Corridor }
 import /site/src/rules/floor { Room }
 import /site/src/rules/position { Usher }
@@ -8,7 +10,7 @@ import ./figures { ExitSign }
 import ./geometry { Camera, center_of, close_up, map_height, map_width }
 
 pub view PalaceMap() {
-  camera = if game.scene == :seated { close_up(game.plan) } else { Camera {} }
+  camera = if acting.scene == :seated { close_up(game.plan) } else { Camera {} }
 
   <svg
     viewBox="0 0 {map_width(game.plan)} {map_height(game.plan)}"
@@ -16,7 +18,7 @@ pub view PalaceMap() {
     aria-label="A map of the {game.sitting.setup.place.title}, with the Speaker on {game.plan.words[game.shown.speaker]}"
   >
     <g class="camera" style.transform="translate({camera.x}px, {camera.y}px) scale({camera.scale})">
-      <g class="rooms" class.faded={game.scene == :seated}>
+      <g class="rooms" class.faded={acting.scene == :seated}>
         for at, corridor in game.plan.corridors key at { <Carpet corridor={corridor}/> }
         for room in 0..game.plan.words.size { <Plaque room={room}/> }
       </g>
@@ -71,7 +73,7 @@ view Plaque(room: Room) {
   >
     // This is larger than the plaque, to suit a finger.
     <rect class="target" x="-50" y="-36" width="100" height="72"/>
-    if game.notice is some(:hint(move)) and move.to == room {
+    if notices.showing is some(:hint(move)) and move.to == room {
       <rect id="hint-ring" class="hint-ring" x="-42" y="-24" width="84" height="48" rx="15"/>
     }
     <rect class="plaque" x="-35" y="-17" width="70" height="34" rx="9"/>

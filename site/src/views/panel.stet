@@ -1,5 +1,6 @@
 // The panel beside the map: the terms of the chase, and the controls.
 import icons { Icon }
+import /site/src/acting
 import /site/src/game
 import ./hansard { Hansard }
 import ./ushers { UsherCards, WordField }
@@ -8,7 +9,7 @@ import ./verdict { Defeat, Triumph }
 pub view Panel(on.browse) {
   <aside id="panel">
     <Terms/>
-    match game.scene {
+    match acting.scene {
       :seated => <Triumph on.browse={on.browse()}/>
       :fled => <Defeat/>
       else => {

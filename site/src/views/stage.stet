@@ -1,5 +1,7 @@
 // The lit part of the page, which holds the map.
+import /site/src/acting
 import /site/src/game
+import /site/src/notices
 import /site/src/patter { remark }
 import ./figures { ExitSign }
 import ./map { PalaceMap }
@@ -8,10 +10,10 @@ pub view Stage() {
   <section id="stage" class="stage in-{game.sitting.setup.place.name}" aria-label="The map">
     <div class="top">
       <q>{remark(game.mood, game.chase.start.speaker + game.chase.turns.size)}</q>
-      if game.scene != :seated { <ExitCount/> }
+      if acting.scene != :seated { <ExitCount/> }
     </div>
     <div class="floor"><PalaceMap key={game.sitting.setup.code()}/></div>
-    if game.scene == :seated { <OrderPapers/> }
+    if acting.scene == :seated { <OrderPapers/> }
     <Caption/>
   </section>
 }
@@ -48,17 +50,19 @@ view Caption() {
 
   <div id="caption" class="caption">
     <p id="notice" role="status">
-      if game.notice is some(notice) {
+      if notices.showing is some(notice) {
         <NoticeText notice={notice}/>
       } else if is_cornered {
         "He's cornered! Land on {game.plan.words[game.shown.speaker]}."
       }
     </p>
-    if game.notice is none and not is_cornered and game.scene is :waiting | :replying { <Legend/> }
+    if notices.showing is none and not is_cornered and acting.scene is :waiting | :replying {
+      <Legend/>
+    }
   </div>
 }
 
-view NoticeText(notice: game.Notice) {
+view NoticeText(notice: notices.Notice) {
   match notice {
     :refused(reason) => <span class="refusal">{reason}</span>
     :hint(move) => "The Clerk whispers: send {move.usher.title} to {game.plan.words[move.to]}."
