@@ -8,7 +8,7 @@ import ./keys { Shortcut }
 import ./progress
 import ./results
 import ./saving
-import ./scrolling { show_map }
+import ./scrolling
 import ./sharing { BrowserCopier, Copier }
 import ./shelf
 import ./views/calendar { Calendar }
@@ -71,8 +71,7 @@ fn run(shortcut: Shortcut) {
     :help => @popup = :help
   }
 
-  // A hint only scrolls the page if it has to.
-  if shortcut is not :help | :hint { show_map() }
+  scrolling.follow(:shortcut(shortcut))
 }
 
 view Page() {

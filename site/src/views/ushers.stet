@@ -2,7 +2,7 @@
 import /site/src/game
 import /site/src/rules/position { Move, Usher, legal_moves }
 import /site/src/rules/word { Letter, changed_letter }
-import /site/src/scrolling { show_map }
+import /site/src/scrolling
 import ./figures { UsherFigure }
 
 pub view UsherCards() {
@@ -69,7 +69,7 @@ pub view WordField() {
     if @typed.is_blank() { return }
     game.send_typed(@typed.trim().upper_ascii())
     @typed = ""
-    show_map()
+    scrolling.follow(:word_sent)
   }
 
   <form on.submit={send()}>

@@ -8,6 +8,7 @@ import /site/src/honors { Honor, is_earned }
 import /site/src/links { link_to_dare }
 import /site/src/order_paper { listing_after }
 import /site/src/results
+import /site/src/scrolling
 import /site/src/sharing { Copier, result_text }
 
 pub view Triumph(on.browse) {
@@ -22,7 +23,7 @@ pub view Triumph(on.browse) {
       toasts.show(confirmation, kind: :success)
     } else {
       @uncopied = text
-      Window.scroll_into_view("verdict")
+      scrolling.follow(:copy_refused)
     }
   }
 
