@@ -3,7 +3,6 @@
 import browser
 import router
 import time { Date }
-import widgets/toasts
 import ./setup { Setup }
 
 pub fn linked_code() -> Text? { router.query("chase") }
@@ -29,20 +28,9 @@ fn page_address() -> Text { "{window.origin}{path_of(router.url)}" }
 
 pub fn link_to_day(day: Date) -> Text { "{page_address()}?day={day}" }
 
-fn link_to_chase(setup: Setup) -> Text { "{page_address()}?chase={setup.code()}" }
+pub fn link_to_chase(setup: Setup) -> Text { "{page_address()}?chase={setup.code()}" }
 
 pub fn link_to_dare(setup: Setup, turns: Size) -> Text { "{link_to_chase(setup)}&turns={turns}" }
-
-pub action copy_link(setup: Setup) {
-  skip if running
-
-  link = link_to_chase(setup)
-  if await Clipboard.write(link) {
-    toasts.show("A link to this chase has been copied.", kind: :success)
-  } else {
-    toasts.show("The browser wouldn't copy the link. It's {link}", kind: :error, duration: 0s)
-  }
-}
 
 // A page test can't be served from such an address.
 expect without_link("//speaker/?chase=tearoom-sap-pot-hit") is not none

@@ -1,9 +1,11 @@
-// A day's capture, as a few lines to show a friend.
+// Copying something to show a friend: a link, or a day's capture as a few lines.
 import locale
 import time { Date }
+import widgets/toasts
 import ./honors { stars_for }
-import ./links { link_to_day }
+import ./links { link_to_chase, link_to_day }
 import ./rules/chase { Chase }
+import ./setup { Setup }
 import ./sitting { Sitting }
 
 // The clipboard has a port of its own here, so that a test can have it refuse.
@@ -16,6 +18,22 @@ pub data BrowserCopier {}
 pub BrowserCopier is Copier {
   fn write(self, text: Str) -> Copier.write {
     if await Clipboard.write(text) { :copied } else { :refused }
+  }
+}
+
+// Returns false if the browser refuses, and leaves it to the caller to show the text instead.
+pub fn copy_text(text: Str, confirmation: Str) -> Bool {
+  is_copied = await Copier.write(text) == :copied
+  if is_copied { toasts.show(confirmation, kind: :success) }
+  is_copied
+}
+
+pub action copy_link(setup: Setup) {
+  skip if running
+
+  link = link_to_chase(setup)
+  if not await copy_text(link, "A link to this chase has been copied.") {
+    toasts.show("The browser wouldn't copy the link. It's {link}", kind: :error, duration: 0s)
   }
 }
 

@@ -19,6 +19,7 @@ test "a copied link opens the start of the same chase for a friend" {
   play(tab, "HOT")
   tab.click("Copy a link to this chase")
   expect tab.copied() is some(link) and link.ends_with("/?chase=tearoom-sap-pot-hit")
+  expect warnings(tab) == "A link to this chase has been copied."
 
   friend = open_tab("/?chase=tearoom-sap-pot-hit", browser: "friend")
   expect friend.is_visible("One More Cup") and standing(friend) == "SAP POT HIT"
@@ -118,6 +119,16 @@ data RefusingCopier {}
 
 RefusingCopier is Copier {
   fn write(self, _text: Str) -> Copier.write { :refused }
+}
+
+test "a link that the browser won't copy is shown, and stays" with Copier = RefusingCopier {} {
+  tab = open_tab("{one_more_cup}&turns=4")
+  tab.click("Copy a link to this chase")
+  said = warnings(tab)
+  expect said.starts_with("The browser wouldn't copy the link. It's http")
+    and said.ends_with(one_more_cup)
+  wait(2m)
+  expect warnings(tab) == said
 }
 
 test "a dare that the browser won't copy is shown in place of the result, even on a small phone"

@@ -2,10 +2,10 @@
 import icons { Icon }
 import /site/src/choices
 import /site/src/game
-import /site/src/links
 import /site/src/order_paper { listings }
 import /site/src/progress
 import /site/src/results
+import /site/src/sharing
 
 pub view Masthead(on.browse, on.journal, on.help) {
   <header>
@@ -35,7 +35,7 @@ pub view Masthead(on.browse, on.journal, on.help) {
       <IconButton
         label="Copy a link to this chase"
         icon={icons.link}
-        on.click={links.copy_link(game.sitting.setup)}
+        on.click={sharing.copy_link(game.sitting.setup)}
       />
       <IconButton label="How to play" icon={icons.circle_question_mark} on.click={on.help()}/>
     </nav>

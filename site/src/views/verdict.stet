@@ -1,6 +1,5 @@
 // What the panel says once the chase is over.
 import icons { Icon }
-import widgets/toasts
 import /site/src/choices
 import /site/src/daily { day_caught }
 import /site/src/game
@@ -9,7 +8,7 @@ import /site/src/links { link_to_dare }
 import /site/src/order_paper { listing_after }
 import /site/src/results
 import /site/src/scrolling
-import /site/src/sharing { Copier, result_text }
+import /site/src/sharing { copy_text, result_text }
 
 pub view Triumph(on.browse) {
   // What the browser has just refused to copy.
@@ -18,9 +17,8 @@ pub view Triumph(on.browse) {
   action share(text: Text, confirmation: Text) {
     skip if running
 
-    if await Copier.write(text) == :copied {
+    if await copy_text(text, confirmation) {
       @uncopied = none
-      toasts.show(confirmation, kind: :success)
     } else {
       @uncopied = text
       scrolling.follow(:copy_refused)
