@@ -41,10 +41,8 @@ h3 { margin: 0; font-size: 1.15rem; }
 [aria-selected="true"] > .day:enabled { border-color: var(--brass); box-shadow: inset 0 0 0 1px var(--brass); }
 [aria-current="date"] .date { font-weight: 700; text-decoration: underline 2px; text-underline-offset: 2px; }
 
-.stars { display: flex; grid-area: 2 / 1 / 3 / 4; justify-content: center; color: var(--input); }
+.stars { grid-area: 2 / 1 / 3 / 4; justify-content: center; }
 .under-way :global(svg), .marks :last-child :global(svg) { fill: currentColor; }
-.won { color: var(--brass); }
-.won :global(svg) { fill: currentColor; }
 
 .marks { display: flex; justify-content: center; gap: 0.9rem; margin: 0.5rem 0; font-size: 0.8rem; color: var(--muted-foreground); }
 .marks span { display: flex; align-items: center; gap: 0.25rem; }

@@ -13,6 +13,7 @@ import /site/src/palace { Place }
 import /site/src/results
 import ./heading { DialogHeading }
 import ./shelf_watch { watch_shelf }
+import ./stars { Stars }
 
 pub view Calendar(on.close) {
   var wanted = almanac.today
@@ -155,11 +156,7 @@ view Day(day: Date, is_under_way: Bool, is_picked: Bool, on.pick, on.choose, ...
       } else {
         <span class="late"><Icon name={icons.clock}/></span>
       }
-      <span class="stars">
-        for star in 0..3 {
-          <span class.won={star < earned.stars}><Icon name={icons.star}/></span>
-        }
-      </span>
+      <Stars class="stars" won={earned.stars}/>
     }
   </button>
 }

@@ -45,9 +45,7 @@ h3 { margin: 0.9rem 0 0.4rem; font-size: 1.05rem; }
 .about small { color: var(--muted-foreground); }
 .played { font-size: 0.85rem; font-weight: 600; color: var(--brass); }
 
-.stars { display: flex; gap: 2px; font-size: 1.1rem; color: var(--input); }
-.won { color: var(--brass); }
-.won :global(svg) { fill: currentColor; }
+.stars { gap: 2px; font-size: 1.1rem; }
 
 .surprise { width: 100%; margin-top: 0.75rem; }
 

@@ -10,6 +10,7 @@ import /site/src/progress
 import /site/src/sitting { Sitting }
 import ./heading { DialogHeading }
 import ./shelf_watch { watch_shelf }
+import ./stars { Stars }
 
 pub view Chooser(on.close) {
   var place = game.sitting.setup.place
@@ -90,11 +91,7 @@ view Offer(offer: Sitting, limit: Size, turns_played: Size?, on.choose) {
       <small>"Within {limit.with_noun("turn", "turns")}"</small>
       if turns_played is some(turns) { <Played turns={turns}/> }
     </span>
-    <span class="stars" role="img" aria-label="{stars} of 3 stars">
-      for star in 0..3 {
-        <span class.won={star < stars}><Icon name={icons.star}/></span>
-      }
-    </span>
+    <Stars class="stars" won={stars} role="img" aria-label="{stars} of 3 stars"/>
   </button>
 }
 
