@@ -1,4 +1,6 @@
-// The page's frame. The rules are in rules/, the state is in game.stet and the parts are in views/.
+// The page's frame, and the claims that cover the whole page. Its parts are in views/, and the
+// rules of play are in rules/. arrival.stet opens the first chase, game.stet plays it, and
+// saving.stet saves it. README.md has a table of all the files.
 import site
 import widgets/shortcuts
 import widgets/toasts

@@ -1,10 +1,22 @@
 // Page tests of playing one chase: moves, exits, hints, Undo and the verdict.
 import test_tabs { css, open_tab, wait }
 import ./helpers/steps {
-  choose, click_word, honors, play, send, standing, text_of, three_stars, words_of,
+  choose, click_word, honors, play, send, standing, terms, text_of, three_stars, words_of,
 }
 
 with test_tabs
+
+test "the README's first chase is won just as it shows" {
+  tab = open_tab("/")
+  expect terms(tab) == "A Modest Refusal | 4 turns" and standing(tab) == "PIN BIG BAN"
+  expect words_of(tab, ".shut") == "BAG BIN PAN" and words_of(tab, ".open") == "TAN"
+  expect text_of(tab, ".exit-count") == "1 of 4 exits open"
+  play(tab, "PAN")
+  expect standing(tab) == "PAN BIG BAN" and tab.is_visible("He's cornered! Land on BAN.")
+  play(tab, "BAN")
+  expect honors(tab) == three_stars and tab.is_visible("Dragged to the Chair!")
+  expect tab.is_visible("Next chase")
+}
 
 test "the first screen shows the whole list, who is on which word, and the terms" {
   tab = open_tab("/")
