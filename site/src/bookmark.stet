@@ -145,7 +145,6 @@ pub proof fn resumes_as_it_was_saved(saved: Sitting, bookmark: Bookmark) {
       and resumed.has_had_hint == saved.has_had_hint
   }
 
-  prove bookmark.records(saved)
   prove every resumed: Sitting {
     if bookmark.records(resumed) {
       resumed.chase.start == saved.chase.start
@@ -178,7 +177,6 @@ pub proof fn same_orders_are_same_turns(
   require follows(other, others) and others.size == other.chase.turns.size
   claim (orders == others) == (one.chase.turns == other.chase.turns)
 
-  setup_settles_the_terms(one, other)
   if orders == others { replays_alike(orders, one, other, orders.size) }
 }
 
